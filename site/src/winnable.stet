@@ -1,0 +1,28 @@
+// What it means for a climb to be winnable. This is the definition that the solver and the review
+// are proved against. It never runs, so it simply tries every line of play.
+import ./house { House, Quiet }
+import ./noise { cost_of, spend }
+import ./position { Move, Position }
+
+// The teenager has a way to reach bed unheard, whichever legal replies the parent makes.
+pub spec fn is_winnable(house: House, position: Position, quiet: Quiet) -> Bool {
+  decreases (position.moves_left(), 1)
+
+  if position.is_over() { return position.is_in_bed() }
+
+  match position.mover {
+    :teenager => any move: Move { is_winnable_after(house, position, move, quiet) }
+    :parent => every move: Move {
+      position.after(move) is none or is_winnable_after(house, position, move, quiet)
+    }
+  }
+}
+
+// The move is legal, doesn't wake the house, and leaves the climb winnable.
+pub spec fn is_winnable_after(house: House, position: Position, move: Move, quiet: Quiet) -> Bool {
+  decreases (position.moves_left(), 0)
+
+  next = position.after(move) else return false
+  left = spend(quiet, cost_of(house, position, move, next)) else return false
+  is_winnable(house, next, left)
+}
