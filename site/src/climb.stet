@@ -1,0 +1,98 @@
+// A whole game, from the front door to wherever it has got.
+import ./house { House, Quiet }
+import ./noise { spend }
+import ./position { Move, Position }
+import ./solver { Solver }
+import ./standing { Choice, Standing, appraise, is_accurate, is_choice }
+import ./winnable { is_winnable, is_winnable_after }
+
+// The choice `played[i]` led from `standings[i]` to `standings[i + 1]`.
+pub type Climb {
+  pub readonly house: House,
+  pub readonly standings: List<Standing>,
+  pub readonly played: List<Choice>,
+  solver: Solver,
+}
+  claim identical(@solver.house, @house)
+  claim @standings.size == @played.size + 1
+  claim every standing in @standings { is_accurate(@house, standing) }
+  claim every i in 0..@played.size {
+    leads_to(@house, @standings[i], @played[i], @standings[i + 1])
+  }
+
+spec fn leads_to(house: House, before: Standing, choice: Choice, after: Standing) -> Bool {
+  is_choice(house, before.position, choice)
+    and after.position == choice.to
+    and before.quiet is some(quiet)
+    and after.quiet == spend(quiet, choice.cost)
+}
+
+pub proof fn reserves_foretell(house: House, before: Standing, choice: Choice, after: Standing) {
+  require is_accurate(house, before) and is_accurate(house, after)
+  require leads_to(house, before, choice, after)
+  claim after.is_safe() == before.can_afford(choice.reserve)
+  claim if before.is_safe() and choice.move.role == :parent { after.is_safe() }
+  claim if after.is_safe() and choice.move.role == :teenager { before.is_safe() }
+
+  if before.quiet is some(quiet) {
+    prove after.is_safe() == is_winnable_after(house, before.position, choice.move, quiet)
+    prove before.is_safe() == is_winnable(house, before.position, quiet)
+  }
+}
+
+pub fn Climb.new(house: House, start: Position, quiet: Quiet) -> Climb {
+  claim result.played.is_empty() and result.now().position == start and result.now().quiet == quiet
+
+  var solver = Solver(house)
+  first = appraise(edit solver, start, quiet)
+  Climb { house, standings: [first], played: [], solver }
+}
+
+pub fn Climb.now(self) -> read Standing { @standings[@played.size] }
+
+// Returns false if the move isn't legal, or the climb has ended.
+pub fn Climb.play(edit self, move: Move) -> Bool {
+  spec before = (old self).now()
+  claim result == (before.ending() is none and before.position.after(move) is not none)
+  claim if not result { identical(self, old self) }
+  claim if result {
+    @standings == old @standings + [@now()] and @played.last()?.move == move
+  }
+
+  // Whoever was told that they had enough still has enough, whatever the parent does.
+  claim if before.is_safe() and move.role == :parent { @now().is_safe() }
+
+  // A move leaves the climb safe exactly when its own reserve said that it would.
+  claim if before.choice(move) is some(choice) {
+    @now().is_safe() == before.can_afford(choice.reserve)
+  }
+
+  choice = @now().choice(move) else return false
+  quiet = @now().quiet else return false
+  after = appraise(edit @solver, choice.to, spend(quiet, choice.cost))
+  proof reserves_foretell(@house, before, choice, after)
+  @standings.push(after)
+  @played.push(choice)
+  true
+}
+
+// Goes back to how things stood after this many moves.
+pub fn Climb.rewind(edit self, move_count: Int) {
+  require 0 <= move_count <= @played.size
+  claim @standings == (old @standings)[..move_count + 1]
+  claim @played == (old @played)[..move_count]
+
+  @standings.truncate(move_count + 1)
+  @played.truncate(move_count)
+}
+
+// Someone who trusts the reserves is never left without a safe move, and can only finish in bed.
+pub proof fn trust_is_repaid(climb: Climb) {
+  require climb.now().is_safe()
+
+  spec now = climb.now()
+  claim if now.ending() is some(ending) { ending == :in_bed }
+  claim if now.ending() is none {
+    any choice in now.choices { now.can_afford(choice.reserve) }
+  }
+}

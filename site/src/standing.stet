@@ -1,0 +1,106 @@
+// One moment of a climb, with every reserve that the page can show for it.
+import ./house { House, Quiet, top_stair }
+import ./noise { Noise, cost_of, noise_of }
+import ./position { Move, Position }
+import ./solver { Reserve, Solver, is_reserve, is_reserve_for }
+import ./winnable { is_winnable }
+
+// A legal move. Its reserve is the least quiet with which it can be made and the climb still won.
+pub data Choice { key move: Move, to: Position, noise: Noise, cost: Int, reserve: Reserve }
+
+pub data Standing {
+  position: Position,
+  // This is none once the house has woken.
+  quiet: Quiet?,
+  reserve: Reserve,
+  choices: List<Choice>,
+  // For each stair below the top, the reserve if the teenager stood there instead.
+  stair_reserves: List<Reserve>,
+}
+
+pub type Ending = in_bed | heard | dawn
+
+pub fn Standing.ending(self) -> Ending? {
+  if @quiet is none { return :heard }
+  if @position.is_in_bed() { return :in_bed }
+  if @position.turns_left == 0 { :dawn } else { none }
+}
+
+pub fn Standing.can_afford(self, points: Int) -> Bool { @quiet is some(quiet) and quiet >= points }
+pub fn Standing.is_safe(self) -> Bool { @can_afford(@reserve) }
+
+// Returns none if the move isn't legal, or the climb has ended.
+pub fn Standing.choice(self, move: Move) -> Choice? {
+  if @ending() is none { @choices.first_where(choice => choice.move == move) } else { none }
+}
+
+pub spec fn can_be_won(house: House, standing: Standing) -> Bool {
+  standing.quiet is some(quiet) and is_winnable(house, standing.position, quiet)
+}
+
+// Every reserve is exact, and the choices are just the legal moves.
+pub spec fn is_accurate(house: House, standing: Standing) -> Bool {
+  is_reserve(house, standing.position, standing.reserve)
+    and are_the_choices(house, standing.position, standing.choices)
+    and are_stair_reserves(house, standing.position, standing.stair_reserves)
+}
+
+spec fn are_the_choices(house: House, position: Position, choices: [Choice]) -> Bool {
+  (every choice in choices { is_choice(house, position, choice) }) and every move: Move {
+    position.after(move) is none or any choice in choices { choice.move == move }
+  }
+}
+
+pub spec fn is_choice(house: House, from: Position, choice: Choice) -> Bool {
+  from.after(choice.move) == choice.to
+    and choice.noise == noise_of(house, from, choice.move, choice.to)
+    and choice.cost == cost_of(house, from, choice.move, choice.to)
+    and is_reserve_for(house, from, choice.move, choice.reserve)
+}
+
+spec fn are_stair_reserves(house: House, position: Position, reserves: [Reserve]) -> Bool {
+  reserves.size == top_stair and every stair in 0..top_stair {
+    is_reserve(house, Position { ..position, stair }, reserves[stair])
+  }
+}
+
+pub fn appraise(edit solver: Solver, position: Position, quiet: Quiet?) -> Standing {
+  claim result.position == position and result.quiet == quiet
+  claim is_accurate(solver.house, result)
+  claim identical(solver.house, old solver.house)
+
+  Standing {
+    position,
+    quiet,
+    reserve: solver.reserve(position),
+    choices: list_choices(edit solver, position),
+    stair_reserves: list_stair_reserves(edit solver, position),
+  }
+}
+
+fn list_choices(edit solver: Solver, from: Position) -> List<Choice> {
+  claim are_the_choices(solver.house, from, result)
+  claim identical(solver.house, old solver.house)
+
+  var choices = List<Choice>()
+  for move in Move.all {
+    to = from.after(move) else continue
+    reserve = solver.reserve_for(from, move) else continue
+    noise = noise_of(solver.house, from, move, to)
+    choices.push(Choice { move, to, noise, cost: cost_of(solver.house, from, move, to), reserve })
+  }
+
+  choices
+}
+
+fn list_stair_reserves(edit solver: Solver, position: Position) -> List<Reserve> {
+  claim are_stair_reserves(solver.house, position, result)
+  claim identical(solver.house, old solver.house)
+
+  var reserves = List<Reserve>()
+  for stair in 0..top_stair {
+    reserves.push(solver.reserve(Position { ..position, stair }))
+  }
+
+  reserves
+}
