@@ -1,0 +1,31 @@
+import ./house { House, Quiet }
+import ./position { Move, Position }
+
+// Stepping to 10 and stretching to bed costs 1 + 5, with one turn to spare.
+const home = House { creaks: [0, 0, 0, 0, 0, 0, 0, 0, 0, 1, 4, 4], hums: [] }
+const start = Position { stair: 9, cat: 1, basket: 3, door: :kitchen, turns_left: 3 }
+
+fn verdicts(from: Position, quiet: Quiet, moves: [Move]) -> List<Verdict> {
+  var game = Climb(home, from, quiet)
+  for move in moves { expect game.play(move) }
+  List.filled_by(moves.size, index => verdict(game, index))
+}
+
+test "the blame goes to the move that overspent, and not to the one that woke the house" {
+  expect verdicts(start, 5, [:stretch, :cat_up, :step]) == [:overspent, :still_lost, :still_lost]
+}
+
+test "a wasteful move isn't blamed if there was enough to waste" {
+  expect verdicts(start, 8, [:stretch]) == [:still_safe]
+  expect verdicts(start, 7, [:stretch]) == [:overspent]
+}
+
+test "nothing is blamed in a climb that was lost from the start" {
+  expect verdicts(start, 4, [:stretch]) == [:still_lost]
+}
+
+test "a climb that the parent reopens can be thrown away again" {
+  // After the wait, the parent should put the cat on 10.
+  found = verdicts(Position { ..start, cat: 8 }, 5, [:wait, :cat_down, :wait])
+  expect found == [:overspent, :reopened, :overspent]
+}
