@@ -45,11 +45,28 @@
 .stage { overflow: hidden; border: 1px solid var(--line); border-radius: 14px; background: var(--panel); }
 .scene { display: block; width: 100%; height: auto; user-select: none; }
 
+.sidebar { display: grid; gap: 12px; outline: none; }
+
+.panel {
+  display: grid;
+  gap: 10px;
+  padding: 14px 16px;
+  border: 1px solid var(--line);
+  border-radius: 14px;
+  background: var(--panel);
+}
+
+.panel :is(h2, p) { margin: 0; }
+.panel h2 { font-size: 1.3rem; }
+.tools { display: flex; flex-wrap: wrap; align-items: center; justify-content: space-between; gap: 4px; }
+
 @media (max-width: 860px) {
   :root { --figure-size: 31px; --caption-size: 25px; }
   .page { padding: 0 10px 16px; }
   .game { grid-template-columns: minmax(0, 1fr); gap: 10px; }
   .masthead h1 { font-size: 1.4rem; }
+  .sidebar { gap: 8px; }
+  .panel { padding: 10px; }
 }
 
 @media (prefers-reduced-motion: reduce) {

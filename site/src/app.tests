@@ -1,4 +1,5 @@
-import test_tabs { css, open_tab }
+import test_tabs { css, open_tab, wait }
+import ./helpers { play, text_of }
 
 with test_tabs
 
@@ -9,4 +10,87 @@ test "the staircase shows each board's creak, and where everything is" {
   expect tab.attribute(css(".figure.teenager"), "style") == "translate: 88px 676px;"
   expect tab.attribute(css(".figure.basket"), "style") == "translate: 472px 448px;"
   expect tab.attribute(css(".figure.cat"), "style") == "translate: 600px 372px;"
+}
+
+test "the meter shows the quiet and the safe reserve" {
+  tab = open_tab("/")
+  expect text_of(tab, ".level") == "11 of 12 quiet"
+  expect text_of(tab, ".outlook") == "Safe reserve 7 · 4 to spare"
+  expect tab.count(css(".pip.full")) == 11 and tab.count(css(".pip.needed")) == 7
+  tab.click("Parent")
+  expect text_of(tab, ".outlook") == "Safe reserve 7 · 5 short"
+}
+
+test "the timeline says when the refrigerator will hum, and then it does" {
+  tab = open_tab("/")
+  expect text_of(tab, ".hum .time") == "2:15 | 2:30 | 3:15 | 3:30 | 4:15 | 4:30"
+  expect text_of(tab, "[aria-current=time] .time") == "2:00"
+  expect tab.count(css(".fridge.humming")) == 0
+  play(tab, ["Wait"])
+  expect text_of(tab, "[aria-current=time] .time") == "2:15"
+  expect text_of(tab, ".countdown") == "11 turns to dawn"
+  expect tab.count(css(".fridge.humming")) == 1
+}
+
+test "a button gives its price and the reasons, and the meter moves by that much" {
+  tab = open_tab("/")
+  tab.click("Two players")
+  expect text_of(tab, ".price") == "0 | −4 | +1"
+  play(tab, ["Stretch", "Cat down", "Step", "Lower door", "Wait", "Cat down"])
+  expect text_of(tab, ".level") == "8 of 12 quiet"
+  expect text_of(tab, "#move-stretch small") == "Stair 5: creak 1 + stretch 1 + cat 3 + door 2"
+  expect text_of(tab, ".price") == "−1 | −7 | +1"
+  play(tab, ["Stretch"])
+  expect text_of(tab, ".level") == "1 of 12 quiet"
+  expect text_of(tab, ".news") == "The cat pads to stair 5. A stretch to stair 5 costs 7."
+}
+
+test "waiting on a full meter gains nothing, and says so" {
+  tab = open_tab("/")
+  play(tab, ["Wait"])
+  expect text_of(tab, "#move-wait .price") == "0"
+  play(tab, ["Wait"])
+  expect text_of(tab, ".level") == "12 of 12 quiet"
+}
+
+test "a move that isn't legal says why" {
+  tab = open_tab("/")
+  tab.click("Two players")
+  play(tab, ["Step", "Basket down", "Stretch"])
+  expect tab.texts(css(".move small")) == [
+    "To stair 7", "To stair 9", "Shifted last turn", "Shifted last turn", "Open the study",
+    "Nowhere to go",
+  ]
+  play(tab, ["Cat up"])
+  expect text_of(tab, "#move-stretch small") == "The basket is there"
+  expect tab.is_disabled(css("#move-stretch"))
+}
+
+test "the page replies once, and not at all to a move from before starting over" {
+  tab = open_tab("/")
+  tab.click(css("#move-stretch"))
+  expect text_of(tab, ".prompt") == "Something’s shifting…" and tab.is_disabled(css("#move-step"))
+  wait(5s)
+  expect text_of(tab, ".prompt") == "Your move, teenager"
+  expect text_of(tab, ".countdown") == "11 turns to dawn"
+  tab.click(css("#move-step"))
+  wait(500ms)
+  tab.click("Start over")
+  wait(5s)
+  expect text_of(tab, ".news").starts_with("Get to bed before dawn.")
+}
+
+test "choosing the role that you already have keeps your game" {
+  tab = open_tab("/")
+  play(tab, ["Stretch"])
+  tab.click("Teenager")
+  expect text_of(tab, ".level") == "7 of 12 quiet"
+}
+
+test "left to itself, the page gets the teenager to bed" {
+  tab = open_tab("/")
+  tab.click("Watch")
+  expect tab.count(css(".tucked-in")) == 0
+  wait(25s)
+  expect tab.count(css(".tucked-in")) == 1
 }

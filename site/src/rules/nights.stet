@@ -2,7 +2,7 @@
 // than one good line of play.
 import ./climb { Climb }
 import ./house { House, Quiet, Turns }
-import ./position { Position }
+import ./position { Position, Role }
 
 pub data Night {
   title: Text,
@@ -67,11 +67,17 @@ pub const nights: List<Night> = [
 ]
 
 // Who is played by a person. The page plays anyone else.
-pub table Cast | label: Str    | has_teenager: Bool | has_parent: Bool {
-  teenager     | "Teenager"    | true               | false
-  parent       | "Parent"      | false              | true
-  both         | "Two players" | true               | true
-  neither      | "Watch"       | false              | false
+pub table Cast | label: Str    | goal: Str {
+  teenager     | "Teenager"    | "Get to bed before dawn. Each noise comes off the meter, and one that’s more than is left wakes the house."
+  parent       | "Parent"      | "Keep them out of bed until they’re heard or dawn comes. Shift one thing each turn, and never the same one twice running."
+  both         | "Two players" | "One of you climbs, and the other shifts the cat, the basket and the door."
+  neither      | "Watch"       | "The page plays both roles, and makes no mistakes."
+}
+
+pub table Cast.has(self, role: Role) -> Bool {
+  :teenager or :both | :teenager => true
+  :parent or :both   | :parent   => true
+  _                  | _         => false
 }
 
 // The page never makes a mistake, so whoever plays against it is given the side that can win.

@@ -8,8 +8,8 @@ pub type Obstacle = cat | basket | door
 pub type Perch = Int where 1 <= it < top_stair
 
 pub table Move | role: Role | obstacle: Obstacle? {
-  stretch      | :teenager  | none
   step         | :teenager  | none
+  stretch      | :teenager  | none
   wait         | :teenager  | none
   cat_down     | :parent    | :cat
   cat_up       | :parent    | :cat

@@ -1,0 +1,37 @@
+header { display: flex; align-items: baseline; justify-content: space-between; gap: 8px; }
+.countdown { white-space: nowrap; }
+.news { min-height: 2lh; color: var(--dim); }
+
+.moves { display: grid; gap: 8px; }
+.for-parent { grid-template-columns: 1fr 1fr; }
+
+.move {
+  display: grid;
+  grid-template-columns: 1fr auto;
+  align-content: center;
+  gap: 0;
+  min-height: 76px;
+  padding: 6px 14px;
+  border: 1px solid var(--line);
+  border-radius: var(--radius);
+  background: var(--raised);
+  text-align: left;
+  transition: opacity 0.3s, border-color 0.15s;
+}
+
+.move[aria-disabled="true"] { opacity: 0.55; cursor: default; }
+.move[aria-disabled="false"]:hover { border-color: var(--lamp); }
+.name { font-size: 1.05rem; font-weight: 700; }
+small { grid-column: 1; color: var(--dim); }
+
+.price { grid-area: 1 / 2 / 4; align-self: center; font-size: 1.5rem; color: var(--lamp); }
+.price.free { color: var(--quiet); }
+.price.ruinous { color: var(--alarm); }
+
+@media (max-width: 860px) {
+  .for-teenager { grid-template-columns: repeat(3, 1fr); }
+  .for-teenager .move { min-height: 104px; align-content: start; }
+  .move { min-height: 56px; padding: 6px 8px; }
+  .price { grid-area: 1 / 2; font-size: 1.1rem; }
+  small { grid-column: 1 / 3; }
+}

@@ -1,0 +1,38 @@
+// The game that's on the page, and who is playing it.
+import ./rules/nights { Cast, nights }
+import ./rules/position { Move }
+import ./rules/strategy { best_choice }
+
+// This is long enough to see one move finish before the next begins.
+const thinking_time = 1s
+
+pub var night = nights[0]
+pub var cast = Cast.teenager
+pub var climb = nights[0].begin(:teenager)
+
+pub live now = @climb.now()
+pub live is_playing = @now.ending() is none
+pub live is_persons_turn = @is_playing and @cast.has(@now.position.mover)
+
+pub fn start_over() { @climb = @night.begin(@cast) }
+
+pub fn recast(new_cast: Cast) {
+  if new_cast == @cast { return }
+  @cast = new_cast
+  start_over()
+}
+
+// Makes a person's move, if it's their turn and the move is legal.
+pub fn attempt(move: Move) {
+  if @is_persons_turn { play(move) }
+}
+
+fn play(move: Move) { _ = @climb.play(move) }
+
+task play_for_the_page {
+  run while @is_playing and not @is_persons_turn
+  restart on @now
+
+  await sleep(thinking_time)
+  if best_choice(@now) is some(choice) { play(choice.move) }
+}
