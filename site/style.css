@@ -33,6 +33,7 @@
 
 .masthead { display: flex; flex-wrap: wrap; align-items: center; gap: 8px 16px; padding: 12px 0; }
 .masthead h1 { margin: 0 auto 0 0; font: italic 600 1.8rem var(--font-heading); color: var(--lamp); }
+.segmented { background: var(--raised); }
 
 /* The stage is as wide as it can be while the whole house still fits in the window. */
 .game {

@@ -94,3 +94,40 @@ test "left to itself, the page gets the teenager to bed" {
   wait(25s)
   expect tab.count(css(".tucked-in")) == 1
 }
+
+test "both roles can move by clicking in the picture, but only on their turn" {
+  tab = open_tab("/")
+  expect text_of(tab, ".target text") == "0 | −4 | +1"
+  tab.click(css(".target-stretch"))
+  expect text_of(tab, ".level") == "7 of 12 quiet" and text_of(tab, ".outburst") == "CREEEAK"
+  expect tab.count(css(".target")) == 0
+  tab.click("Parent")
+  wait(2s)
+  tab.click(css(".target-door_down"))
+  expect text_of(tab, ".doorway.open") == "study +2"
+}
+
+// The figures here came from the separate program that chose the nights.
+test "hints give the reserve for each move and each stair" {
+  tab = open_tab("/")
+  expect tab.count(css(".need, .stair-reserve")) == 0
+  tab.click("Hints")
+  expect text_of(tab, ".need") == "Safe with 7 | Safe with 9 | Safe with 7"
+  expect text_of(tab, ".stair-reserve") == "7 | 6 | 4 | 4 | 3 | 1 | 0 | 0 | 0 | 0 | 0"
+}
+
+test "taking back undoes a person's move together with the page's reply" {
+  tab = open_tab("/")
+  expect tab.is_disabled("Take back")
+  play(tab, ["Stretch"])
+  before = tab.screen()
+  play(tab, ["Wait"])
+  tab.click("Take back")
+  expect tab.screen() == before
+
+  // This time the reply is still on its way.
+  tab.click(css("#move-wait"))
+  tab.click("Take back")
+  wait(5s)
+  expect tab.screen() == before
+}

@@ -9,10 +9,18 @@ const thinking_time = 1s
 pub var night = nights[0]
 pub var cast = Cast.teenager
 pub var climb = nights[0].begin(:teenager)
+pub var shows_reserves = false
 
 pub live now = @climb.now()
 pub live is_playing = @now.ending() is none
 pub live is_persons_turn = @is_playing and @cast.has(@now.position.mover)
+
+// The index of the latest move that a person made.
+pub live latest_own_move = @climb.played.find_last_where(choice => @cast.has(choice.move.role))
+
+pub fn toggle_reserves() { @shows_reserves = not @shows_reserves }
+
+pub fn take_back() { @climb.rewind(@latest_own_move else return) }
 
 pub fn start_over() { @climb = @night.begin(@cast) }
 

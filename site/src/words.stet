@@ -124,3 +124,20 @@ fn report(choice: Choice) -> Text {
     :door_down | :door_up => "The {choice.to.door.label} door swings open."
   }
 }
+
+pub fn outburst(choice: Choice) -> Str {
+  if choice.move == :wait { return "shhh…" }
+  if choice.noise.cat > 0 {
+    return if choice.cost == 0 { "mew" } else { "MRAOW!" }
+  }
+
+  match choice.cost {
+    0 => "tiptoe"
+    1..=2 => "creak"
+    else => "CREEEAK"
+  }
+}
+
+pub fn need(reserve: Int) -> Text {
+  if reserve == hopeless { "No reserve is safe" } else { "Safe with {reserve}" }
+}

@@ -23,6 +23,8 @@ header { display: flex; align-items: baseline; justify-content: space-between; g
 .move[aria-disabled="false"]:hover { border-color: var(--lamp); }
 .name { font-size: 1.05rem; font-weight: 700; }
 small { grid-column: 1; color: var(--dim); }
+.need { color: var(--safe); font-weight: 700; }
+.need.short { color: var(--alarm); }
 
 .price { grid-area: 1 / 2 / 4; align-self: center; font-size: 1.5rem; color: var(--lamp); }
 .price.free { color: var(--quiet); }

@@ -38,6 +38,11 @@ view MoveButton(move: Move) {
     <span class="name">{words.label(move)}</span>
     if @choice is some(choice) {
       <small>{words.detail(choice)}</small>
+      if session.shows_reserves {
+        <small class="need" class.short={not session.now.can_afford(choice.reserve)}>
+          {words.need(choice.reserve)}
+        </small>
+      }
       if move.role == :teenager { <Price choice={choice}/> }
     } else if move.role == session.now.position.mover {
       <small>{words.refusal(session.now.position, move)}</small>

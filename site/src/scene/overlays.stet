@@ -1,0 +1,78 @@
+// What the game draws over the house.
+import ../rules/position { Move, Position }
+import ../rules/solver { hopeless }
+import ../rules/standing { Choice, Standing }
+import ../words
+import ./layout { x_of, y_of }
+
+// The legal moves, for someone who'd rather click on the stairs than on the buttons.
+pub view Targets(standing: Standing, on.choose: Move) {
+  for choice in standing.choices {
+    (x, y) = target_point(standing.position, choice)
+    <g
+      class="target target-{choice.move.name}"
+      class.ruinous={not standing.can_afford(choice.cost)}
+      transform="translate({x} {y})"
+      on.click={on.choose(choice.move)}
+    >
+      <title>{words.label(choice.move)}</title>
+      <circle r={if choice.move.role == :teenager { 23 } else { 16 }}/>
+      match choice.move {
+        :step | :stretch | :wait => <text y="7">{words.price(standing, choice)}</text>
+        :cat_down | :basket_down | :door_down => <path d="M3-7l-7 7 7 7"/>
+        :cat_up | :basket_up | :door_up => <path d="M-3-7l7 7-7 7"/>
+      }
+    </g>
+  }
+}
+
+fn target_point(from: Position, choice: Choice) -> (Int, Int) {
+  match choice.move {
+    :step | :stretch => above(choice.to.stair, if choice.to.stair == from.cat { 76 } else { 30 })
+    :wait => above(from.stair, if from.stair == from.cat { 192 } else { 148 })
+    :cat_down => above(from.cat, cat_height(from), aside: -17)
+    :cat_up => above(from.cat, cat_height(from), aside: 17)
+    :basket_down => above(from.basket, 72, aside: -17)
+    :basket_up => above(from.basket, 72, aside: 17)
+    :door_down => above(from.door.stair, 116, aside: -17)
+    :door_up => above(from.door.stair, 116, aside: 17)
+  }
+}
+
+fn cat_height(position: Position) -> Int {
+  if position.cat == position.stair { 186 } else { 72 }
+}
+
+fn above(stair: Int, height: Int, aside: Int = 0) -> (Int, Int) {
+  (x_of(stair) + aside, y_of(stair) - height)
+}
+
+// A word floats up from where a move lands, and is larger for a louder one.
+pub view Outburst(choice: Choice) {
+  <text
+    class="outburst"
+    class.loud={choice.cost > 0}
+    x={x_of(choice.to.stair)}
+    y={y_of(choice.to.stair) - 140}
+    font-size={26 + max(choice.cost, 0) * 3}
+  >
+    {words.outburst(choice)}
+  </text>
+}
+
+// Nobody can stand on the basket's stair, so it has no reserve.
+pub view StairReserves(standing: Standing) {
+  for stair, reserve in standing.stair_reserves key stair {
+    if stair == standing.position.basket { continue }
+    <g
+      class="stair-reserve"
+      class.short={not standing.can_afford(reserve)}
+      transform="translate({x_of(stair)} {min(y_of(stair) + 44, 673)})"
+    >
+      <rect x="-27" width="54" height="26" rx="13"/>
+      <text y="20">
+        if reserve == hopeless { "×" } else { "{reserve}" }
+      </text>
+    </g>
+  }
+}
