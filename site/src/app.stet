@@ -2,8 +2,10 @@ import icons { Icon }
 import ./panels/meter { Meter }
 import ./panels/moves { Moves }
 import ./panels/timeline { Timeline }
+import ./review/summary { Summary }
 import ./rules/nights { Cast }
-import ./scene/overlays { Outburst, StairReserves, Targets }
+import ./rules/review { moves_judged }
+import ./scene/overlays { Blame, Outburst, StairReserves, Targets }
 import ./scene/scene { Scene }
 import ./session
 
@@ -17,7 +19,7 @@ view Page() {
       <Stage/>
       <div class="sidebar" tabindex="-1">
         <Meter standing={session.now}/>
-        if session.is_playing { <Moves/> }
+        if session.now.ending() is some(ending) { <Summary ending={ending}/> } else { <Moves/> }
         <Tools/>
       </div>
     </main>
@@ -34,6 +36,14 @@ view Stage() {
         <Targets standing={session.now} on.choose={session.attempt(value)}/>
       }
       if @latest_step is some(choice) { <Outburst choice={choice} key={choice.to.turns_left}/> }
+      if not session.is_playing {
+        for index in moves_judged(session.climb, :overspent) {
+          <Blame
+            from={session.climb.standings[index].position}
+            choice={session.climb.played[index]}
+          />
+        }
+      }
     </Scene>
     <Timeline night={session.night} turns_left={session.now.position.turns_left}/>
   </div>

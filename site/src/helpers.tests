@@ -1,4 +1,4 @@
-import test_tabs { BrowserTab, css, wait }
+import test_tabs { BrowserTab, css, open_tab, wait }
 
 // Presses each button in turn, and lets the page reply.
 pub fn play(tab: BrowserTab, labels: [Str]) {
@@ -9,3 +9,26 @@ pub fn play(tab: BrowserTab, labels: [Str]) {
 }
 
 pub fn text_of(tab: BrowserTab, selector: Str) -> Text { tab.texts(css(selector)).join(" | ") }
+
+// On the first night, two players bring the teenager onto the cat at 2:45 with 8 on the meter. That
+// leaves 1, and the next step wakes the house.
+pub fn open_lost_climb() -> BrowserTab {
+  tab = open_tab("/")
+  tab.click("Two players")
+  play(tab, ["Stretch", "Cat down", "Step", "Lower door", "Wait", "Cat down"])
+  play(tab, ["Stretch", "Basket up", "Step"])
+  tab
+}
+
+// Follows the hints to the end of the game, choosing a move that matches this selector wherever one
+// does.
+pub fn follow_hints(tab: BrowserTab, wanted: Str) {
+  tab.click("Hints")
+  wait(1100ms)
+  while tab.count(css(".summary")) == 0 {
+    preferred = tab.texts(css(".move:has({wanted}) .name"))
+    play(tab, [preferred.first() else tab.texts(css(".move:has(.need) .name"))[0]])
+  }
+
+  tab.click("Hints")
+}

@@ -20,7 +20,9 @@ pub live latest_own_move = @climb.played.find_last_where(choice => @cast.has(cho
 
 pub fn toggle_reserves() { @shows_reserves = not @shows_reserves }
 
-pub fn take_back() { @climb.rewind(@latest_own_move else return) }
+pub fn take_back() { go_back_to(@latest_own_move else return) }
+
+pub fn go_back_to(move_count: Int) { @climb.rewind(move_count) }
 
 pub fn start_over() { @climb = @night.begin(@cast) }
 

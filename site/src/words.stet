@@ -107,6 +107,17 @@ pub fn refusal(position: Position, move: Move) -> Str {
   if position.stair == top_stair - 1 { "Only one stair is left" } else { "The basket is there" }
 }
 
+pub fn event(choice: Choice) -> Text {
+  match choice.move {
+    :step => "Step to stair {choice.to.stair}"
+    :stretch => "Stretch to stair {choice.to.stair}"
+    :wait => "Wait"
+    :cat_down | :cat_up => "Cat to stair {choice.to.cat}"
+    :basket_down | :basket_up => "Basket to stair {choice.to.basket}"
+    :door_down | :door_up => "Open the {choice.to.door.label}"
+  }
+}
+
 // Tells of each side's latest move, or returns none if nobody has moved.
 pub fn news(climb: Climb) -> Text? {
   if climb.played.is_empty() { return none }

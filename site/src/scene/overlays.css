@@ -26,5 +26,9 @@ text { font-weight: 700; text-anchor: middle; }
 .stair-reserve.short rect { fill: var(--alarm); }
 .stair-reserve text { font-size: 21px; fill: var(--night); }
 
+.blame { fill: none; stroke: var(--alarm); stroke-width: 4; animation: appear 1s; }
+.blame rect { fill: var(--alarm); }
+.blame text { font-size: 21px; fill: var(--night); stroke: none; }
+
 @keyframes appear { from { opacity: 0; } }
 @keyframes float { 20%, 70% { opacity: 1; } to { translate: 0 -40px; } }

@@ -76,3 +76,17 @@ pub view StairReserves(standing: Standing) {
     </g>
   }
 }
+
+// Rings the board on which the teenager overspent.
+pub view Blame(from: Position, choice: Choice) {
+  // The label hangs under the staircase, or beside it where the floor is in the way.
+  live drop = min(y_of(0) - y_of(choice.to.stair), 104)
+  live aside = if @drop < 104 { 150 } else { 30 }
+
+  <g class="blame" transform="translate({x_of(choice.to.stair)} {y_of(choice.to.stair)})">
+    <path d="M32 16L{@aside} {@drop}"/>
+    <ellipse cy="4" rx="44" ry="15"/>
+    <rect x={@aside - 106} y={@drop - 17} width="212" height="34" rx="17"/>
+    <text x={@aside} y={@drop + 7}>"Overspent at {words.clock(from.turns_left)}"</text>
+  </g>
+}

@@ -1,0 +1,52 @@
+import test_tabs { css, open_tab }
+import ../helpers { follow_hints, open_lost_climb, play, text_of }
+
+with test_tabs
+
+test "the review marks the step that overspent, and not the one that was heard" {
+  tab = open_lost_climb()
+  expect text_of(tab, ".summary h2") == "The light snaps on."
+  expect text_of(tab, ".explanation")
+    == "At 2:45 the meter held 8. “Stretch to stair 5” overspent: it needed 12. “Step to stair 4” needed only 7."
+  expect text_of(tab, ".blame") == "Overspent at 2:45"
+  expect tab.attribute(css(".blame"), "transform") == "translate(408 486)"
+}
+
+test "the climb can be won from just before the step that's blamed" {
+  tab = open_lost_climb()
+  tab.click("Try again from 2:45")
+  expect text_of(tab, ".outlook") == "Safe reserve 7 · 1 to spare"
+  follow_hints(tab, ".need:not(.short)")
+  expect text_of(tab, ".summary h2") == "In bed, and nobody knows."
+  expect text_of(tab, ".explanation").ends_with("nothing to blame.")
+    and text_of(tab, ".blame") == ""
+}
+
+test "waiting all night ends at dawn, and one of the waits is blamed" {
+  tab = open_tab("/")
+  for _ in 0..12 { play(tab, ["Wait"]) }
+  expect text_of(tab, ".summary h2") == "Dawn, and still not in bed."
+  expect text_of(tab, ".explanation")
+    .contains("held 12. “Wait” overspent: it needed more than a full")
+  expect tab.count(css(".blame")) == 1
+}
+
+test "a parent who never slips wins, and no step is blamed" {
+  tab = open_tab("/")
+  tab.click("Parent")
+  follow_hints(tab, ".need.short")
+  expect text_of(tab, ".explanation") == "The climb was never winnable, so no step is to blame."
+  expect text_of(tab, ".blame") == ""
+}
+
+test "a parent who slips is shown where, and the page gets to bed" {
+  tab = open_tab("/")
+  tab.click("Parent")
+  follow_hints(tab, ".need:not(.short)")
+  expect text_of(tab, ".summary h2") == "In bed, and nobody knows."
+  expect text_of(tab, ".explanation").contains("reopened the climb")
+    and text_of(tab, ".blame") == ""
+  tab.click(css(".summary .primary"))
+  expect text_of(tab, ".prompt") == "Your move, parent"
+    and text_of(tab, ".outlook").ends_with("short")
+}
