@@ -1,12 +1,10 @@
 import icons { Icon }
 import ./panels/meter { Meter }
 import ./panels/moves { Moves }
-import ./panels/timeline { Timeline }
+import ./panels/stage { Stage }
+import ./review/replay { Replay }
 import ./review/summary { Summary }
 import ./rules/nights { Cast }
-import ./rules/review { moves_judged }
-import ./scene/overlays { Blame, Outburst, StairReserves, Targets }
-import ./scene/scene { Scene }
 import ./session
 
 view Page() {
@@ -18,34 +16,16 @@ view Page() {
     <main class="game">
       <Stage/>
       <div class="sidebar" tabindex="-1">
-        <Meter standing={session.now}/>
-        if session.now.ending() is some(ending) { <Summary ending={ending}/> } else { <Moves/> }
+        <Meter standing={session.shown}/>
+        if session.now.ending() is some(ending) {
+          <Summary ending={ending}/>
+          <Replay/>
+        } else {
+          <Moves/>
+        }
         <Tools/>
       </div>
     </main>
-  </div>
-}
-
-view Stage() {
-  live latest_step = session.climb.played.last_where(choice => choice.move.role == :teenager)
-
-  <div class="stage">
-    <Scene house={session.night.house} standing={session.now}>
-      if session.shows_reserves and session.is_playing { <StairReserves standing={session.now}/> }
-      if session.is_persons_turn {
-        <Targets standing={session.now} on.choose={session.attempt(value)}/>
-      }
-      if @latest_step is some(choice) { <Outburst choice={choice} key={choice.to.turns_left}/> }
-      if not session.is_playing {
-        for index in moves_judged(session.climb, :overspent) {
-          <Blame
-            from={session.climb.standings[index].position}
-            choice={session.climb.played[index]}
-          />
-        }
-      }
-    </Scene>
-    <Timeline night={session.night} turns_left={session.now.position.turns_left}/>
   </div>
 }
 
@@ -79,7 +59,7 @@ view Tools() {
       <Icon name={icons.rotate_ccw}/>"Start over"
     </button>
   </div>
-  if session.shows_reserves and session.is_playing {
+  if session.shows_reserves and session.shown.ending() is none {
     <small class="muted">
       "Under each stair is the safe reserve for a teenager who stood there right now. It’s green if the meter holds that much."
     </small>

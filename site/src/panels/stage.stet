@@ -1,0 +1,32 @@
+// The picture of the moment that's being played or replayed, with the timeline under it.
+import ../rules/review { moves_judged }
+import ../scene/overlays { Blame, Outburst, StairReserves, Targets }
+import ../scene/scene { Scene }
+import ../session
+import ./timeline { Timeline }
+
+pub view Stage() {
+  live latest_step =
+    session.climb.played[..session.shown_index].last_where(choice => choice.move.role == :teenager)
+
+  <div class="stage">
+    <Scene house={session.night.house} standing={session.shown}>
+      if session.shows_reserves and session.shown.ending() is none {
+        <StairReserves standing={session.shown}/>
+      }
+      if session.is_persons_turn {
+        <Targets standing={session.now} on.choose={session.attempt(value)}/>
+      }
+      if @latest_step is some(choice) { <Outburst choice={choice} key={choice.to.turns_left}/> }
+      if not session.is_playing {
+        for index in moves_judged(session.climb, :overspent) {
+          <Blame
+            from={session.climb.standings[index].position}
+            choice={session.climb.played[index]}
+          />
+        }
+      }
+    </Scene>
+    <Timeline night={session.night} turns_left={session.shown.position.turns_left}/>
+  </div>
+}

@@ -1,0 +1,1 @@
+.caption { min-height: 2lh; }

@@ -1,0 +1,51 @@
+// Steps through a finished climb. The picture and the meter follow the moment that's chosen here.
+import icons { Icon }
+import ../rules/climb { Climb }
+import ../rules/review { Verdict, verdict }
+import ../session
+import ../words
+import ./chart { Chart }
+
+pub view Replay() {
+  live index = session.shown_index
+  live is_last = @index == session.climb.played.size
+
+  <section class="panel" aria-label="Replay">
+    <Chart climb={session.climb} selected={@index} on.select={session.show(value)}/>
+    <p class="caption" role="status">{caption(session.climb, @index)}</p>
+    <div class="tools">
+      <button
+        class="icon"
+        aria-label="Earlier"
+        aria-disabled={@index == 0}
+        on.click={session.show(@index - 1)}
+      >
+        <Icon name={icons.chevron_left}/>
+      </button>
+      <button aria-disabled={@is_last} on.click={session.go_back_to(@index)}>
+        "Play on from here"
+      </button>
+      <button
+        class="icon"
+        aria-label="Later"
+        aria-disabled={@is_last}
+        on.click={session.show(@index + 1)}
+      >
+        <Icon name={icons.chevron_right}/>
+      </button>
+    </div>
+  </section>
+}
+
+fn caption(climb: Climb, index: Int) -> Text {
+  choice = climb.played.get(index) else return "Pick a bar to see any moment of the night again."
+  time = words.clock(climb.standings[index].position.turns_left)
+  "{time}, before “{words.event(choice)}”. {words.need(choice.reserve)}. {remark(verdict(climb, index))}"
+}
+
+table remark(judged: Verdict) -> Str {
+  :still_safe => "The climb stayed winnable."
+  :overspent  => "This move overspent."
+  :reopened   => "This reopened the climb."
+  :still_lost => "The climb was already lost."
+}

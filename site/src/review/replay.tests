@@ -1,0 +1,49 @@
+import test_tabs { BrowserTab, css }
+import ../helpers { open_lost_climb, play, text_of }
+
+with test_tabs
+
+fn moment(index: Int) -> Text { ".moment:nth-of-type({index + 1})" }
+
+// Reads a shape's height above the chart's baseline, in points of quiet.
+fn points_at(tab: BrowserTab, index: Int, shape: Str) -> Int {
+  y = tab.attribute(css("{moment(index)} {shape}"), "y")?.to_int() else panic("no such shape")
+  (112 - y) / 8
+}
+
+// The reserves here came from the separate program that chose the nights.
+test "the chart draws the meter and the reserve at every moment" {
+  tab = open_lost_climb()
+  expect List.filled_by(10, index => points_at(tab, index, ".bar"))
+    == [11, 7, 7, 7, 7, 8, 8, 1, 1, 0]
+  expect List.filled_by(9, index => points_at(tab, index, ".reserve"))
+    == [7, 5, 4, 6, 5, 8, 7, 5, 5]
+  expect tab.count(css(".moment.short")) == 3
+  expect tab.attribute(css(".overspent"), "d") == "M215 13l-6-10h12z"
+}
+
+test "choosing a moment shows the house as it was" {
+  tab = open_lost_climb()
+  tab.click(css(moment(6)))
+  expect text_of(tab, ".caption")
+    == "2:45, before “Stretch to stair 5”. Safe with 12. This move overspent."
+  expect text_of(tab, ".level") == "8 of 12 quiet"
+  expect text_of(tab, "[aria-current=time] .time") == "2:45"
+  expect (tab.attribute(css(".scene"), "aria-label") else "").starts_with(
+    "The teenager has reached stair 3. The cat is on stair 5,"
+  )
+  tab.click("Later")
+  expect text_of(tab, ".caption").ends_with("The climb was already lost.")
+  tab.click(css(moment(0)))
+  expect tab.is_disabled("Earlier") and text_of(tab, ".doorway.open") == "bathroom +2"
+}
+
+test "playing on, or starting over, leaves the replay behind" {
+  tab = open_lost_climb()
+  expect tab.is_disabled("Play on from here")
+  tab.click(css(moment(4)))
+  (button, level) = each(("Play on from here", "8"), ("Start over", "12"))
+  tab.click(button)
+  play(tab, ["Wait"])
+  expect text_of(tab, ".level strong") == level and tab.count(css(".chart")) == 0
+}
