@@ -24,6 +24,7 @@
   --card: var(--panel);
   --popover: var(--panel);
   --muted: var(--raised);
+  --secondary: var(--raised);
   --accent: var(--raised);
   --border: var(--line);
   --muted-foreground: var(--dim);
@@ -33,7 +34,6 @@
 
 .masthead { display: flex; flex-wrap: wrap; align-items: center; gap: 8px 16px; padding: 12px 0; }
 .masthead h1 { margin: 0 auto 0 0; font: italic 600 1.8rem var(--font-heading); color: var(--lamp); }
-.segmented { background: var(--raised); }
 
 /* The stage is as wide as it can be while the whole house still fits in the window. */
 .game {
@@ -60,6 +60,7 @@
 .panel :is(h2, p) { margin: 0; }
 .panel h2 { font-size: 1.3rem; }
 .tools { display: flex; flex-wrap: wrap; align-items: center; justify-content: space-between; gap: 4px; }
+.tools [aria-pressed="true"] { color: var(--lamp); }
 
 @media (max-width: 860px) {
   :root { --figure-size: 31px; --caption-size: 25px; }

@@ -112,7 +112,7 @@ test "hints give the reserve for each move and each stair" {
   tab = open_tab("/")
   expect tab.count(css(".need, .stair-reserve")) == 0
   tab.click("Hints")
-  expect text_of(tab, ".need") == "Safe with 7 | Safe with 9 | Safe with 7"
+  expect text_of(tab, ".need") == "Needs 7 quiet | Needs 9 quiet | Needs 7 quiet"
   expect text_of(tab, ".stair-reserve") == "7 | 6 | 4 | 4 | 3 | 1 | 0 | 0 | 0 | 0 | 0"
 }
 

@@ -150,5 +150,5 @@ pub fn outburst(choice: Choice) -> Str {
 }
 
 pub fn need(reserve: Int) -> Text {
-  if reserve == hopeless { "No reserve is safe" } else { "Safe with {reserve}" }
+  if reserve == hopeless { "No reserve is safe" } else { "Needs {reserve} quiet" }
 }

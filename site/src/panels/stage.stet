@@ -27,6 +27,6 @@ pub view Stage() {
         }
       }
     </Scene>
-    <Timeline night={session.night} turns_left={session.shown.position.turns_left}/>
+    <Timeline night={session.night} turns_left={session.shown.turn_on_clock()}/>
   </div>
 }

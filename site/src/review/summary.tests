@@ -8,6 +8,7 @@ test "the review marks the step that overspent, and not the one that was heard" 
   expect text_of(tab, ".summary h2") == "The light snaps on."
   expect text_of(tab, ".explanation")
     == "At 2:45 the meter held 8. “Stretch to stair 5” overspent: it needed 12. “Step to stair 4” needed only 7."
+  expect text_of(tab, "[aria-current=time] .time") == "3:00" and tab.count(css(".humming")) == 0
   expect text_of(tab, ".blame") == "Overspent at 2:45"
   expect tab.attribute(css(".blame"), "transform") == "translate(408 486)"
 }

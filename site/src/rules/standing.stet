@@ -1,5 +1,5 @@
 // One moment of a climb, with every reserve that the page can show for it.
-import ./house { House, Quiet, top_stair }
+import ./house { House, Quiet, Turns, top_stair }
 import ./noise { Noise, cost_of, noise_of }
 import ./position { Move, Position }
 import ./solver { Reserve, Solver, is_reserve, is_reserve_for }
@@ -24,6 +24,12 @@ pub fn Standing.ending(self) -> Ending? {
   if @quiet is none { return :heard }
   if @position.is_in_bed() { return :in_bed }
   if @position.turns_left == 0 { :dawn } else { none }
+}
+
+// The clock stops on the turn that woke the house, so that the next turn's hum doesn't seem to have
+// covered the noise.
+pub fn Standing.turn_on_clock(self) -> Turns {
+  if @quiet is none { @position.turns_left + 1 } else { @position.turns_left }
 }
 
 pub fn Standing.can_afford(self, points: Int) -> Bool { @quiet is some(quiet) and quiet >= points }

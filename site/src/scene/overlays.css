@@ -26,7 +26,7 @@ text { font-weight: 700; text-anchor: middle; }
 .stair-reserve.short rect { fill: var(--alarm); }
 .stair-reserve text { font-size: 21px; fill: var(--night); }
 
-.blame { fill: none; stroke: var(--alarm); stroke-width: 4; animation: appear 1s; }
+.blame { fill: none; stroke: var(--alarm); stroke-width: 4; stroke-linejoin: round; animation: appear 1s; }
 .blame rect { fill: var(--alarm); }
 .blame text { font-size: 21px; fill: var(--night); stroke: none; }
 

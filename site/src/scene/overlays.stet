@@ -77,16 +77,14 @@ pub view StairReserves(standing: Standing) {
   }
 }
 
-// Rings the board on which the teenager overspent.
+// Frames the board on which the teenager overspent.
 pub view Blame(from: Position, choice: Choice) {
-  // The label hangs under the staircase, or beside it where the floor is in the way.
-  live drop = min(y_of(0) - y_of(choice.to.stair), 104)
-  live aside = if @drop < 104 { 150 } else { 30 }
+  // The label hangs under the staircase, and no lower than the floor.
+  live drop = min(y_of(0) - y_of(choice.to.stair) + 4, 70)
 
   <g class="blame" transform="translate({x_of(choice.to.stair)} {y_of(choice.to.stair)})">
-    <path d="M32 16L{@aside} {@drop}"/>
-    <ellipse cy="4" rx="44" ry="15"/>
-    <rect x={@aside - 106} y={@drop - 17} width="212" height="34" rx="17"/>
-    <text x={@aside} y={@drop + 7}>"Overspent at {words.clock(from.turns_left)}"</text>
+    <path d="M-39-5h78v47h-78zM39 12L70 {@drop}"/>
+    <rect x="56" y={@drop - 17} width="212" height="34" rx="17"/>
+    <text x="162" y={@drop + 7}>"Overspent at {words.clock(from.turns_left)}"</text>
   </g>
 }

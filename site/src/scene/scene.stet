@@ -18,10 +18,10 @@ pub view Scene(house: House, standing: Standing, children: view()) {
     role="img"
     aria-label={words.describe(house, @position)}
   >
-    <Backdrop turns_left={@position.turns_left}/>
+    <Backdrop turns_left={standing.turn_on_clock()}/>
     <ParentsRoom quiet={if standing.ending() == :dawn { none } else { standing.quiet }}/>
     <OwnRoom is_in_bed={@is_in_bed}/>
-    <Kitchen is_humming={house.is_humming(@position.turns_left)}/>
+    <Kitchen is_humming={house.is_humming(standing.turn_on_clock())}/>
     for door in Door.all { <Doorway door={door} is_open={door == @position.door}/> }
     <Staircase house={house}/>
     <Basket stair={@position.basket}/>
