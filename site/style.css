@@ -46,6 +46,12 @@
 .stage { overflow: hidden; border: 1px solid var(--line); border-radius: 14px; background: var(--panel); }
 .scene { display: block; width: 100%; height: auto; user-select: none; }
 
+.creak-0 { color: #9a93b5; }
+.creak-1 { color: #e2cfa4; }
+.creak-2 { color: #f5bb5c; }
+.creak-3 { color: #fa9250; }
+.creak-4 { color: #ff6b6b; }
+
 .sidebar { display: grid; gap: 12px; outline: none; }
 
 .panel {
@@ -61,6 +67,12 @@
 .panel h2 { font-size: 1.3rem; }
 .tools { display: flex; flex-wrap: wrap; align-items: center; justify-content: space-between; gap: 4px; }
 .tools [aria-pressed="true"] { color: var(--lamp); }
+
+.tonight { gap: 4px; }
+.tonight h2 { font: 600 1.2rem var(--font-heading); color: var(--lamp); }
+.tonight .story { font-style: italic; color: var(--dim); }
+
+dialog.roomy { width: min(740px, 100vw - 20px); max-width: none; }
 
 @media (max-width: 860px) {
   :root { --figure-size: 31px; --caption-size: 25px; }

@@ -1,6 +1,7 @@
 import icons { Icon }
 import ./panels/meter { Meter }
 import ./panels/moves { Moves }
+import ./panels/night_picker { NightPicker }
 import ./panels/stage { Stage }
 import ./review/replay { Replay }
 import ./review/summary { Summary }
@@ -8,14 +9,20 @@ import ./rules/nights { Cast }
 import ./session
 
 view Page() {
+  var is_choosing_night = false
+
   <div class="page dark">
     <header class="masthead">
       <h1>"Home After Midnight"</h1>
       <CastPicker/>
+      <button class="ghost" on.click={@is_choosing_night = true}>
+        <Icon name={icons.moon_star}/>"Nights"
+      </button>
     </header>
     <main class="game">
       <Stage/>
       <div class="sidebar" tabindex="-1">
+        if session.is_playing { <Tonight/> }
         <Meter standing={session.shown}/>
         if session.now.ending() is some(ending) {
           <Summary ending={ending}/>
@@ -26,7 +33,16 @@ view Page() {
         <Tools/>
       </div>
     </main>
+    if @is_choosing_night { <NightPicker on.close={@is_choosing_night = false}/> }
   </div>
+}
+
+view Tonight() {
+  <section class="panel tonight">
+    <h2>"Night {session.night_number} · {session.night.title}"</h2>
+    <p class="story">{session.night.story}</p>
+    <p>{session.cast.goal}</p>
+  </section>
 }
 
 view CastPicker() {

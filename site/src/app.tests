@@ -77,7 +77,7 @@ test "the page replies once, and not at all to a move from before starting over"
   wait(500ms)
   tab.click("Start over")
   wait(5s)
-  expect text_of(tab, ".news").starts_with("Get to bed before dawn.")
+  expect text_of(tab, ".news") == "The front door clicks shut."
 }
 
 test "choosing the role that you already have keeps your game" {

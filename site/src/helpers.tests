@@ -21,14 +21,19 @@ pub fn open_lost_climb() -> BrowserTab {
 }
 
 // Follows the hints to the end of the game, choosing a move that matches this selector wherever one
-// does.
-pub fn follow_hints(tab: BrowserTab, wanted: Str) {
+// does. Returns the moves that it made.
+pub fn follow_hints(tab: BrowserTab, wanted: Str) -> ignorable List<Text> {
+  var moves = List<Text>()
   tab.click("Hints")
   wait(1100ms)
   while tab.count(css(".summary")) == 0 {
     preferred = tab.texts(css(".move:has({wanted}) .name"))
-    play(tab, [preferred.first() else tab.texts(css(".move:has(.need) .name"))[0]])
+    legal = tab.texts(css(".move:has(.need) .name"))
+    move = preferred.first() else legal[0]
+    play(tab, [move])
+    moves.push(move)
   }
 
   tab.click("Hints")
+  moves
 }

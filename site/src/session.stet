@@ -1,15 +1,22 @@
 // The game that's on the page, and who is playing it.
-import ./rules/nights { Cast, nights }
+import router
+import ./progress
+import ./rules/invent { NightNumber, night_numbered }
+import ./rules/nights { Cast }
 import ./rules/position { Move }
 import ./rules/strategy { best_choice }
 
 // This is long enough to see one move finish before the next begins.
 const thinking_time = 1s
 
-pub var night = nights[0]
+pub var night_number: NightNumber = night_in_address() else 1
+pub var night = night_numbered(@night_number)
 pub var cast = Cast.teenager
-pub var climb = nights[0].begin(:teenager)
+pub var climb = @night.begin(@cast)
 pub var shows_reserves = false
+
+// Whether this attempt has had hints, or a move taken back.
+var has_had_help = false
 
 // The moment that the replay is showing, if it has been moved from the end.
 var replayed: Int? = none
@@ -23,12 +30,25 @@ pub live shown = @climb.standings[@shown_index]
 // The index of the latest move that a person made.
 pub live latest_own_move = @climb.played.find_last_where(choice => @cast.has(choice.move.role))
 
-pub fn toggle_reserves() { @shows_reserves = not @shows_reserves }
+fn night_in_address() -> NightNumber? { NightNumber.of(try router.query("night")?.to_int()) }
+
+pub fn open_night(number: NightNumber) {
+  @night_number = number
+  @night = night_numbered(number)
+  start_over()
+  router.replace("?night={number}")
+}
+
+pub fn toggle_reserves() {
+  @shows_reserves = not @shows_reserves
+  @has_had_help = true
+}
 
 pub fn take_back() { go_back_to(@latest_own_move else return) }
 
 pub fn go_back_to(move_count: Int) {
   @replayed = none
+  @has_had_help = true
   @climb.rewind(move_count)
 }
 
@@ -38,6 +58,7 @@ pub fn show(index: Int) {
 
 pub fn start_over() {
   @replayed = none
+  @has_had_help = @shows_reserves
   @climb = @night.begin(@cast)
 }
 
@@ -52,7 +73,17 @@ pub fn attempt(move: Move) {
   if @is_persons_turn { play(move) }
 }
 
-fn play(move: Move) { _ = @climb.play(move) }
+fn play(move: Move) {
+  if not @climb.play(move) { return }
+  ending = @now.ending() else return
+  winner = if ending == :in_bed { Cast.teenager } else { Cast.parent }
+  if @cast != winner { return }
+  progress.record(progress.Win {
+    night: @night_number,
+    as_parent: @cast == :parent,
+    is_unaided: not @has_had_help,
+  })
+}
 
 task play_for_the_page {
   run while @is_playing and not @is_persons_turn

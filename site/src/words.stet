@@ -118,9 +118,9 @@ pub fn event(choice: Choice) -> Text {
   }
 }
 
-// Tells of each side's latest move, or returns none if nobody has moved.
-pub fn news(climb: Climb) -> Text? {
-  if climb.played.is_empty() { return none }
+// Tells of each side's latest move.
+pub fn news(climb: Climb) -> Text {
+  if climb.played.is_empty() { return "The front door clicks shut." }
   climb.played[max(climb.played.size - 2, 0)..].map(report).join(" ")
 }
 

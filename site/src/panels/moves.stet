@@ -22,7 +22,7 @@ pub view Moves() {
     <div class="moves for-{@role.name}">
       for move in Move.all.filter(move => move.role == @role) { <MoveButton move={move}/> }
     </div>
-    <p class="news" role="status">{words.news(session.climb) else session.cast.goal}</p>
+    <p class="news" role="status">{words.news(session.climb)}</p>
   </section>
 }
 

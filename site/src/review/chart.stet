@@ -28,6 +28,7 @@ pub view Chart(climb: Climb, selected: Int, on.select: Int) {
       top = y_of(standing.quiet else 0)
       <g
         class="moment"
+        role="presentation"
         class.selected={index == selected}
         class.short={not standing.is_safe()}
         transform="translate({left + F64(index) * @column} 0)"

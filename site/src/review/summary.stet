@@ -1,5 +1,6 @@
 // How the night ended, and the move that decided it.
 import ../rules/climb { Climb }
+import ../rules/invent { NightNumber }
 import ../rules/review { moves_judged }
 import ../rules/solver { hopeless }
 import ../rules/standing { Choice, Ending, Standing }
@@ -16,12 +17,20 @@ pub view Summary(ending: Ending) {
       <p class="explanation">{explain(session.climb, @decisive)}</p>
     </div>
     if @decisive is some(index) {
-      <button class="primary" on.click={session.go_back_to(index)}>
+      <button class="primary" on.click={if is_deliberate(event) { session.go_back_to(index) }}>
         "Try again from {words.clock(session.climb.standings[index].position.turns_left)}"
+      </button>
+    } else if NightNumber.of(session.night_number + 1) is some(next) {
+      <button class="primary" on.click={if is_deliberate(event) { session.open_night(next) }}>
+        "Next night"
       </button>
     }
   </section>
 }
+
+// The summary appears where the move buttons were, so a double click on the last move may land on
+// it.
+fn is_deliberate(click: PointerEvent) -> Bool { click.click_count <= 1 }
 
 table headline(ending: Ending) -> Str {
   :in_bed => "In bed, and nobody knows."

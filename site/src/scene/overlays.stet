@@ -11,6 +11,7 @@ pub view Targets(standing: Standing, on.choose: Move) {
     (x, y) = target_point(standing.position, choice)
     <g
       class="target target-{choice.move.name}"
+      role="presentation"
       class.ruinous={not standing.can_afford(choice.cost)}
       transform="translate({x} {y})"
       on.click={on.choose(choice.move)}

@@ -4,11 +4,6 @@
 .board { fill: currentColor; }
 .board text { font-size: var(--figure-size); font-weight: 700; text-anchor: middle; }
 .board path { fill: none; stroke: currentColor; stroke-width: 2; stroke-linecap: round; }
-.creak-0 { color: #9a93b5; }
-.creak-1 { color: #e2cfa4; }
-.creak-2 { color: #f5bb5c; }
-.creak-3 { color: #fa9250; }
-.creak-4 { color: #ff6b6b; }
 
 .light { fill: var(--lamp); opacity: 0; transition: opacity 0.5s; }
 .opening { fill: #f0cf8c; stroke: #565a8c; stroke-width: 4; }

@@ -1,0 +1,74 @@
+import test_tabs { BrowserTab, css, open_tab, wait }
+import ../helpers { follow_hints, play, text_of }
+
+with test_tabs
+
+// The first night's stars, for the teenager and then the parent.
+fn first_stars(tab: BrowserTab) -> Text {
+  tab.click("Nights")
+  shown = text_of(tab, ".night:first-child .stars")
+  tab.click("Close")
+  shown
+}
+
+test "choosing a night starts it, and the address leads back to it" {
+  tab = open_tab("/")
+  tab.click("Nights")
+  tab.click(css(".night strong", text: "3. The last bus"))
+  expect tab.count(css("dialog")) == 0 and tab.address() == "/?night=3"
+  tab.reload()
+  expect tab.texts(css(".board")).join(" ") == "4 2 0 2 0 2 1 3 3 1 0 1"
+  expect text_of(tab, ".outlook") == "Safe reserve 7 · 2 to spare"
+}
+
+test "choosing the night that's under way keeps the game" {
+  tab = open_tab("/")
+  play(tab, ["Stretch"])
+  tab.click("Nights")
+  tab.click(css(".night:first-child"))
+  expect text_of(tab, ".level") == "7 of 12 quiet"
+}
+
+test "a friend who follows the link gets the same invented night" {
+  tab = open_tab("/")
+  tab.click("Nights")
+  tab.click("Some other night")
+  expect text_of(tab, ".outlook").ends_with("· 2 to spare")
+  expect open_tab(tab.address(), browser: "friend").screen() == tab.screen()
+}
+
+test "an address that names no night opens the first" {
+  tab = open_tab("/?night={each("0", "-3", "10000", "soon", "")}")
+  expect text_of(tab, ".tonight h2") == "Night 1 · The movie ran late"
+}
+
+test "a win with hints earns one star, and the same moves without them earn two" {
+  tab = open_tab("/")
+  moves = follow_hints(tab, ".need:not(.short)")
+  expect first_stars(tab) == "★☆ | ☆☆"
+
+  tab.click("Start over")
+  play(tab, ["Wait"])
+  tab.click("Take back")
+  play(tab, moves.map(move => move[..]))
+  expect first_stars(tab) == "★☆ | ☆☆"
+
+  tab.click("Start over")
+  play(tab, moves.map(move => move[..]))
+  tab.click("Next night")
+  tab.reload()
+  expect text_of(tab, ".tonight h2") == "Night 2 · Band practice"
+  expect first_stars(tab) == "★★ | ☆☆"
+}
+
+test "watching and losing earn nothing, and the parent has stars of their own" {
+  tab = open_tab("/")
+  tab.click("Watch")
+  wait(30s)
+  tab.click("Parent")
+  follow_hints(tab, ".need:not(.short)")
+  expect first_stars(tab) == "☆☆ | ☆☆"
+  tab.click("Start over")
+  follow_hints(tab, ".need.short")
+  expect first_stars(tab) == "☆☆ | ★☆"
+}
