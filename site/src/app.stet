@@ -1,4 +1,6 @@
 import icons { Icon }
+import ./commands
+import ./panels/help { Help }
 import ./panels/meter { Meter }
 import ./panels/moves { Moves }
 import ./panels/night_picker { NightPicker }
@@ -9,16 +11,8 @@ import ./rules/nights { Cast }
 import ./session
 
 view Page() {
-  var is_choosing_night = false
-
-  <div class="page dark">
-    <header class="masthead">
-      <h1>"Home After Midnight"</h1>
-      <CastPicker/>
-      <button class="ghost" on.click={@is_choosing_night = true}>
-        <Icon name={icons.moon_star}/>"Nights"
-      </button>
-    </header>
+  <div class="page dark" on.keydown={commands.press(event)}>
+    <Masthead/>
     <main class="game">
       <Stage/>
       <div class="sidebar" tabindex="-1">
@@ -33,8 +27,24 @@ view Page() {
         <Tools/>
       </div>
     </main>
-    if @is_choosing_night { <NightPicker on.close={@is_choosing_night = false}/> }
+    if commands.popup == :nights { <NightPicker on.close={commands.close()}/> }
+    if commands.popup == :help { <Help on.close={commands.close()}/> }
   </div>
+}
+
+view Masthead() {
+  <header class="masthead">
+    <h1>"Home After Midnight"</h1>
+    <CastPicker/>
+    <div class="tools">
+      <button class="ghost" aria-label="Nights" on.click={commands.open(:nights)}>
+        <Icon name={icons.moon_star}/><span class="wide-only">"Nights"</span>
+      </button>
+      <button class="ghost" aria-label="Rules" on.click={commands.open(:help)}>
+        <Icon name={icons.book_open}/><span class="wide-only">"Rules"</span>
+      </button>
+    </div>
+  </header>
 }
 
 view Tonight() {

@@ -3,7 +3,7 @@ import router
 import ./progress
 import ./rules/invent { NightNumber, night_numbered }
 import ./rules/nights { Cast }
-import ./rules/position { Move }
+import ./rules/position { Move, Role }
 import ./rules/strategy { best_choice }
 
 // This is long enough to see one move finish before the next begins.
@@ -26,6 +26,15 @@ pub live is_playing = @now.ending() is none
 pub live is_persons_turn = @is_playing and @cast.has(@now.position.mover)
 pub live shown_index = @replayed else @climb.played.size
 pub live shown = @climb.standings[@shown_index]
+
+// Someone who plays against the page keeps their own buttons while it moves, and so their focus.
+pub live offered_role: Role = match @cast {
+  :teenager => :teenager
+  :parent => :parent
+  :both | :neither => @now.position.mover
+}
+
+pub live offered_moves = Move.all.filter(move => move.role == @offered_role)
 
 // The index of the latest move that a person made.
 pub live latest_own_move = @climb.played.find_last_where(choice => @cast.has(choice.move.role))

@@ -1,6 +1,6 @@
 header { display: flex; align-items: baseline; justify-content: space-between; gap: 8px; }
 .countdown { white-space: nowrap; }
-.news { min-height: 2lh; color: var(--dim); }
+.bulletin { min-height: 3lh; color: var(--dim); }
 
 .moves { display: grid; gap: 8px; }
 .for-parent { grid-template-columns: 1fr 1fr; }
@@ -21,6 +21,7 @@ header { display: flex; align-items: baseline; justify-content: space-between; g
 
 .move[aria-disabled="true"] { opacity: 0.55; cursor: default; }
 .move[aria-disabled="false"]:hover { border-color: var(--lamp); }
+kbd { margin-right: 7px; color: var(--dim); }
 .name { font-size: 1.05rem; font-weight: 700; }
 small { grid-column: 1; color: var(--dim); }
 .need { color: var(--safe); font-weight: 700; }

@@ -1,15 +1,8 @@
 // The buttons for a turn.
-import ../rules/position { Move, Role }
+import ../rules/position { Move }
 import ../rules/standing { Choice }
 import ../session
 import ../words
-
-// Someone who plays against the page keeps their own buttons while it moves, and so their focus.
-pub live role: Role = match session.cast {
-  :teenager => :teenager
-  :parent => :parent
-  :both | :neither => session.now.position.mover
-}
 
 pub view Moves() {
   live position = session.now.position
@@ -19,14 +12,21 @@ pub view Moves() {
       <h2 class="prompt">{words.prompt(@position.mover, session.is_persons_turn)}</h2>
       <p class="muted countdown">"{@position.turns_left.with_noun("turn", "turns")} to dawn"</p>
     </header>
-    <div class="moves for-{@role.name}">
-      for move in Move.all.filter(move => move.role == @role) { <MoveButton move={move}/> }
+    <div class="moves for-{session.offered_role.name}">
+      for index, move in session.offered_moves key index {
+        <MoveButton move={move} shortcut={index + 1}/>
+      }
     </div>
-    <p class="news" role="status">{words.news(session.climb)}</p>
+    <p class="bulletin" role="status">
+      <span class="news">"{words.news(session.climb)} "</span>
+      if @position.mover == :teenager and @position.last_shifted is some(obstacle) {
+        <span class="pinned">"The next shift can’t be the {obstacle.name}."</span>
+      }
+    </p>
   </section>
 }
 
-view MoveButton(move: Move) {
+view MoveButton(move: Move, shortcut: Int) {
   live choice = session.now.choice(move)
 
   <button
@@ -35,7 +35,9 @@ view MoveButton(move: Move) {
     aria-disabled={@choice is none or not session.is_persons_turn}
     on.click={session.attempt(move)}
   >
-    <span class="name">{words.label(move)}</span>
+    <span>
+      <kbd class="wide-only">"{shortcut}"</kbd><span class="name">{words.label(move)}</span>
+    </span>
     if @choice is some(choice) {
       <small>{words.detail(choice)}</small>
       if session.shows_reserves {

@@ -1,0 +1,48 @@
+// The keyboard shortcuts, and the dialogs that they can open.
+import widgets/shortcuts { Command }
+import ./rules/position { Move }
+import ./session
+import ./words
+
+pub type Popup = nights | help
+pub type Action = make(Move) | earlier | later | hints | take_back | start_over | open(Popup)
+
+pub var popup: Popup? = none
+var listener = shortcuts.Listener()
+
+pub live available: List<Command<Action>> =
+  (if session.is_playing { @for_moves } else { for_replay }) + for_any_time
+
+// The moves are numbered in the order of their buttons.
+live for_moves = List.filled_by(session.offered_moves.size, index => {
+  move = session.offered_moves[index]
+  Command { id: Action.make(move), label: words.label(move), keys: "{index + 1}" }
+})
+
+const for_replay: List<Command<Action>> = [
+  Command { id: Action.earlier, label: "Earlier moment", keys: "left" },
+  Command { id: Action.later, label: "Later moment", keys: "right" },
+]
+
+const for_any_time: List<Command<Action>> = [
+  Command { id: Action.hints, label: "Show or hide hints", keys: "h" },
+  Command { id: Action.take_back, label: "Take a move back", keys: "u" },
+  Command { id: Action.start_over, label: "Start the night over", keys: "shift+r" },
+  Command { id: Action.open(:nights), label: "Choose a night", keys: "n" },
+  Command { id: Action.open(:help), label: "Show the rules", keys: "?" },
+]
+
+pub fn press(key: KeyEvent) {
+  match @listener.press(key, @available) else return {
+    :make(move) => if not key.repeat { session.attempt(move) }
+    :earlier => session.show(session.shown_index - 1)
+    :later => session.show(session.shown_index + 1)
+    :hints => session.toggle_reserves()
+    :take_back => session.take_back()
+    :start_over => session.start_over()
+    :open(wanted) => open(wanted)
+  }
+}
+
+pub fn open(wanted: Popup) { @popup = wanted }
+pub fn close() { @popup = none }

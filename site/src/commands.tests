@@ -1,0 +1,39 @@
+import test_tabs { css, open_tab, wait }
+import ./helpers { open_lost_climb, text_of }
+
+with test_tabs
+
+test "the number keys make the moves of whoever's turn it is" {
+  tab = open_tab("/")
+  tab.click("Two players")
+  tab.press("2")
+  tab.press("3")
+  expect text_of(tab, ".news") == "A stretch to stair 2 costs 4. The basket turns up on stair 5."
+  expect text_of(tab, ".pinned") == "The next shift can’t be the basket."
+  tab.press("u")
+  expect text_of(tab, ".news") == "A stretch to stair 2 costs 4." and text_of(tab, ".pinned") == ""
+}
+
+test "keys can't move for the page, or from behind a dialog" {
+  tab = open_tab("/")
+  for _ in 0..3 { tab.press("1") }
+  wait(2s)
+  tab.press("?")
+  expect tab.is_visible("House rules")
+  tab.press("1")
+  tab.press("escape")
+  expect tab.count(css("dialog")) == 0 and text_of(tab, ".countdown") == "11 turns to dawn"
+  tab.click("Watch")
+  tab.press("2")
+  expect text_of(tab, ".countdown") == "12 turns to dawn"
+}
+
+test "the arrow keys step through the replay, and stop at its ends" {
+  tab = open_lost_climb()
+  tab.press("right")
+  tab.press("left")
+  expect text_of(tab, ".level") == "1 of 12 quiet"
+  for _ in 0..12 { tab.press("left") }
+  tab.press("right")
+  expect text_of(tab, ".level") == "7 of 12 quiet"
+}
