@@ -1,4 +1,5 @@
 import icons { Icon }
+import widgets/tooltips
 import ./commands
 import ./panels/help { Help }
 import ./panels/meter { Meter }
@@ -9,6 +10,7 @@ import ./review/replay { Replay }
 import ./review/summary { Summary }
 import ./rules/nights { Cast }
 import ./session
+import ./sound
 
 view Page() {
   <div class="page dark" on.keydown={commands.press(event)}>
@@ -27,12 +29,15 @@ view Page() {
         <Tools/>
       </div>
     </main>
+    <tooltips.Tooltips/>
     if commands.popup == :nights { <NightPicker on.close={commands.close()}/> }
     if commands.popup == :help { <Help on.close={commands.close()}/> }
   </div>
 }
 
 view Masthead() {
+  live sound_label = if sound.is_on { "Turn the sound off" } else { "Turn the sound on" }
+
   <header class="masthead">
     <h1>"Home After Midnight"</h1>
     <CastPicker/>
@@ -42,6 +47,14 @@ view Masthead() {
       </button>
       <button class="ghost" aria-label="Rules" on.click={commands.open(:help)}>
         <Icon name={icons.book_open}/><span class="wide-only">"Rules"</span>
+      </button>
+      <button
+        class="ghost icon"
+        aria-label={@sound_label}
+        data-tip={@sound_label}
+        on.click={sound.toggle()}
+      >
+        <Icon name={if sound.is_on { icons.volume_2 } else { icons.volume_x }}/>
       </button>
     </div>
   </header>

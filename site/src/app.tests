@@ -131,3 +131,10 @@ test "taking back undoes a person's move together with the page's reply" {
   wait(5s)
   expect tab.screen() == before
 }
+
+test "the sound stays off after a reload" {
+  tab = open_tab("/")
+  tab.click("Turn the sound off")
+  tab.reload()
+  expect tab.is_visible("Turn the sound on")
+}

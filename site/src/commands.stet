@@ -2,10 +2,11 @@
 import widgets/shortcuts { Command }
 import ./rules/position { Move }
 import ./session
+import ./sound
 import ./words
 
 pub type Popup = nights | help
-pub type Action = make(Move) | earlier | later | hints | take_back | start_over | open(Popup)
+pub type Action = make(Move) | earlier | later | hints | take_back | start_over | mute | open(Popup)
 
 pub var popup: Popup? = none
 var listener = shortcuts.Listener()
@@ -28,6 +29,7 @@ const for_any_time: List<Command<Action>> = [
   Command { id: Action.hints, label: "Show or hide hints", keys: "h" },
   Command { id: Action.take_back, label: "Take a move back", keys: "u" },
   Command { id: Action.start_over, label: "Start the night over", keys: "shift+r" },
+  Command { id: Action.mute, label: "Turn the sound off or on", keys: "m" },
   Command { id: Action.open(:nights), label: "Choose a night", keys: "n" },
   Command { id: Action.open(:help), label: "Show the rules", keys: "?" },
 ]
@@ -40,6 +42,7 @@ pub fn press(key: KeyEvent) {
     :hints => session.toggle_reserves()
     :take_back => session.take_back()
     :start_over => session.start_over()
+    :mute => sound.toggle()
     :open(wanted) => open(wanted)
   }
 }

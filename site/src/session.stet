@@ -4,7 +4,10 @@ import ./progress
 import ./rules/invent { NightNumber, night_numbered }
 import ./rules/nights { Cast }
 import ./rules/position { Move, Role }
+import ./rules/standing { Ending }
 import ./rules/strategy { best_choice }
+import ./score
+import ./sound
 
 // This is long enough to see one move finish before the next begins.
 const thinking_time = 1s
@@ -83,8 +86,13 @@ pub fn attempt(move: Move) {
 }
 
 fn play(move: Move) {
-  if not @climb.play(move) { return }
-  ending = @now.ending() else return
+  choice = @now.choice(move) else return
+  _ = @climb.play(move)
+  if @now.ending() is some(ending) { award_stars(ending) }
+  sound.play(score.tones_for(@night.house, choice, @now))
+}
+
+fn award_stars(ending: Ending) {
   winner = if ending == :in_bed { Cast.teenager } else { Cast.parent }
   if @cast != winner { return }
   progress.record(progress.Win {
