@@ -1,10 +1,10 @@
 import test_tabs { css, open_tab, wait }
-import ./helpers { play, text_of }
+import ./helpers { open_muted, play, text_of }
 
 with test_tabs
 
 test "the staircase shows each board's creak, and where everything is" {
-  tab = open_tab("/")
+  tab = open_muted()
   expect tab.texts(css(".board")).join(" ") == "0 3 1 1 1 0 2 2 1 0 0 3"
   expect tab.texts(css(".doorway")) == ["kitchen", "study", "bathroom +2"]
   expect tab.attribute(css(".figure.teenager"), "style") == "translate: 88px 676px;"
@@ -13,7 +13,7 @@ test "the staircase shows each board's creak, and where everything is" {
 }
 
 test "the meter shows the quiet and the safe reserve" {
-  tab = open_tab("/")
+  tab = open_muted()
   expect text_of(tab, ".level") == "11 of 12 quiet"
   expect text_of(tab, ".outlook") == "Safe reserve 7 · 4 to spare"
   expect tab.count(css(".pip.full")) == 11 and tab.count(css(".pip.needed")) == 7
@@ -22,7 +22,7 @@ test "the meter shows the quiet and the safe reserve" {
 }
 
 test "the timeline says when the refrigerator will hum, and then it does" {
-  tab = open_tab("/")
+  tab = open_muted()
   expect text_of(tab, ".hum .time") == "2:15 | 2:30 | 3:15 | 3:30 | 4:15 | 4:30"
   expect text_of(tab, "[aria-current=time] .time") == "2:00"
   expect tab.count(css(".fridge.humming")) == 0
@@ -33,7 +33,7 @@ test "the timeline says when the refrigerator will hum, and then it does" {
 }
 
 test "a button gives its price and the reasons, and the meter moves by that much" {
-  tab = open_tab("/")
+  tab = open_muted()
   tab.click("Two players")
   expect text_of(tab, ".price") == "0 | −4 | +1"
   play(tab, ["Stretch", "Cat down", "Step", "Lower door", "Wait", "Cat down"])
@@ -46,7 +46,7 @@ test "a button gives its price and the reasons, and the meter moves by that much
 }
 
 test "waiting on a full meter gains nothing, and says so" {
-  tab = open_tab("/")
+  tab = open_muted()
   play(tab, ["Wait"])
   expect text_of(tab, "#move-wait .price") == "0"
   play(tab, ["Wait"])
@@ -54,7 +54,7 @@ test "waiting on a full meter gains nothing, and says so" {
 }
 
 test "a move that isn't legal says why" {
-  tab = open_tab("/")
+  tab = open_muted()
   tab.click("Two players")
   play(tab, ["Step", "Basket down", "Stretch"])
   expect tab.texts(css(".move small")) == [
@@ -67,7 +67,7 @@ test "a move that isn't legal says why" {
 }
 
 test "the page replies once, and not at all to a move from before starting over" {
-  tab = open_tab("/")
+  tab = open_muted()
   tab.click(css("#move-stretch"))
   expect text_of(tab, ".prompt") == "Something’s shifting…" and tab.is_disabled(css("#move-step"))
   wait(5s)
@@ -81,13 +81,13 @@ test "the page replies once, and not at all to a move from before starting over"
 }
 
 test "choosing the role that you already have keeps your game" {
-  tab = open_tab("/")
+  tab = open_muted()
   play(tab, ["Stretch"])
   tab.click("Teenager")
   expect text_of(tab, ".level") == "7 of 12 quiet"
 }
 
-test "left to itself, the page gets the teenager to bed" {
+test "left to itself, the page gets the teenager to bed, with the sound on" {
   tab = open_tab("/")
   tab.click("Watch")
   expect tab.count(css(".tucked-in")) == 0
@@ -96,7 +96,7 @@ test "left to itself, the page gets the teenager to bed" {
 }
 
 test "both roles can move by clicking in the picture, but only on their turn" {
-  tab = open_tab("/")
+  tab = open_muted()
   expect text_of(tab, ".target text") == "0 | −4 | +1"
   tab.click(css(".target-stretch"))
   expect text_of(tab, ".level") == "7 of 12 quiet" and text_of(tab, ".outburst") == "CREEEAK"
@@ -109,7 +109,7 @@ test "both roles can move by clicking in the picture, but only on their turn" {
 
 // The figures here came from the separate program that chose the nights.
 test "hints give the reserve for each move and each stair" {
-  tab = open_tab("/")
+  tab = open_muted()
   expect tab.count(css(".need, .stair-reserve")) == 0
   tab.click("Hints")
   expect text_of(tab, ".need") == "Needs 7 quiet | Needs 9 quiet | Needs 7 quiet"
@@ -117,7 +117,7 @@ test "hints give the reserve for each move and each stair" {
 }
 
 test "taking back undoes a person's move together with the page's reply" {
-  tab = open_tab("/")
+  tab = open_muted()
   expect tab.is_disabled("Take back")
   play(tab, ["Stretch"])
   before = tab.screen()

@@ -1,10 +1,10 @@
-import test_tabs { css, open_tab, wait }
-import ./helpers { open_lost_climb, text_of }
+import test_tabs { css, wait }
+import ./helpers { open_lost_climb, open_muted, text_of }
 
 with test_tabs
 
 test "the number keys make the moves of whoever's turn it is" {
-  tab = open_tab("/")
+  tab = open_muted()
   tab.click("Two players")
   tab.press("2")
   tab.press("3")
@@ -15,7 +15,7 @@ test "the number keys make the moves of whoever's turn it is" {
 }
 
 test "keys can't move for the page, or from behind a dialog" {
-  tab = open_tab("/")
+  tab = open_muted()
   for _ in 0..3 { tab.press("1") }
   wait(2s)
   tab.press("?")

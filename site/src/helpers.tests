@@ -1,5 +1,12 @@
 import test_tabs { BrowserTab, css, open_tab, wait }
 
+// Sound would move a test from the simulated browser to Chromium, which is much slower.
+pub fn open_muted() -> BrowserTab {
+  tab = open_tab("/")
+  tab.press("m")
+  tab
+}
+
 // Presses each button in turn, and lets the page reply.
 pub fn play(tab: BrowserTab, labels: [Str]) {
   for label in labels {
@@ -13,7 +20,7 @@ pub fn text_of(tab: BrowserTab, selector: Str) -> Text { tab.texts(css(selector)
 // On the first night, two players bring the teenager onto the cat at 2:45 with 8 on the meter. That
 // leaves 1, and the next step wakes the house.
 pub fn open_lost_climb() -> BrowserTab {
-  tab = open_tab("/")
+  tab = open_muted()
   tab.click("Two players")
   play(tab, ["Stretch", "Cat down", "Step", "Lower door", "Wait", "Cat down"])
   play(tab, ["Stretch", "Basket up", "Step"])

@@ -15,7 +15,15 @@ pub fn play(tones: [Tone]) {
   if not @is_on { return }
   if @audio is none and window.supports("AudioContext") { @audio = AudioContext() }
   context = @audio else return
+  if context.state == :suspended { wake(context) }
   for tone in tones { schedule(context, tone) }
+}
+
+// Some browsers hold the sound back if the first move was the page's own.
+action wake(context: AudioContext) {
+  restart if running
+
+  await context.resume()
 }
 
 fn schedule(context: AudioContext, tone: Tone) {

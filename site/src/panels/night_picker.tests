@@ -1,5 +1,5 @@
 import test_tabs { BrowserTab, css, open_tab, wait }
-import ../helpers { follow_hints, play, text_of }
+import ../helpers { follow_hints, open_muted, play, text_of }
 
 with test_tabs
 
@@ -12,7 +12,7 @@ fn first_stars(tab: BrowserTab) -> Text {
 }
 
 test "choosing a night starts it, and the address leads back to it" {
-  tab = open_tab("/")
+  tab = open_muted()
   tab.click("Nights")
   tab.click(css(".night strong", text: "3. The last bus"))
   expect tab.count(css("dialog")) == 0 and tab.address() == "/?night=3"
@@ -22,7 +22,7 @@ test "choosing a night starts it, and the address leads back to it" {
 }
 
 test "choosing the night that's under way keeps the game" {
-  tab = open_tab("/")
+  tab = open_muted()
   play(tab, ["Stretch"])
   tab.click("Nights")
   tab.click(css(".night:first-child"))
@@ -43,7 +43,7 @@ test "an address that names no night opens the first" {
 }
 
 test "a win with hints earns one star, and the same moves without them earn two" {
-  tab = open_tab("/")
+  tab = open_muted()
   moves = follow_hints(tab, ".need:not(.short)")
   expect first_stars(tab) == "★☆ | ☆☆"
 
@@ -62,7 +62,7 @@ test "a win with hints earns one star, and the same moves without them earn two"
 }
 
 test "watching and losing earn nothing, and the parent has stars of their own" {
-  tab = open_tab("/")
+  tab = open_muted()
   tab.click("Watch")
   wait(30s)
   tab.click("Parent")

@@ -1,5 +1,5 @@
-import test_tabs { css, open_tab }
-import ../helpers { follow_hints, open_lost_climb, play, text_of }
+import test_tabs { css }
+import ../helpers { follow_hints, open_lost_climb, open_muted, play, text_of }
 
 with test_tabs
 
@@ -24,7 +24,7 @@ test "the climb can be won from just before the step that's blamed" {
 }
 
 test "waiting all night ends at dawn, and one of the waits is blamed" {
-  tab = open_tab("/")
+  tab = open_muted()
   for _ in 0..12 { play(tab, ["Wait"]) }
   expect text_of(tab, ".summary h2") == "Dawn, and still not in bed."
   expect text_of(tab, ".explanation")
@@ -33,7 +33,7 @@ test "waiting all night ends at dawn, and one of the waits is blamed" {
 }
 
 test "a parent who never slips wins, and no step is blamed" {
-  tab = open_tab("/")
+  tab = open_muted()
   tab.click("Parent")
   follow_hints(tab, ".need.short")
   expect text_of(tab, ".explanation") == "The climb was never winnable, so no step is to blame."
@@ -41,7 +41,7 @@ test "a parent who never slips wins, and no step is blamed" {
 }
 
 test "a parent who slips is shown where, and the page gets to bed" {
-  tab = open_tab("/")
+  tab = open_muted()
   tab.click("Parent")
   follow_hints(tab, ".need:not(.short)")
   expect text_of(tab, ".summary h2") == "In bed, and nobody knows."
