@@ -30,7 +30,7 @@
   --muted-foreground: var(--dim);
 }
 
-.page { max-width: 1400px; margin: 0 auto; padding: 0 20px 24px; }
+.page { max-width: clamp(1040px, (100dvh - 160px) / 0.7 + 480px, 1640px); margin: 0 auto; padding: 0 20px 12px; }
 
 .masthead { display: flex; flex-wrap: wrap; align-items: center; gap: 8px 16px; padding: 12px 0; }
 .masthead h1 { margin: 0 auto 0 0; font: italic 600 1.8rem var(--font-heading); color: var(--lamp); }
@@ -79,8 +79,17 @@ dialog.roomy { width: min(740px, 100vw - 20px); max-width: none; }
   .page { padding: 0 10px 16px; }
   .game { grid-template-columns: minmax(0, 1fr); gap: 10px; }
   .masthead h1 { font-size: 1.4rem; }
+  .masthead { gap: 4px; padding: 6px 0 10px; }
+  .masthead .tools { gap: 0; }
+  .masthead .segmented { order: 1; width: 100%; }
+  .masthead .segmented button { flex: auto; }
   .sidebar { gap: 8px; }
   .panel { padding: 10px; }
+}
+
+/* Where there's little room, the moves have to be in view together with the stairs. */
+@media (max-width: 860px), (max-height: 740px) {
+  .tonight { order: 1; }
 }
 
 @media (prefers-reduced-motion: reduce) {

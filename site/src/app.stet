@@ -11,6 +11,7 @@ import ./review/summary { Summary }
 import ./rules/nights { Cast }
 import ./session
 import ./sound
+import ./words
 
 view Page() {
   <div class="page dark" on.keydown={commands.press(event)}>
@@ -64,7 +65,7 @@ view Tonight() {
   <section class="panel tonight">
     <h2>"Night {session.night_number} · {session.night.title}"</h2>
     <p class="story">{session.night.story}</p>
-    <p>{session.cast.goal}</p>
+    <p>{words.goal(session.cast)}</p>
   </section>
 }
 

@@ -138,3 +138,16 @@ test "the sound stays off after a reload" {
   tab.reload()
   expect tab.is_visible("Turn the sound on")
 }
+
+test "on a phone, the stairs and the moves are in view together" {
+  tab = open_muted()
+  tab.resize(390, 760)
+  expect not tab.overflows_horizontally(css("html"))
+  box = tab.bounding_box(css(".moves"))
+  expect box.y + box.height <= 760.0
+}
+
+test "the page survives clicks at random" {
+  set_time_limit(120s)
+  open_muted().run_random_steps(80)
+}

@@ -4,7 +4,6 @@ import ./progress
 import ./rules/invent { NightNumber, night_numbered }
 import ./rules/nights { Cast }
 import ./rules/position { Move, Role }
-import ./rules/standing { Ending }
 import ./rules/strategy { best_choice }
 import ./score
 import ./sound
@@ -19,7 +18,7 @@ pub var climb = @night.begin(@cast)
 pub var shows_reserves = false
 
 // Whether this attempt has had hints, or a move taken back.
-var has_had_help = false
+pub var has_had_help = false
 
 // The moment that the replay is showing, if it has been moved from the end.
 var replayed: Int? = none
@@ -38,6 +37,10 @@ pub live offered_role: Role = match @cast {
 }
 
 pub live offered_moves = Move.all.filter(move => move.role == @offered_role)
+
+// Only beating the page counts.
+pub live has_won = @now.ending() is some(ending)
+  and @cast == (if ending == :in_bed { Cast.teenager } else { Cast.parent })
 
 // The index of the latest move that a person made.
 pub live latest_own_move = @climb.played.find_last_where(choice => @cast.has(choice.move.role))
@@ -88,13 +91,11 @@ pub fn attempt(move: Move) {
 fn play(move: Move) {
   choice = @now.choice(move) else return
   _ = @climb.play(move)
-  if @now.ending() is some(ending) { award_stars(ending) }
+  if @has_won { award_stars() }
   sound.play(score.tones_for(@night.house, choice, @now))
 }
 
-fn award_stars(ending: Ending) {
-  winner = if ending == :in_bed { Cast.teenager } else { Cast.parent }
-  if @cast != winner { return }
+fn award_stars() {
   progress.record(progress.Win {
     night: @night_number,
     as_parent: @cast == :parent,

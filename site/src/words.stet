@@ -1,6 +1,7 @@
 // The sentences that the page makes from the game.
 import ./rules/climb { Climb }
 import ./rules/house { House, Turns, quiet_cap, top_stair }
+import ./rules/nights { Cast }
 import ./rules/noise { Noise }
 import ./rules/position { Move, Position, Role }
 import ./rules/solver { hopeless }
@@ -48,6 +49,13 @@ pub fn outlook(standing: Standing) -> Text {
   spare = (standing.quiet else 0) - standing.reserve
   margin = if spare < 0 { "{-spare} short" } else { "{spare} to spare" }
   "Safe reserve {standing.reserve} · {margin}"
+}
+
+pub table goal(cast: Cast) -> Str {
+  :teenager => "Get to bed by dawn without overdrawing the meter. Hold on to the safe reserve, and there’s always a way."
+  :parent   => "Keep them short of the safe reserve. Shift one thing each turn, and never the same one twice running."
+  :both     => "One of you climbs, and the other shifts the cat, the basket and the door."
+  :neither  => "The page plays both roles, and makes no mistakes."
 }
 
 pub table prompt(mover: Role, is_person: Bool) -> Str {

@@ -32,7 +32,7 @@ pub view Help(on.close) {
     </div>
     <div class="wide-only">
       <h3>"Keys"</h3>
-      <shortcuts.Sheet commands={commands.available}/>
+      <shortcuts.Sheet class="keys" commands={commands.available}/>
     </div>
   </dialog.Dialog>
 }

@@ -1,6 +1,6 @@
 header { display: flex; align-items: baseline; justify-content: space-between; gap: 8px; }
 .countdown { white-space: nowrap; }
-.bulletin { min-height: 3lh; color: var(--dim); }
+.bulletin { min-height: 2lh; color: var(--dim); }
 
 .moves { display: grid; gap: 8px; }
 .for-parent { grid-template-columns: 1fr 1fr; }

@@ -55,6 +55,7 @@ test "a win with hints earns one star, and the same moves without them earn two"
 
   tab.click("Start over")
   play(tab, moves.map(move => move[..]))
+  expect text_of(tab, ".award") == "★★ You won without any help."
   tab.click("Next night")
   tab.reload()
   expect text_of(tab, ".tonight h2") == "Night 2 · Band practice"

@@ -1,3 +1,4 @@
 .stack { --gap: 8px; }
 .summary h2 { font-size: 1.55rem; font-style: italic; color: var(--safe); }
 .summary h2.caught { color: var(--lamp); }
+.award { color: var(--lamp); }

@@ -15,6 +15,15 @@ pub view Summary(ending: Ending) {
     <div class="stack" role="alert">
       <h2 class.caught={ending != :in_bed}>{headline(ending)}</h2>
       <p class="explanation">{explain(session.climb, @decisive)}</p>
+      if session.has_won {
+        <p class="award">
+          if session.has_had_help {
+            "★☆ Win without hints or taking back for the second star."
+          } else {
+            "★★ You won without any help."
+          }
+        </p>
+      }
     </div>
     if @decisive is some(index) {
       <button class="primary" on.click={if is_deliberate(event) { session.go_back_to(index) }}>

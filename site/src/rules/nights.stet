@@ -67,11 +67,11 @@ pub const nights: List<Night> = [
 ]
 
 // Who is played by a person. The page plays anyone else.
-pub table Cast | label: Str    | goal: Str {
-  teenager     | "Teenager"    | "Get to bed before dawn. Each noise comes off the meter, and one that’s more than is left wakes the house."
-  parent       | "Parent"      | "Keep them out of bed until they’re heard or dawn comes. Shift one thing each turn, and never the same one twice running."
-  both         | "Two players" | "One of you climbs, and the other shifts the cat, the basket and the door."
-  neither      | "Watch"       | "The page plays both roles, and makes no mistakes."
+pub table Cast | label: Str {
+  teenager     | "Teenager"
+  parent       | "Parent"
+  both         | "Two players"
+  neither      | "Watch"
 }
 
 pub table Cast.has(self, role: Role) -> Bool {

@@ -14,3 +14,8 @@
 .open .light { opacity: 0.26; }
 .open .leaf { scale: 0.25 1; }
 .open text { fill: var(--lamp); font-weight: 700; }
+
+@media (max-width: 860px) {
+  .stair-number { font-size: 20px; translate: 0 3px; }
+  .stair-number tspan { display: none; }
+}

@@ -11,7 +11,9 @@ pub view Staircase(house: House) {
   <rect x={x_of(top_stair)} y={y_of(top_stair)} width="150" height="9" fill="#6a4b48"/>
   for stair in 1..=top_stair {
     <Board stair={stair} creak={house.creak(stair)}/>
-    <text class="stair-number" x={x_of(stair)} y={y_of(stair) + 55}>"stair {stair}"</text>
+    <text class="stair-number" x={x_of(stair)} y={y_of(stair) + 55}>
+      <tspan>"stair "</tspan>"{stair}"
+    </text>
   }
 }
 
