@@ -157,6 +157,11 @@ pub fn outburst(choice: Choice) -> Str {
   }
 }
 
-pub fn need(reserve: Int) -> Text {
-  if reserve == hopeless { "No reserve is safe" } else { "Needs {reserve} quiet" }
+pub fn need(choice: Choice) -> Text {
+  if choice.reserve == hopeless { return "No reserve is safe" }
+  if choice.move.role == :teenager {
+    "Needs {choice.reserve} quiet"
+  } else {
+    "They’d need {choice.reserve}"
+  }
 }

@@ -42,7 +42,7 @@ view MoveButton(move: Move, shortcut: Int) {
       <small>{words.detail(choice)}</small>
       if session.shows_reserves {
         <small class="need" class.short={not session.now.can_afford(choice.reserve)}>
-          {words.need(choice.reserve)}
+          {words.need(choice)}
         </small>
       }
       if move.role == :teenager { <Price choice={choice}/> }

@@ -17,13 +17,13 @@ li {
 .hum { background: #1c4a63; color: var(--hum); }
 .dawn { background: linear-gradient(#f3a9a0, var(--lamp)); color: #3a2420; }
 .past { opacity: 0.35; }
-[aria-current="time"] { outline: 2px solid #fff; color: #fff; font-weight: 700; }
+[aria-current="time"] { outline: 2px solid #fff; font-weight: 700; }
 
-/* A narrow strip keeps its icons, and leaves the words to screen readers. */
-@container (max-width: 820px) {
-  .event span { position: absolute; width: 1px; overflow: hidden; opacity: 0; }
+@container (520px < width <= 820px) {
+  .event :global(svg) { display: none; }
 }
 
-@container (max-width: 520px) {
-  .time { position: absolute; width: 1px; overflow: hidden; opacity: 0; }
+/* The narrowest strip keeps its icons, and leaves the words to screen readers. */
+@container (width <= 520px) {
+  .time, .event span { position: absolute; width: 1px; overflow: hidden; opacity: 0; }
 }

@@ -9,10 +9,12 @@ text { font-size: 11px; fill: var(--dim); }
 .short .bar { fill: #a9526b; }
 .reserve { fill: var(--safe); }
 .overspent { fill: var(--alarm); pointer-events: none; }
+.reopened { fill: var(--lamp); pointer-events: none; }
 
-.legend { display: flex; flex-wrap: wrap; justify-content: space-between; font-size: 0.75rem; color: var(--dim); }
+.legend { display: flex; flex-wrap: wrap; gap: 0 12px; font-size: 0.75rem; color: var(--dim); }
 .legend span::before { content: ""; display: inline-block; width: 10px; height: 10px; margin-right: 4px; }
 .legend .for-bar::before { background: #6872bd; }
 .legend .for-short::before { background: #a9526b; }
 .legend .for-reserve::before { height: 3px; vertical-align: middle; background: var(--safe); }
 .legend .for-overspent::before { background: var(--alarm); clip-path: polygon(0 0, 100% 0, 50% 100%); }
+.legend .for-reopened::before { background: var(--lamp); clip-path: polygon(0 0, 100% 0, 50% 100%); }

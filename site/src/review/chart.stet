@@ -10,8 +10,13 @@ const baseline = 112
 
 fn y_of(points: Int) -> Int { baseline - points * 8 }
 
+// A move is marked over the moment at which it was chosen.
+fn marker(index: Int, column: F64) -> Text { "M{left + (F64(index) + 0.5) * column} 13l-6-10h12z" }
+
 pub view Chart(climb: Climb, selected: Int, on.select: Int) {
   live column = plot_width / F64(climb.standings.size)
+  live overspent = moves_judged(climb, :overspent)
+  live reopened = moves_judged(climb, :reopened)
 
   <svg
     class="chart"
@@ -41,15 +46,14 @@ pub view Chart(climb: Climb, selected: Int, on.select: Int) {
         }
       </g>
     }
-    // A move is marked over the moment at which it was chosen.
-    for index in moves_judged(climb, :overspent) {
-      <path class="overspent" d="M{left + (F64(index) + 0.5) * @column} 13l-6-10h12z"/>
-    }
+    for index in @overspent { <path class="overspent" d={marker(index, @column)}/> }
+    for index in @reopened { <path class="reopened" d={marker(index, @column)}/> }
   </svg>
   <p class="legend">
     <span class="for-bar">"Quiet"</span>
     <span class="for-short">"Too little"</span>
     <span class="for-reserve">"Safe reserve"</span>
-    <span class="for-overspent">"Overspent"</span>
+    if not @overspent.is_empty() { <span class="for-overspent">"Overspent"</span> }
+    if not @reopened.is_empty() { <span class="for-reopened">"Reopened"</span> }
   </p>
 }

@@ -40,7 +40,7 @@ pub view Replay() {
 fn caption(climb: Climb, index: Int) -> Text {
   choice = climb.played.get(index) else return "Pick a bar to see any moment of the night again."
   time = words.clock(climb.standings[index].position.turns_left)
-  "{time}, before “{words.event(choice)}”. {words.need(choice.reserve)}. {remark(verdict(climb, index))}"
+  "{time}, before “{words.event(choice)}”. {words.need(choice)}. {remark(verdict(climb, index))}"
 }
 
 table remark(judged: Verdict) -> Str {

@@ -77,5 +77,5 @@ fn explain_slip(before: Standing, played: Choice) -> Text {
 }
 
 fn amount(choice: Choice) -> Text {
-  if choice.reserve == hopeless { "more than a full meter could give" } else { "{choice.reserve}" }
+  if choice.reserve == hopeless { "more than any meter holds" } else { "{choice.reserve}" }
 }

@@ -28,7 +28,7 @@ test "waiting all night ends at dawn, and one of the waits is blamed" {
   for _ in 0..12 { play(tab, ["Wait"]) }
   expect text_of(tab, ".summary h2") == "Dawn, and still not in bed."
   expect text_of(tab, ".explanation")
-    .contains("held 12. “Wait” overspent: it needed more than a full")
+    .contains("held 12. “Wait” overspent: it needed more than any meter")
   expect tab.count(css(".blame")) == 1
 }
 
@@ -47,7 +47,19 @@ test "a parent who slips is shown where, and the page gets to bed" {
   expect text_of(tab, ".summary h2") == "In bed, and nobody knows."
   expect text_of(tab, ".explanation").contains("reopened the climb")
     and text_of(tab, ".blame") == ""
+  expect tab.count(css(".chart .reopened")) == 1 and tab.count(css(".chart .overspent")) == 0
   tab.click(css(".summary .primary"))
   expect text_of(tab, ".prompt") == "Your move, parent"
     and text_of(tab, ".outlook").ends_with("short")
+}
+
+test "of two steps that overspent, both are marked and the later is explained" {
+  tab = open_lost_climb()
+  tab.click("Take back")
+  tab.click("Take back")
+
+  // With the basket out of the way, the one point that's left is enough, until it's spent.
+  play(tab, ["Basket down", "Stretch"])
+  expect text_of(tab, ".blame") == "Overspent at 2:45 | Overspent at 3:00"
+  expect text_of(tab, ".explanation").starts_with("At 3:00 the meter held 1. “Stretch to stair 7”")
 }

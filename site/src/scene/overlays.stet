@@ -68,7 +68,7 @@ pub view StairReserves(standing: Standing) {
     <g
       class="stair-reserve"
       class.short={not standing.can_afford(reserve)}
-      transform="translate({x_of(stair)} {min(y_of(stair) + 44, 673)})"
+      transform="translate({x_of(stair)} {min(y_of(stair) + 44, 687)})"
     >
       <rect x="-27" width="54" height="26" rx="13"/>
       <text y="20">
@@ -80,12 +80,13 @@ pub view StairReserves(standing: Standing) {
 
 // Frames the board on which the teenager overspent.
 pub view Blame(from: Position, choice: Choice) {
-  // The label hangs under the staircase, and no lower than the floor.
-  live drop = min(y_of(0) - y_of(choice.to.stair) + 4, 70)
+  // The label hangs under the staircase, and stays inside the picture.
+  live left = min(778 - x_of(choice.to.stair), 56)
+  live drop = min(700 - y_of(choice.to.stair), 70 + (56 - @left) / 2)
 
   <g class="blame" transform="translate({x_of(choice.to.stair)} {y_of(choice.to.stair)})">
-    <path d="M-39-5h78v47h-78zM39 12L70 {@drop}"/>
-    <rect x="56" y={@drop - 17} width="212" height="34" rx="17"/>
-    <text x="162" y={@drop + 7}>"Overspent at {words.clock(from.turns_left)}"</text>
+    <path d="M-39-5h78v47h-78zM39 20L{max(@left + 14, 39)} {@drop}"/>
+    <rect x={@left} y={@drop - 17} width="212" height="34" rx="17"/>
+    <text x={@left + 106} y={@drop + 7}>"Overspent at {words.clock(from.turns_left)}"</text>
   </g>
 }
