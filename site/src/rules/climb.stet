@@ -4,7 +4,7 @@ import ./noise { spend }
 import ./position { Move, Position }
 import ./solver { Solver }
 import ./standing { Choice, Standing, appraise, is_accurate, is_choice }
-import ./winnable { is_winnable, is_winnable_after }
+import ./winnable { is_winnable }
 
 // The choice `played[i]` led from `standings[i]` to `standings[i + 1]`.
 pub type Climb {
@@ -35,7 +35,6 @@ pub proof fn reserves_foretell(house: House, before: Standing, choice: Choice, a
   claim if after.is_safe() and choice.move.role == :teenager { before.is_safe() }
 
   if before.quiet is some(quiet) {
-    prove after.is_safe() == is_winnable_after(house, before.position, choice.move, quiet)
     prove before.is_safe() == is_winnable(house, before.position, quiet)
   }
 }
