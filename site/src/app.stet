@@ -101,7 +101,7 @@ view Tools() {
   </div>
   if session.shows_reserves and session.shown.ending() is none {
     <small class="muted">
-      "Under each stair is the safe reserve for a teenager who stood there right now. Green is good for the teenager, and red for the parent."
+      "Under each stair is the safe reserve from there, right now. Green suits the teenager, and red the parent."
     </small>
   }
 }

@@ -151,3 +151,22 @@ test "the page survives clicks at random" {
   set_time_limit(120s)
   open_muted().run_random_steps(80)
 }
+
+test "the wall clock tells the time, and the bracket spans the reserve" {
+  tab = open_muted()
+  tab.click("Two players")
+  play(tab, ["Stretch", "Cat down", "Step"])
+  expect tab.attribute(css(".hand.hour"), "style") == "rotate: 75deg;"
+  expect tab.attribute(css(".hand.minute"), "style") == "rotate: 900deg;"
+  expect text_of(tab, ".outlook") == "Safe reserve 6 · 1 to spare"
+  expect tab.attribute(css(".bracket"), "style") == "width: 50%;"
+}
+
+test "a price turns red only if it would wake the house" {
+  tab = open_muted()
+  tab.click("Two players")
+  play(tab, ["Stretch", "Cat down", "Step", "Lower door", "Wait", "Cat down"])
+  expect text_of(tab, ".price.ruinous") == ""
+  play(tab, ["Stretch", "Basket up"])
+  expect text_of(tab, ".price.ruinous") == "−2" and text_of(tab, ".target.ruinous text") == "−2"
+}

@@ -2,8 +2,8 @@ header { display: flex; align-items: baseline; justify-content: space-between; g
 .level { color: var(--dim); white-space: nowrap; }
 .level strong { font-size: 1.7rem; line-height: 1; color: var(--foreground); }
 
-.pips { display: flex; gap: 4px; }
-.pip { flex: 1; height: 26px; border-radius: 6px; background: var(--night); transition: background 0.5s; }
+.pips { display: grid; grid-auto-flow: column; grid-auto-columns: 1fr; gap: 4px; }
+.pip { height: 26px; border-radius: 6px; background: var(--night); transition: background 0.5s; }
 .pip.full { background: var(--quiet); }
 .pip.needed:not(.full) { border: 2px dashed var(--alarm); }
 

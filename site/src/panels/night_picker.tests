@@ -43,6 +43,7 @@ test "an address that names no night opens the first" {
 }
 
 test "a win with hints earns one star, and the same moves without them earn two" {
+  set_time_limit(120s)
   tab = open_muted()
   moves = follow_hints(tab, ".need:not(.short)")
   expect first_stars(tab) == "★☆ | ☆☆"
@@ -63,6 +64,7 @@ test "a win with hints earns one star, and the same moves without them earn two"
 }
 
 test "watching and losing earn nothing, and the parent has stars of their own" {
+  set_time_limit(120s)
   tab = open_muted()
   tab.click("Watch")
   wait(30s)

@@ -47,3 +47,12 @@ test "playing on, or starting over, leaves the replay behind" {
   play(tab, ["Wait"])
   expect text_of(tab, ".level strong") == level and tab.count(css(".chart")) == 0
 }
+
+test "hints follow the replay, and a reserve that's just met isn't marked as short" {
+  tab = open_lost_climb()
+  tab.click("Hints")
+  tab.click(css(moment(5)))
+  expect text_of(tab, ".outlook") == "Safe reserve 8 · 0 to spare"
+  expect tab.texts(css(".stair-reserve:not(.short)")).first() == "8"
+  expect tab.texts(css(".stair-reserve.short")).first() == "×"
+}
