@@ -57,7 +57,7 @@ These are **only tested**:
 - That the legal moves and their prices are the ones above, which the proofs take as given. The
   reserves of short climbs are compared with a second version of the rules, which shares no code.
 - That the six chosen nights can be won in either role.
-- All that the page draws and says, including that it shows the proved numbers in the right places,
+- What the page draws and says, including that it shows the proved numbers in the right places,
   and which slip it explains when there are several. So are its controls, keys, stars and addresses.
 
 The sounds are played in tests, but nobody has listened to them.
