@@ -1,0 +1,171 @@
+// A second telling of the rules, which shares no code with the first. It searches forward with the
+// meter in hand, where the solver adds costs up backward.
+import ./climb { Climb }
+import ./house { Door, House }
+import ./invent { night_numbered }
+import ./position { Move, Obstacle, Perch, Position }
+import ./standing { Standing }
+
+// The door is given by its stair. Once the house has woken, the quiet is below 0.
+pub data Plain {
+  stair: Int,
+  cat: Int,
+  basket: Int,
+  door: Int,
+  turns: Int,
+  is_parents_turn: Bool,
+  last: Obstacle?,
+  quiet: Int,
+}
+
+pub fn plain_of(position: Position, quiet: Int) -> Plain {
+  Plain {
+    stair: position.stair,
+    cat: position.cat,
+    basket: position.basket,
+    door: 2 + 4 * Int(position.door),
+    turns: position.turns_left,
+    is_parents_turn: position.mover == :parent,
+    last: position.last_shifted,
+    quiet,
+  }
+}
+
+pub fn Plain.is_over(self) -> Bool { @quiet < 0 or @stair == 12 or @turns == 0 }
+
+pub type Referee { pub readonly boards: House, known: Map<Plain, Bool> }
+
+pub fn Referee.new(boards: House) -> Referee { Referee { boards, known: Map() } }
+
+// Each legal move, with what it leads to.
+pub fn Referee.moves(self, now: Plain) -> List<(Move, Plain)> {
+  if now.is_over() { return [] }
+  if now.is_parents_turn { shifts(now) } else { strides(@boards, now) }
+}
+
+pub fn Referee.after(self, now: Plain, move: Move) -> Plain? {
+  @moves(now).first_where(((each_move, _)) => each_move == move)?.1
+}
+
+fn strides(boards: House, now: Plain) -> List<(Move, Plain)> {
+  var found = List<(Move, Plain)>()
+  for (move, stride) in [(Move.step, 1), (Move.stretch, 2), (Move.wait, 0)] {
+    stair = now.stair + stride
+    if stair > 12 or (stride > 0 and stair == now.basket) { continue }
+    var quiet = min(now.quiet + 1, 12)
+    if stride > 0 {
+      var loudness = boards.creaks[stair - 1] + stride - 1
+      if stair == now.cat { loudness += 3 }
+      if (stair - now.door).abs() <= 1 { loudness += 2 }
+      if boards.hums.any(turns => turns == now.turns) { loudness -= min(loudness, 3) }
+      quiet = now.quiet - loudness
+    }
+
+    found.push((move, Plain { ..now, stair, quiet, turns: now.turns - 1, is_parents_turn: true }))
+  }
+
+  found
+}
+
+fn shifts(now: Plain) -> List<(Move, Plain)> {
+  next = Plain { ..now, is_parents_turn: false }
+  var found = List<(Move, Plain)>()
+  for (move, way) in [(Move.cat_down, -1), (Move.cat_up, 1)] {
+    var cat = now.cat + way
+    while cat == now.stair or cat == now.basket { cat += way }
+    if 1 <= cat <= 11 { found.push((move, Plain { ..next, cat, last: :cat })) }
+  }
+
+  for (move, way) in [(Move.basket_down, -1), (Move.basket_up, 1)] {
+    var basket = now.basket + way
+    while basket == now.stair or basket == now.cat { basket += way }
+    if 1 <= basket <= 11 { found.push((move, Plain { ..next, basket, last: :basket })) }
+  }
+
+  for (move, door) in [(Move.door_down, now.door - 4), (Move.door_up, now.door + 4)] {
+    if 1 <= door <= 11 { found.push((move, Plain { ..next, door, last: :door })) }
+  }
+
+  found.filter(((_, reply)) => reply.last != now.last)
+}
+
+pub fn Referee.teenager_wins(edit self, now: Plain) -> Bool {
+  if now.is_over() { return now.quiet >= 0 and now.stair == 12 }
+  if @known.get(now) is some(answer) { return answer }
+
+  // Whoever moves has lost, unless they find a move that wins.
+  var wins = now.is_parents_turn
+  for (_, next) in @moves(now) {
+    wins = @teenager_wins(next)
+    if wins != now.is_parents_turn { break }
+  }
+
+  @known[now] = wins
+  wins
+}
+
+// Tries each level of the meter in turn, and returns 13 if none is enough.
+pub fn Referee.reserve(edit self, now: Plain, first_move: Move? = none) -> Int {
+  for quiet in 0..=12 {
+    var from = Plain { ..now, quiet }
+    if first_move is some(move) {
+      from = @after(from, move) else panic("that move isn't legal")
+    }
+
+    if @teenager_wins(from) { return quiet }
+  }
+
+  13
+}
+
+fn expect_agreement(edit referee: Referee, now: Plain, standing: Standing) {
+  expect standing.quiet is some(quiet) and plain_of(standing.position, quiet) == now
+  expect standing.reserve == referee.reserve(now)
+  expect standing.choices.map(choice => choice.move) == referee.moves(now).map(((move, _)) => move)
+  for choice in standing.choices {
+    expect choice.reserve == referee.reserve(now, first_move: choice.move)
+    expect referee.after(Plain { ..now, quiet: 0 }, choice.move)
+      == plain_of(choice.to, -choice.cost)
+  }
+
+  for stair, reserve in standing.stair_reserves {
+    expect reserve == referee.reserve(Plain { ..now, stair })
+  }
+}
+
+type FewTurns = Int where 1 <= it <= 5
+
+test "every move and reserve agrees with a plain search, in any house and for up to 15 turns" (
+  boards: House,
+  cat: Perch,
+  basket: Perch,
+  door: Door,
+  turns: FewTurns,
+  last: Obstacle?,
+) {
+  set_time_limit(120s)
+  var referee = Referee(boards)
+  for turns_left in [turns, turns + 5, turns + 10] {
+    start = Position { cat, basket, door, turns_left, last_shifted: last }
+    expect_agreement(edit referee, plain_of(start, 0), Climb(boards, start, 0).now())
+  }
+}
+
+test "real nights agree with a plain search, all the way to bed" {
+  set_time_limit(120s)
+  night = night_numbered(each(1..=12))
+  var referee = Referee(night.house), climb = night.begin(:both)
+  for line in 0..6 {
+    climb.rewind(0)
+    var now = plain_of(night.start, night.deep_sleep)
+    while not now.is_over() {
+      expect_agreement(edit referee, now, climb.now())
+      safe = referee.moves(now).filter(((_, next)) => referee.teenager_wins(next))
+      (move, next) = safe[(line + now.turns) % safe.size]
+      expect climb.play(move)
+      now = next
+    }
+
+    expect climb.now().ending() == :in_bed and climb.now().quiet == now.quiet
+  }
+}
