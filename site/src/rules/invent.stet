@@ -23,14 +23,20 @@ pub fn night_numbered(number: NightNumber) -> Night {
   if number <= nights.size { nights[number - 1] } else { invent(number) }
 }
 
+// The page is held up while each house is solved. No number needs more than this many, as
+// invent.tests shows by trying them all.
+const most_houses = 6
+
 fn invent(number: NightNumber) -> Night {
+  claim terminates
+
   // A person can win it in either role.
   claim is_winnable(result.house, result.start, result.deep_sleep)
   claim not is_winnable(result.house, result.start, result.light_sleep)
 
   (title, story) = excuses[number % excuses.size]
   var rng = random.new(number)
-  loop {
+  for _ in 0..most_houses {
     house = invent_house(edit rng)
     start = invent_start(edit rng)
     var solver = Solver(house)
@@ -39,6 +45,8 @@ fn invent(number: NightNumber) -> Night {
       return Night { title, story, house, start, deep_sleep: reserve + 2, light_sleep: reserve - 3 }
     }
   }
+
+  panic("no house suits this night")
 }
 
 fn invent_house(edit rng: random.Rng) -> House {
