@@ -1,7 +1,8 @@
 // Judges each move of a climb by what it did to the teenager's chances.
 import ./climb { Climb, reserves_foretell }
 import ./standing { can_be_won }
-import ./strategy { best_choice }
+import ./strategy { best_choice, plays_perfectly }
+import ./winnable { is_winnable_after }
 
 pub type Verdict = still_safe | overspent | reopened | still_lost
 
@@ -47,4 +48,53 @@ pub fn moves_judged(climb: Climb, wanted: Verdict) -> List<Int> {
   }
 
   found
+}
+
+pub type LastWord = always_winnable | never_winnable | slip(index: Int)
+
+// Finds the slip that decided the climb. There isn't one if the same side was ahead all night.
+pub fn last_word(climb: Climb) -> LastWord {
+  spec end = climb.played.size
+  claim (result == :always_winnable) == (every moment in 0..=end { was_winnable_at(climb, moment) })
+  claim (result == :never_winnable)
+    == (every moment in 0..=end { not was_winnable_at(climb, moment) })
+
+  // The slip changed who was ahead, and that never changed again.
+  claim if result is :slip(index) {
+    0 <= index < end and every later in index + 1..=end {
+      was_winnable_at(climb, later) != was_winnable_at(climb, index)
+    }
+  }
+
+  is_safe = climb.now().is_safe()
+  if climb.standings.find_last_where(standing => standing.is_safe() != is_safe) is some(index) {
+    return :slip(index)
+  }
+
+  if is_safe { :always_winnable } else { :never_winnable }
+}
+
+pub spec fn was_winnable_at(climb: Climb, moment: Int) -> Bool {
+  require 0 <= moment <= climb.played.size
+
+  can_be_won(climb.house, climb.standings[moment])
+}
+
+// Nobody is sent back to a moment from which they can't win, or to the winner's move.
+pub proof fn trying_again_can_win(climb: Climb, index: Int) {
+  require climb.now().ending() is not none and last_word(climb) == :slip(index)
+
+  spec before = climb.standings[index]
+  spec parent_lost = climb.now().ending() == :in_bed
+  claim before.ending() is none and (before.position.mover == :parent) == parent_lost
+  claim verdict(climb, index) == (if parent_lost { Verdict.reopened } else { Verdict.overspent })
+  claim best_choice(before) is some(better)
+    and before.position.after(better.move) is not none
+    and before.quiet is some(quiet)
+    and is_winnable_after(climb.house, before.position, better.move, quiet) != parent_lost
+
+  prove was_winnable_at(climb, climb.played.size) == parent_lost
+  prove was_winnable_at(climb, index + 1) == parent_lost
+  reserves_foretell(climb.house, before, climb.played[index], climb.standings[index + 1])
+  plays_perfectly(climb.house, before)
 }

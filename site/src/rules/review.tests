@@ -5,9 +5,14 @@ import ./position { Move, Position }
 const home = House { creaks: [0, 0, 0, 0, 0, 0, 0, 0, 0, 1, 4, 4], hums: [] }
 const start = Position { stair: 9, cat: 1, basket: 3, door: :kitchen, turns_left: 3 }
 
-fn verdicts(from: Position, quiet: Quiet, moves: [Move]) -> List<Verdict> {
+fn played_out(from: Position, quiet: Quiet, moves: [Move]) -> Climb {
   var game = Climb(home, from, quiet)
   for move in moves { expect game.play(move) }
+  game
+}
+
+fn verdicts(from: Position, quiet: Quiet, moves: [Move]) -> List<Verdict> {
+  game = played_out(from, quiet, moves)
   List.filled_by(moves.size, index => verdict(game, index))
 }
 
@@ -28,4 +33,16 @@ test "a climb that the parent reopens can be thrown away again" {
   // After the wait, the parent should put the cat on 10.
   found = verdicts(Position { ..start, cat: 8 }, 5, [:wait, :cat_down, :wait])
   expect found == [:overspent, :reopened, :overspent]
+}
+
+test "the last word goes to the loser's latest slip, if anyone slipped" {
+  expect last_word(played_out(start, 8, [:stretch, :cat_up, :wait, :door_up, :step]))
+    == :always_winnable
+  expect last_word(played_out(start, 4, [:stretch])) == :never_winnable
+  expect last_word(played_out(start, 5, [:stretch, :cat_up, :step])) == :slip(0)
+
+  near_cat = Position { ..start, cat: 8 }
+  expect last_word(played_out(near_cat, 5, [:wait, :cat_down, :step, :door_up, :stretch]))
+    == :slip(1)
+  expect last_word(played_out(near_cat, 5, [:wait, :cat_down, :wait, :door_up, :wait])) == :slip(2)
 }
