@@ -1,7 +1,8 @@
 // The game that's on the page, and who is playing it.
 import router
 import ./progress
-import ./rules/invent { NightNumber, night_numbered }
+import ./rules/game { Game }
+import ./rules/invent { NightNumber }
 import ./rules/nights { Cast }
 import ./rules/position { Move, Role }
 import ./rules/strategy { best_choice }
@@ -11,23 +12,21 @@ import ./sound
 // This is long enough to see one move finish before the next begins.
 const thinking_time = 1s
 
-pub var night_number: NightNumber = night_in_address() else 1
-pub var night = night_numbered(@night_number)
-pub var cast = Cast.teenager
-pub var climb = @night.begin(@cast)
+var game = Game(night_in_address() else 1)
 pub var shows_reserves = false
 
 // Whether this attempt has had hints, or a move taken back.
 pub var has_had_help = false
 
-// The moment that the replay is showing, if it has been moved from the end.
-var replayed: Int? = none
-
+pub live night_number = @game.night_number
+pub live night = @game.night
+pub live cast = @game.cast
+pub live climb = @game.climb
 pub live now = @climb.now()
-pub live is_playing = @now.ending() is none
+pub live is_playing = @game.is_playing()
 pub live is_persons_turn = @is_playing and @cast.has(@now.position.mover)
-pub live shown_index = @replayed else @climb.played.size
-pub live shown = @climb.standings[@shown_index]
+pub live shown_index = @game.shown_index
+pub live shown = @game.shown()
 
 // Someone who plays against the page keeps their own buttons while it moves, and so their focus.
 pub live offered_role: Role = match @cast {
@@ -48,9 +47,7 @@ pub live latest_own_move = @climb.played.find_last_where(choice => @cast.has(cho
 fn night_in_address() -> NightNumber? { NightNumber.of(try router.query("night")?.to_int()) }
 
 pub fn open_night(number: NightNumber) {
-  @night_number = number
-  @night = night_numbered(number)
-  start_over()
+  begin(number, @cast)
   router.replace("?night={number}")
 }
 
@@ -62,25 +59,21 @@ pub fn toggle_reserves() {
 pub fn take_back() { go_back_to(@latest_own_move else return) }
 
 pub fn go_back_to(move_count: Int) {
-  @replayed = none
   @has_had_help = true
-  @climb.rewind(move_count)
+  @game.go_back_to(move_count)
 }
 
-pub fn show(index: Int) {
-  if not @is_playing and 0 <= index <= @climb.played.size { @replayed = index }
-}
+pub fn show(index: Int) { @game.show(index) }
 
-pub fn start_over() {
-  @replayed = none
-  @has_had_help = @shows_reserves
-  @climb = @night.begin(@cast)
-}
+pub fn start_over() { begin(@night_number, @cast) }
 
 pub fn recast(new_cast: Cast) {
-  if new_cast == @cast { return }
-  @cast = new_cast
-  start_over()
+  if new_cast != @cast { begin(@night_number, new_cast) }
+}
+
+fn begin(number: NightNumber, new_cast: Cast) {
+  @has_had_help = @shows_reserves
+  @game.begin(number, new_cast)
 }
 
 // Makes a person's move, if it's their turn and the move is legal.
@@ -90,7 +83,7 @@ pub fn attempt(move: Move) {
 
 fn play(move: Move) {
   choice = @now.choice(move) else return
-  _ = @climb.play(move)
+  _ = @game.play(move)
   if @has_won { award_stars() }
   sound.play(score.tones_for(@night.house, choice, @now))
 }

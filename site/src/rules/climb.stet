@@ -41,6 +41,7 @@ pub proof fn reserves_foretell(house: House, before: Standing, choice: Choice, a
 
 pub fn Climb.new(house: House, start: Position, quiet: Quiet) -> Climb {
   claim result.played.is_empty() and result.now().position == start and result.now().quiet == quiet
+  claim identical(result.house, house)
 
   var solver = Solver(house)
   first = appraise(edit solver, start, quiet)
