@@ -8,10 +8,14 @@ import ./panels/night_picker { NightPicker }
 import ./panels/stage { Stage }
 import ./review/replay { Replay }
 import ./review/summary { Summary }
+import ./rules/game { Game }
 import ./rules/nights { Cast }
 import ./session
 import ./sound
 import ./words
+
+// Whatever is clicked, every move goes through the function that records its win.
+claim never uses Game.play except [session.play]
 
 view Page() {
   <div class="page dark" on.keydown={commands.press(event)}>

@@ -44,3 +44,11 @@ pub fn follow_hints(tab: BrowserTab, wanted: Str) -> ignorable List<Text> {
   tab.click("Hints")
   moves
 }
+
+// The first night's stars, for the teenager and then the parent.
+pub fn first_stars(tab: BrowserTab) -> Text {
+  tab.click("Nights")
+  shown = text_of(tab, ".night:first-child .stars")
+  tab.click("Close")
+  shown
+}

@@ -1,21 +1,13 @@
 // The nights that have been won in this browser.
-import json { Json }
 import storage
-
-pub data Win { night: Int, as_parent: Bool, is_unaided: Bool }
-Win is Json
-
-data Progress { wins: List<Win> = [] }
-Progress is Json
+import ./rules/game { Game }
+import ./rules/stars { Progress }
 
 live saved = storage.slot("progress", Progress {})
 
-pub fn record(win: Win) {
-  @saved.change(it => if not it.wins.has(win) { it.wins.push(win) })
+// This takes the game, so that the only win that can be kept is the one that it announces.
+pub fn record(played: Game) {
+  if played.win() is some(win) { @saved.change(it => it.add(win)) }
 }
 
-// A win earns one star, or two if it needed no hints and no move was taken back.
-pub fn stars(night: Int, as_parent: Bool) -> Int {
-  wins = @saved.value.wins.filter(win => win.night == night and win.as_parent == as_parent)
-  if wins.any(win => win.is_unaided) { 2 } else { min(wins.size, 1) }
-}
+pub fn stars_for(night: Int, as_parent: Bool) -> Int { @saved.value.stars(night, as_parent) }

@@ -13,10 +13,6 @@ import ./sound
 const thinking_time = 1s
 
 var game = Game(night_in_address() else 1)
-pub var shows_reserves = false
-
-// Whether this attempt has had hints, or a move taken back.
-pub var has_had_help = false
 
 pub live night_number = @game.night_number
 pub live night = @game.night
@@ -27,6 +23,8 @@ pub live is_playing = @game.is_playing()
 pub live is_persons_turn = @is_playing and @cast.has(@now.position.mover)
 pub live shown_index = @game.shown_index
 pub live shown = @game.shown()
+pub live shows_reserves = @game.shows_reserves
+pub live win = @game.win()
 
 // Someone who plays against the page keeps their own buttons while it moves, and so their focus.
 pub live offered_role: Role = match @cast {
@@ -37,43 +35,31 @@ pub live offered_role: Role = match @cast {
 
 pub live offered_moves = Move.all.filter(move => move.role == @offered_role)
 
-// Only beating the page counts.
-pub live has_won = @now.ending() is some(ending)
-  and @cast == (if ending == :in_bed { Cast.teenager } else { Cast.parent })
-
 // The index of the latest move that a person made.
 pub live latest_own_move = @climb.played.find_last_where(choice => @cast.has(choice.move.role))
+
+// Stars that are announced have been kept. Every page test checks this after each event.
+tested claim if @win is some(win) { progress.stars_for(win.night, win.as_parent) >= win.stars() }
 
 fn night_in_address() -> NightNumber? { NightNumber.of(try router.query("night")?.to_int()) }
 
 pub fn open_night(number: NightNumber) {
-  begin(number, @cast)
+  @game.begin(number, @cast)
   router.replace("?night={number}")
 }
 
-pub fn toggle_reserves() {
-  @shows_reserves = not @shows_reserves
-  @has_had_help = true
-}
+pub fn toggle_reserves() { @game.toggle_reserves() }
 
 pub fn take_back() { go_back_to(@latest_own_move else return) }
 
-pub fn go_back_to(move_count: Int) {
-  @has_had_help = true
-  @game.go_back_to(move_count)
-}
+pub fn go_back_to(move_count: Int) { @game.go_back_to(move_count) }
 
 pub fn show(index: Int) { @game.show(index) }
 
-pub fn start_over() { begin(@night_number, @cast) }
+pub fn start_over() { @game.begin(@night_number, @cast) }
 
 pub fn recast(new_cast: Cast) {
-  if new_cast != @cast { begin(@night_number, new_cast) }
-}
-
-fn begin(number: NightNumber, new_cast: Cast) {
-  @has_had_help = @shows_reserves
-  @game.begin(number, new_cast)
+  if new_cast != @cast { @game.begin(@night_number, new_cast) }
 }
 
 // Makes a person's move, if it's their turn and the move is legal.
@@ -83,17 +69,9 @@ pub fn attempt(move: Move) {
 
 fn play(move: Move) {
   choice = @now.choice(move) else return
-  _ = @game.play(move)
-  if @has_won { award_stars() }
+  @game.play(move)
+  progress.record(@game)
   sound.play(score.tones_for(@night.house, choice, @now))
-}
-
-fn award_stars() {
-  progress.record(progress.Win {
-    night: @night_number,
-    as_parent: @cast == :parent,
-    is_unaided: not @has_had_help,
-  })
 }
 
 task play_for_the_page {

@@ -30,8 +30,8 @@ pub view NightPicker(on.close) {
         >
           <Thumbnail house={night.house}/>
           <strong>"{number}. {night.title}"</strong>
-          <Stars role="Teenager" count={progress.stars(number, as_parent: false)}/>
-          <Stars role="Parent" count={progress.stars(number, as_parent: true)}/>
+          <Stars role="Teenager" count={progress.stars_for(number, as_parent: false)}/>
+          <Stars role="Parent" count={progress.stars_for(number, as_parent: true)}/>
         </button>
       }
     </div>

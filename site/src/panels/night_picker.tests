@@ -1,15 +1,7 @@
-import test_tabs { BrowserTab, css, open_tab, wait }
-import ../helpers { follow_hints, open_muted, play, text_of }
+import test_tabs { css, open_tab, wait }
+import ../helpers { first_stars, follow_hints, open_muted, play, text_of }
 
 with test_tabs
-
-// The first night's stars, for the teenager and then the parent.
-fn first_stars(tab: BrowserTab) -> Text {
-  tab.click("Nights")
-  shown = text_of(tab, ".night:first-child .stars")
-  tab.click("Close")
-  shown
-}
 
 test "choosing a night starts it, and the address leads back to it" {
   tab = open_muted()

@@ -11,9 +11,9 @@ pub view Summary(ending: Ending) {
     <div class="stack" role="alert">
       <h2 class.caught={ending != :in_bed}>{headline(ending)}</h2>
       <p class="explanation">{explain(session.climb)}</p>
-      if session.has_won {
+      if session.win is some(win) {
         <p class="award">
-          if session.has_had_help {
+          if win.stars() == 1 {
             "★☆ Win without hints or taking back for the second star."
           } else {
             "★★ You won without any help."

@@ -1,10 +1,11 @@
-// A night as it's being played or replayed. The page keeps one of these, so whatever is clicked, its
-// claims hold.
+// A night as it's being played or replayed. The page keeps one of these, so whatever is clicked,
+// its claims hold.
 import ./climb { Climb }
 import ./invent { NightNumber, night_numbered }
 import ./nights { Cast, Night }
 import ./position { Move }
 import ./standing { Standing, is_accurate }
+import ./stars { Win }
 
 pub type Game {
   pub readonly night_number: NightNumber,
@@ -13,19 +14,38 @@ pub type Game {
   pub readonly climb: Climb,
   // The moment that's on show, as a count of moves.
   pub readonly shown_index: Int = 0,
+  pub readonly shows_reserves: Bool = false,
+  // Whether this attempt has had hints, or a move taken back.
+  has_had_help: Bool = false,
 }
   // The number, the night and the climb all belong together.
   claim identical(@night, night_numbered(@night_number))
+  claim not @night.start.is_over()
   claim identical(@climb.house, @night.house)
   claim @climb.standings[0].position == @night.start
-  claim @climb.standings[0].quiet == (if @cast == :parent { @night.light_sleep } else { @night.deep_sleep })
+  claim @climb.standings[0].quiet
+    == (if @cast == :parent { @night.light_sleep } else { @night.deep_sleep })
 
   // The moment on show exists, and until the climb ends it's the latest one.
   claim 0 <= @shown_index <= @climb.played.size
   claim if @climb.now().ending() is none { @shown_index == @climb.played.size }
 
+  // Hints during play and taking a move back count as help, and nothing else does. Only a new
+  // attempt forgets it.
+  claim if @shows_reserves and @climb.now().ending() is none { @has_had_help }
+  claim every method except [begin] {
+    @has_had_help
+      == (old @has_had_help
+        or (@shows_reserves and @is_playing())
+        or @climb.played.size < old @climb.played.size)
+  }
+
+  // Only a move brings a win, and its stars don't change for as long as it's announced.
+  claim every method except [play] { @win() is none or @win() == (old self).win() }
+
 pub fn Game.new(night_number: NightNumber) -> Game {
   claim result.night_number == night_number and result.climb.played.is_empty()
+  claim result.win() is none and not result.has_had_help
 
   night = night_numbered(night_number)
   Game { night_number, night, cast: :teenager, climb: night.begin(:teenager) }
@@ -41,21 +61,44 @@ pub fn Game.shown(self) -> read Standing {
   @climb.standings[@shown_index]
 }
 
+// The win to announce, if there is one.
+pub fn Game.win(self) -> Win? {
+  // Only beating the page counts.
+  spec outcome = (@cast, @climb.now().ending())
+  claim (result is not none)
+    == (outcome is (:teenager, some(:in_bed)) | (:parent, some(:heard | :dawn)))
+  claim if result is some(win) {
+    win.night == @night_number
+      and win.as_parent == (@cast == :parent)
+      and win.stars() == (if @has_had_help { 1 } else { 2 })
+  }
+
+  ending = try @climb.now().ending()
+  if @cast != (if ending == :in_bed { Cast.teenager } else { Cast.parent }) { return none }
+  Win { night: @night_number, as_parent: @cast == :parent, is_unaided: not @has_had_help }
+}
+
 pub fn Game.begin(edit self, night_number: NightNumber, cast: Cast) {
   claim @night_number == night_number and @cast == cast and @climb.played.is_empty()
+  claim @has_had_help == @shows_reserves
 
   if night_number != @night_number { @night = night_numbered(night_number) }
   @night_number = night_number
   @cast = cast
   @climb = @night.begin(cast)
   @shown_index = 0
+  @has_had_help = @shows_reserves
 }
 
-// Returns false if the move isn't legal, or the climb has ended.
-pub fn Game.play(edit self, move: Move) -> Bool {
-  if not @climb.play(move) { return false }
-  @shown_index = @climb.played.size
-  true
+// Does nothing if the move isn't legal, or the climb has ended.
+pub fn Game.play(edit self, move: Move) {
+  if @climb.play(move) { @shown_index = @climb.played.size }
+}
+
+// Hints in the review of a finished climb come too late to help.
+pub fn Game.toggle_reserves(edit self) {
+  if @is_playing() { @has_had_help = true }
+  @shows_reserves = not @shows_reserves
 }
 
 // Does nothing unless that's an earlier moment.
@@ -69,6 +112,7 @@ pub fn Game.go_back_to(edit self, move_count: Int) {
   if not (0 <= move_count < @climb.played.size) { return }
   @climb.rewind(move_count)
   @shown_index = move_count
+  @has_had_help = true
 }
 
 // Does nothing unless the climb has ended, and has such a moment.

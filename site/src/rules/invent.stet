@@ -20,6 +20,8 @@ const excuses: List<(Text, Text)> = [
 ]
 
 pub fn night_numbered(number: NightNumber) -> Night {
+  claim not result.start.is_over()
+
   if number <= nights.size { nights[number - 1] } else { invent(number) }
 }
 

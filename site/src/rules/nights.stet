@@ -82,5 +82,10 @@ pub table Cast.has(self, role: Role) -> Bool {
 
 // The page never makes a mistake, so whoever plays against it is given the side that can win.
 pub fn Night.begin(self, cast: Cast) -> Climb {
+  claim identical(result.house, @house)
+    and result.played.is_empty()
+    and result.now().position == @start
+  claim result.now().quiet == (if cast == :parent { @light_sleep } else { @deep_sleep })
+
   Climb(@house, @start, if cast == :parent { @light_sleep } else { @deep_sleep })
 }

@@ -1,0 +1,62 @@
+import test_tabs { BrowserTab, css, open_tab, role, wait }
+import ./helpers { first_stars, open_muted, play, text_of }
+
+with test_tabs
+
+// Beats the page on the first night, but for one last stretch.
+fn climb_to_the_landing(tab: BrowserTab) {
+  play(tab, ["Step", "Step", "Step", "Step", "Step", "Stretch", "Step", "Stretch", "Wait"])
+}
+
+fn win_the_night(tab: BrowserTab) {
+  climb_to_the_landing(tab)
+  play(tab, ["Stretch"])
+}
+
+test "reviewing a win with hints doesn't change the stars that it announces" {
+  tab = open_muted()
+  win_the_night(tab)
+  for button in ["Hints", "Earlier", "Hints"] {
+    tab.click(button)
+    expect text_of(tab, ".award") == "★★ You won without any help."
+  }
+
+  expect first_stars(tab) == "★★ | ☆☆"
+}
+
+test "a later win with help announces its one star, and the two are kept" {
+  tab = open_muted()
+  win_the_night(tab)
+  tab.click("Take back")
+  play(tab, ["Stretch"])
+  expect text_of(tab, ".award") == "★☆ Win without hints or taking back for the second star."
+  expect first_stars(tab) == "★★ | ☆☆"
+}
+
+test "two tabs that play at the same time both keep their stars" {
+  teenager = open_muted()
+  parent = open_tab("/")
+  parent.click("Parent")
+  parent.click("Hints")
+  climb_to_the_landing(teenager)
+  teenager.click(css("#move-stretch"))
+  while parent.count(css(".summary")) == 0 {
+    play(parent, [parent.texts(css(".move:has(.need.short) .name"))[0]])
+  }
+
+  expect first_stars(teenager) == "★★ | ★☆" and first_stars(parent) == "★★ | ★☆"
+}
+
+test "if the stars can't be saved, the page says so" {
+  tab = open_muted()
+  tab.set_storage_full(true)
+  win_the_night(tab)
+  expect tab.has_text(role(:alert), "couldn't be saved")
+}
+
+test "stars that an earlier version saved are still there" {
+  tab = open_muted()
+  tab.store(:local, "progress", `{"wins":[{"night":1,"as_parent":true,"is_unaided":true}]}`)
+  tab.reload()
+  expect first_stars(tab) == "☆☆ | ★★"
+}
