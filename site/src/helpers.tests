@@ -1,8 +1,8 @@
 import test_tabs { BrowserTab, css, open_tab, wait }
 
 // Sound would move a test from the simulated browser to Chromium, which is much slower.
-pub fn open_muted() -> BrowserTab {
-  tab = open_tab("/")
+pub fn open_muted(address: Str = "/") -> BrowserTab {
+  tab = open_tab(address)
   tab.press("m")
   tab
 }
