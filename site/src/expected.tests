@@ -38,6 +38,31 @@ pub fn Attempt.add(edit self, move: Move) {
   @shown = @moves.size
 }
 
+pub fn Attempt.go_back_to(edit self, index: Int) {
+  @moments.truncate(index + 1)
+  @moves.truncate(index)
+  @shown = index
+  @was_helped = true
+}
+
+pub fn Attempt.stars(self) -> Int {
+  winner = if @now().stair == 12 and @now().quiet >= 0 { Cast.teenager } else { Cast.parent }
+  if not @now().is_over() or @cast != winner { return 0 }
+  if @was_helped { 1 } else { 2 }
+}
+
+// The moves that changed who was ahead.
+pub fn Attempt.slips(edit self) -> List<Int> {
+  var found = List<Int>()
+  for index in 0..@moves.size {
+    if @was_winnable(index) != @was_winnable(index + 1) { found.push(index) }
+  }
+
+  found
+}
+
+fn Attempt.was_winnable(edit self, index: Int) -> Bool { @referee.teenager_wins(@moments[index]) }
+
 // Waits for the page's move, and reads it from the picture. It has to be legal, and no slip.
 pub fn Attempt.await_reply(edit self, tab: BrowserTab) {
   wait(1s)
@@ -58,6 +83,14 @@ pub fn Attempt.expect_shown(edit self, tab: BrowserTab) {
   @expect_meter(tab, shown)
   @expect_stair_reserves(tab, shown)
   @expect_moves(tab)
+  if @now().is_over() {
+    @expect_summary(tab)
+    @expect_marks(tab)
+    @expect_chart(tab)
+    @expect_caption(tab)
+  } else {
+    expect tab.count(css(".summary, .chart, .blame")) == 0
+  }
 }
 
 fn picture_of(tab: BrowserTab) -> Text { tab.attribute(css(".scene"), "aria-label") else "" }
@@ -113,7 +146,7 @@ fn Attempt.expect_stair_reserves(edit self, tab: BrowserTab, shown: Plain) {
     all.push(label)
     if shown.quiet < reserve { short.push(label) }
     if stair == shown.stair {
-      expect text_of(tab, ".stair-reserve[transform^='translate({88 + 64 * stair} ']") == label
+      expect text_of(tab, ".stair-reserve{at_stair(stair)}") == label
     }
   }
 
@@ -158,4 +191,121 @@ fn expect_need(tab: BrowserTab, now: Plain, move: Move, reserve: Int) {
 fn need(now: Plain, reserve: Int) -> Text {
   if reserve == 13 { return "No reserve is safe" }
   if now.is_parents_turn { "They’d need {reserve}" } else { "Needs {reserve} quiet" }
+}
+
+fn Attempt.expect_summary(edit self, tab: BrowserTab) {
+  headline = if @now().quiet < 0 {
+    "The light"
+  } else if @now().stair == 12 {
+    "In bed"
+  } else {
+    "Dawn"
+  }
+
+  expect text_of(tab, ".summary h2").starts_with(headline)
+  expect text_of(tab, ".award").cut(' ').0 == ["", "★☆", "★★"][@stars()]
+
+  explanation = text_of(tab, ".explanation")
+  button = text_of(tab, ".summary .primary")
+  if @slips().last() is some(index) {
+    expect button == "Try again from {clock(@moments[index].turns)}"
+    expect @fair_explanations(index).has(explanation)
+  } else {
+    opening = if @was_winnable(0) { "Every move kept" } else { "The climb was never winnable" }
+    expect explanation.starts_with(opening)
+    expect button == (if @number == 9999 { "" } else { "Next night" })
+  }
+}
+
+// There's one for each move that ties for best.
+fn Attempt.fair_explanations(edit self, index: Int) -> List<Text> {
+  before = @moments[index]
+  opening =
+    "At {clock(before.turns)} the meter held {before.quiet}. “{event(before, @moments[index + 1])}”"
+  needed = amount(@referee.reserve(before, first_move: @moves[index]))
+  best = @referee.reserve(before)
+  var found = List<Text>()
+  for (move, next) in @referee.moves(before) {
+    if @referee.reserve(before, first_move: move) != best { continue }
+    better = event(before, next)
+    found.push(
+      if before.is_parents_turn {
+        "{opening} reopened the climb, which then needed only {needed}. After “{better}” it would have needed {amount(best)}."
+      } else {
+        "{opening} overspent: it needed {needed}. “{better}” needed only {best}."
+      }
+    )
+  }
+
+  found
+}
+
+fn amount(reserve: Int) -> Text {
+  if reserve == 13 { "more than any meter holds" } else { "{reserve}" }
+}
+
+fn event(from: Plain, to: Plain) -> Text {
+  if to.cat != from.cat { return "Cat to stair {to.cat}" }
+  if to.basket != from.basket { return "Basket to stair {to.basket}" }
+  if to.door != from.door { return "Open the {room(to.door)}" }
+
+  match to.stair - from.stair {
+    0 => "Wait"
+    1 => "Step to stair {to.stair}"
+    else => "Stretch to stair {to.stair}"
+  }
+}
+
+fn Attempt.expect_marks(edit self, tab: BrowserTab) {
+  slips = @slips()
+  blamed = slips.filter(index => not @moments[index].is_parents_turn)
+  expect tab.count(css(".blame")) == blamed.size
+  for index in blamed {
+    on_its_stair = css(".blame{at_stair(@moments[index + 1].stair)}")
+    expect tab.texts(on_its_stair).has("Overspent at {clock(@moments[index].turns)}")
+  }
+
+  expect tab.count(css(".chart .overspent, .chart .reopened")) == slips.size
+  for index in slips {
+    x = 20.0 + (F64(index) + 0.5) * (300.0 / F64(@moments.size))
+    kind = if blamed.has(index) { "overspent" } else { "reopened" }
+    expect tab.count(css(".chart .{kind}[d^='M{x.floor().to_fixed(0)}']")) == 1
+  }
+}
+
+fn at_stair(stair: Int) -> Text { "[transform^='translate({88 + 64 * stair} ']" }
+
+// Each selector matches one shape, if that's drawn rightly.
+fn Attempt.expect_chart(edit self, tab: BrowserTab) {
+  var shapes = List<Text>()
+  for index, moment in @moments {
+    color = if @referee.teenager_wins(moment) { ":not(.short)" } else { ".short" }
+    column = ".moment:nth-of-type({index + 1}){color}"
+    shapes.push("{column} .bar[height='{8 * max(moment.quiet, 0)}']")
+    reserve = if moment.is_over() { 13 } else { @referee.reserve(moment) }
+    if reserve < 13 { shapes.push("{column} .reserve[y='{111 - 8 * reserve}']") }
+  }
+
+  expect tab.count(css(shapes.join(", "))) == shapes.size
+  expect tab.count(css(".moment .bar, .moment .reserve")) == shapes.size
+  expect tab.count(css(".moment.selected:nth-of-type({@shown + 1})")) == 1
+}
+
+fn Attempt.expect_caption(edit self, tab: BrowserTab) {
+  caption = text_of(tab, ".caption")
+  if @shown == @moves.size {
+    expect caption.starts_with("Pick a bar")
+    return
+  }
+
+  (before, after) = (@moments[@shown], @moments[@shown + 1])
+  needed = need(before, @referee.reserve(before, first_move: @moves[@shown]))
+  remark = match (@referee.teenager_wins(before), @referee.teenager_wins(after)) {
+    (true, true) => "The climb stayed winnable."
+    (true, false) => "This move overspent."
+    (false, true) => "This reopened the climb."
+    (false, false) => "The climb was already lost."
+  }
+
+  expect caption == "{clock(before.turns)}, before “{event(before, after)}”. {needed}. {remark}"
 }

@@ -2,11 +2,17 @@
 import random
 import test_tabs { BrowserTab, css }
 import ./expected { Attempt }
-import ./helpers { open_muted }
+import ./helpers { open_muted, text_of }
 
 with test_tabs
 
-type Player { tab: BrowserTab, rng: random.Rng, model: Attempt }
+type Player {
+  tab: BrowserTab,
+  rng: random.Rng,
+  model: Attempt,
+  // The most stars that have been announced for each night and role.
+  best: Map<(Int, Cast), Int> = Map(),
+}
 
 fn Player.new(number: Int, role: Cast, seed: Int) -> Player {
   tab = open_muted(address: "/?night={number}")
@@ -33,7 +39,7 @@ fn Player.toggle_hints(edit self) {
   if not @model.now().is_over() { @model.was_helped = true }
 }
 
-test "every price and reserve is right throughout a night, whoever plays" {
+test "every price, reserve and mark is right throughout a night, whoever plays" {
   set_time_limit(10m)
   number = each(1, 2, 3, 4, 5, 6, 500, 9999)
   role = each(Cast.all)
@@ -44,4 +50,113 @@ test "every price and reserve is right throughout a night, whoever plays" {
     if player.model.now().is_over() { break }
     player.take_turn()
   }
+}
+
+type Whim =
+  | move
+  | finish
+  | hints
+  | take_back
+  | start_over
+  | recast
+  | choose_night
+  | reload
+  | replay
+  | play_on
+  | accept_offer
+
+fn Player.follow(edit self, whim: Whim) {
+  is_over = @model.now().is_over()
+  match whim {
+    :move => if not is_over { @take_turn() }
+    :finish => while not @model.now().is_over() { @take_turn() }
+    :hints => @toggle_hints()
+    :take_back => @take_back()
+    :start_over => {
+      @tab.click("Start over")
+      @expect_new_attempt(@model.number, @model.cast)
+    }
+    :recast => {
+      role = Cast.all[@rng.below(4)]
+      @tab.click(role.label)
+      if role != @model.cast { @expect_new_attempt(@model.number, role) }
+    }
+    :choose_night => @choose_night(1 + @rng.below(6))
+    :reload => {
+      @tab.reload()
+      @model = Attempt(@model.number, :teenager, has_hints: false)
+    }
+    :replay => if is_over { @replay(@rng.below(@model.moments.size)) }
+    :play_on => if is_over { @play_on() }
+    :accept_offer => if is_over { @accept_offer() }
+  }
+
+  edit most = @best.get_or_insert((@model.number, @model.cast), 0)
+  most = max(most, @model.stars())
+}
+
+fn Player.expect_new_attempt(edit self, number: Int, role: Cast) {
+  @model = Attempt(number, role, @model.has_hints)
+}
+
+fn Player.take_back(edit self) {
+  @tab.press("u")
+  for index in reverse 0..@model.moves.size {
+    if @model.is_persons_turn(index) { return @model.go_back_to(index) }
+  }
+}
+
+// Picks a bar, and then goes up to two moments either way.
+fn Player.replay(edit self, index: Int) {
+  @tab.click(css(".moment:nth-of-type({index + 1})"))
+  distance = @rng.between(-2, 2)
+  for _ in 0..distance.abs() {
+    @tab.press(if distance < 0 { "left" } else { "right" })
+  }
+
+  @model.shown = (index + distance).clamp(0, @model.moves.size)
+}
+
+fn Player.play_on(edit self) {
+  @replay(@rng.below(@model.moves.size))
+  expect @tab.is_disabled("Play on from here") == (@model.shown == @model.moves.size)
+  if @model.shown == @model.moves.size { return }
+  @tab.click("Play on from here")
+  @model.go_back_to(@model.shown)
+}
+
+// The summary offers another try at the latest slip, or else the next night.
+fn Player.accept_offer(edit self) {
+  @tab.click(css(".summary .primary"))
+  match @model.slips().last() {
+    some(index) => @model.go_back_to(index)
+    none => @expect_new_attempt(@model.number + 1, @model.cast)
+  }
+}
+
+fn Player.choose_night(edit self, number: Int) {
+  @tab.click("Nights")
+  for listed in 1..=6 {
+    kept = [Cast.teenager, Cast.parent].map(role => @best.get((listed, role)) else 0)
+    expect text_of(@tab, ".night:nth-child({listed}) .stars")
+      == kept.map(count => ["☆☆", "★☆", "★★"][count]).join(" | ")
+  }
+
+  @tab.click(css(".night:nth-child({number})"))
+  if number != @model.number or @model.now().is_over() { @expect_new_attempt(number, @model.cast) }
+}
+
+test "the house, its numbers, the review and the stars are right whatever is clicked" {
+  set_time_limit(10m)
+  seed = each(0..16)
+  var player = Player(1 + seed % 7, Cast.all[seed % 3], seed)
+  for count in 0..40 {
+    // Left to chance, few games would reach their review.
+    whim = if count % 5 == 0 { Whim.finish } else { Whim.all[player.rng.below(Whim.all.size)] }
+    player.follow(whim)
+    player.model.expect_shown(player.tab)
+    expect player.tab.address() == "/?night={player.model.number}"
+  }
+
+  player.follow(:choose_night)
 }
