@@ -38,7 +38,7 @@ pub live offered_moves = Move.all.filter(move => move.role == @offered_role)
 // The index of the latest move that a person made.
 pub live latest_own_move = @climb.played.find_last_where(choice => @cast.has(choice.move.role))
 
-// Stars that are announced have been kept. Every page test checks this after each event.
+// The night has at least the stars that are announced. Page tests check this after each event.
 tested claim if @win is some(win) { progress.stars_for(win.night, win.as_parent) >= win.stars() }
 
 fn night_in_address() -> NightNumber? { NightNumber.of(try router.query("night")?.to_int()) }

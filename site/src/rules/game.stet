@@ -2,10 +2,11 @@
 // its claims hold.
 import ./climb { Climb }
 import ./invent { NightNumber, night_numbered }
-import ./nights { Cast, Night }
+import ./nights { Cast, Night, nights }
 import ./position { Move }
 import ./standing { Standing, is_accurate }
 import ./stars { Win }
+import ./winnable { is_winnable }
 
 pub type Game {
   pub readonly night_number: NightNumber,
@@ -25,6 +26,12 @@ pub type Game {
   claim @climb.standings[0].position == @night.start
   claim @climb.standings[0].quiet
     == (if @cast == :parent { @night.light_sleep } else { @night.deep_sleep })
+
+  // On a made-up night, whoever plays against the page starts on the side that can win.
+  claim if @night_number > nights.size {
+    is_winnable(@night.house, @night.start, @night.deep_sleep)
+      and not is_winnable(@night.house, @night.start, @night.light_sleep)
+  }
 
   // The moment on show exists, and until the climb ends it's the latest one.
   claim 0 <= @shown_index <= @climb.played.size
@@ -54,7 +61,7 @@ pub fn Game.new(night_number: NightNumber) -> Game {
 pub fn Game.is_playing(self) -> Bool { @climb.now().ending() is none }
 
 pub fn Game.shown(self) -> read Standing {
-  // Its prices and reserves are those of the house that's drawn.
+  // Its prices and reserves are those of the night's own house.
   claim is_accurate(@night.house, result)
   claim if @is_playing() { identical(result, @climb.now()) }
 
@@ -92,6 +99,14 @@ pub fn Game.begin(edit self, night_number: NightNumber, cast: Cast) {
 
 // Does nothing if the move isn't legal, or the climb has ended.
 pub fn Game.play(edit self, move: Move) {
+  claim if (old self).is_playing() and (old @climb).now().position.after(move) is not none {
+    @climb.standings == old @climb.standings + [@climb.now()]
+      and @climb.played.last()?.move == move
+      and @shown_index == @climb.played.size
+  } else {
+    identical(self, old self)
+  }
+
   if @climb.play(move) { @shown_index = @climb.played.size }
 }
 
@@ -118,6 +133,7 @@ pub fn Game.go_back_to(edit self, move_count: Int) {
 // Does nothing unless the climb has ended, and has such a moment.
 pub fn Game.show(edit self, index: Int) {
   claim identical(self, Game { ..old self, shown_index: @shown_index })
+  claim if not @is_playing() and 0 <= index < @climb.standings.size { @shown_index == index }
 
   if not @is_playing() and 0 <= index <= @climb.played.size { @shown_index = index }
 }
