@@ -94,7 +94,6 @@ pub proof fn trying_again_can_win(climb: Climb, index: Int) {
     and is_winnable_after(climb.house, before.position, better.move, quiet) != parent_lost
 
   prove was_winnable_at(climb, climb.played.size) == parent_lost
-  prove was_winnable_at(climb, index + 1) == parent_lost
   reserves_foretell(climb.house, before, climb.played[index], climb.standings[index + 1])
   plays_perfectly(climb.house, before)
 }
