@@ -7,7 +7,7 @@ step where you overspent.
 
     stet run --watch    # serves it at http://127.0.0.1:8080
     stet prove          # proves the claims
-    stet test           # runs the tests, a few of which need Chromium
+    stet test           # runs the tests, which take a few minutes and need Chromium
 
 It's written in Stet, whose pages are experimental. It has only been tried in Chromium.
 
@@ -40,6 +40,9 @@ A climb is *winnable* if the teenager can get to bed against every legal reply. 
 `site/src/rules/winnable.stet`, apart from the solver. These are **proved**, for every house and
 position:
 
+- The legal moves and their prices are just the ones above, which `rules/rulebook.stet` restates. A
+  shift moves exactly one thing, to the nearest place that it can go, and no climb shifts the same
+  one twice running.
 - Noise and recovery are whole points, and the meter stays from 0 to its cap. Only waiting raises it.
 - Every safe reserve, whether of a position, a move or a stair, is enough against every legal reply,
   and any less isn't. Where none is safe, a full meter isn't enough.
@@ -48,25 +51,48 @@ position:
 - The review blames a move if, and only if, it turned a winnable climb into a lost one. That move is
   always the teenager's, and the one that's suggested instead was safe. A shift that turned a lost
   climb into a winnable one gets a different mark, "reopened".
-- Whoever's turn it is has a legal move, and the page never gives up a game that it could win.
-- A made-up night can be won in either role. Houses are drawn until the solver accepts one, and it's
-  only tested, on a few numbers, that it does.
+- The review says "Every move kept the climb winnable", or "The climb was never winnable", exactly
+  when that's true. Otherwise it picks the last move that changed who was ahead. That move was the
+  loser's, and they can win by trying again from just before it.
+- Whoever's turn it is has a legal move, and the move that the page picks never gives up a game that
+  it could win.
+- A made-up night can be won in either role.
 
-These are **only tested**:
+These are **proved** of the one value that holds the page's game, so they hold whatever is clicked:
 
-- That the legal moves and their prices are the ones above, which the proofs take as given. The
-  reserves of short climbs are compared with a second version of the rules, which shares no code.
-- That the six chosen nights can be won in either role.
-- What the page draws and says, including that it shows the proved numbers in the right places,
-  and which slip it explains when there are several. So are its controls, keys, stars and addresses.
+- The night is the one that its number names, and every reserve is for that night's house.
+- The moment on show exists, and until the climb ends it's the latest one.
+- Only beating the page is a win. It's worth two stars, or one if that attempt had hints showing
+  during play or a move taken back. Nothing that's done in the review changes what it's worth.
+- Adding a win to the saved list leaves that night and role with the better of its stars and those
+  that it had, and changes no other. So a later win with help announces one star, and two are kept.
+
+The proofs stop at values. They don't cover what a view draws, which value it's handed, what a
+button calls or the browser's storage. They're about calls that return, and assume that Stet's vars
+and views work as it says. These are **only tested**:
+
+- That the page shows the proved numbers in the right places. A second version of the rules, which
+  shares no code, works out the prices, reserves, marks, chart, explanation and stars. The page is
+  compared with that after each move of 32 games, on eight nights, and after each of 640 random
+  steps, such as finishing a game, taking back, replaying, changing the role or night, or reloading.
+  The solver is compared with it too, on generated houses and for up to 15 turns.
+- That a win gets saved, even with two tabs playing. The compiler checks that every move goes
+  through the function that saves it. If storage is full, the page says that it couldn't save.
+- That the six chosen nights can be won in either role, and that every number from 7 to 9999 finds
+  a night. The tests try every one.
+- The rest of what the page draws and says, and its controls, keys and addresses, on a few games.
+
+One thing is **checked as it runs**: a made-up night draws houses until the solver accepts one, and
+would panic if six weren't enough.
 
 The sounds are played in tests, but nobody has listened to them.
 
 ## The code
 
-In `site/src`, `rules/` is the game, with no vars or views, and `session.stet` is the game that's
+In `site/src`, `rules/` is the game, with no vars or views, and `session.stet` holds the game that's
 being played. `scene/` draws the house, `panels/` the controls and dialogs, and `review/` the end of
-a night.
+a night. The second version of the rules is `rules/plain.tests`, and `expected.tests` works out from
+it what the page should show. Keep both, and the rulebook, apart from the code that they check.
 
 The page uses Stet's look, icons, dialog, shortcuts and tooltips. It leaves out:
 
