@@ -70,7 +70,7 @@ pub fn attempt(move: Move) {
 fn play(move: Move) {
   choice = @now.choice(move) else return
   @game.play(move)
-  progress.record(@game)
+  if @win is some(win) { progress.record(win) }
   sound.play(score.tones_for(@night.house, choice, @now))
 }
 
