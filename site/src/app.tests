@@ -170,3 +170,14 @@ test "a price turns red only if it would wake the house" {
   play(tab, ["Stretch", "Basket up"])
   expect text_of(tab, ".price.ruinous") == "−2" and text_of(tab, ".target.ruinous text") == "−2"
 }
+
+test "a stair isn't shown as safe when stepping onto it loses the climb" {
+  tab = open_muted(address: "/?night=4")
+  tab.click("Hints")
+  first_stair = ".stair-reserve[transform^='translate(152 ']"
+  shown = (text_of(tab, first_stair), tab.count(css("{first_stair}.short")))
+  tab.click(css("#move-step"))
+  expect text_of(tab, ".level") == "12 of 12 quiet"
+  expect text_of(tab, ".outlook") == "No reserve is safe from here."
+  expect shown == ("×", 1)
+}
