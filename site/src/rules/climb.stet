@@ -1,5 +1,5 @@
 // A whole game, from the front door to wherever it has got.
-import ./house { House, Quiet }
+import ./house { House, Quiet, top_stair }
 import ./noise { spend }
 import ./position { Move, Position }
 import ./solver { Solver }
@@ -37,6 +37,16 @@ pub proof fn reserves_foretell(house: House, before: Standing, choice: Choice, a
   if before.quiet is some(quiet) {
     prove before.is_safe() == is_winnable(house, before.position, quiet)
   }
+}
+
+// Whoever goes to a stair needs just the reserve that was shown for it, and is safe there exactly
+// when it said that they would be.
+pub proof fn stairs_foretell(house: House, before: Standing, choice: Choice, after: Standing) {
+  require is_accurate(house, before) and is_accurate(house, after)
+  require leads_to(house, before, choice, after)
+  require before.position.stair < after.position.stair < top_stair
+  claim before.stair_reserves[after.position.stair] == after.reserve
+  claim before.is_stair_safe(after.position.stair) == after.is_safe()
 }
 
 pub fn Climb.new(house: House, start: Position, quiet: Quiet) -> Climb {

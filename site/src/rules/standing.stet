@@ -35,6 +35,8 @@ pub fn Standing.turn_on_clock(self) -> Turns {
 pub fn Standing.can_afford(self, points: Int) -> Bool { @quiet is some(quiet) and quiet >= points }
 pub fn Standing.is_safe(self) -> Bool { @can_afford(@reserve) }
 
+pub fn Standing.is_stair_safe(self, stair: Int) -> Bool { @can_afford(@stair_reserves[stair]) }
+
 // Returns none if the move isn't legal, or the climb has ended.
 pub fn Standing.choice(self, move: Move) -> Choice? {
   if @ending() is none { @choices.first_where(choice => choice.move == move) } else { none }

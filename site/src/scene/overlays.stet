@@ -67,7 +67,7 @@ pub view StairReserves(standing: Standing) {
     if stair == standing.position.basket { continue }
     <g
       class="stair-reserve"
-      class.short={not standing.can_afford(reserve)}
+      class.short={not standing.is_stair_safe(stair)}
       transform="translate({x_of(stair)} {min(y_of(stair) + 44, 687)})"
     >
       <rect x="-27" width="54" height="26" rx="13"/>
