@@ -107,13 +107,14 @@ test "both roles can move by clicking in the picture, but only on their turn" {
   expect text_of(tab, ".doorway.open") == "study +2"
 }
 
-// The figures here came from the separate program that chose the nights.
+// The moves' figures came from the separate program that chose the nights. The step is free and the
+// stretch costs 4, which leaves 7 for the first stair and 5 for the second.
 test "hints give the reserve for each move and each stair" {
   tab = open_muted()
   expect tab.count(css(".need, .stair-reserve")) == 0
   tab.click("Hints")
   expect text_of(tab, ".need") == "Needs 7 quiet | Needs 9 quiet | Needs 7 quiet"
-  expect text_of(tab, ".stair-reserve") == "7 | 6 | 4 | 4 | 3 | 1 | 0 | 0 | 0 | 0 | 0"
+  expect text_of(tab, ".stair-reserve") == "7 | 7 | 5 | 5 | 4 | 2 | 0 | 0 | 0 | 0 | 0"
 }
 
 test "taking back undoes a person's move together with the page's reply" {

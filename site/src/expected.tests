@@ -141,10 +141,12 @@ fn Attempt.expect_stair_reserves(edit self, tab: BrowserTab, shown: Plain) {
   var all = List<Text>(), short = List<Text>()
   for stair in 0..12 {
     if not @has_hints or shown.is_over() or stair == shown.basket { continue }
-    reserve = @referee.reserve(Plain { ..shown, stair })
+    reserve = @referee.stair_reserve(shown, stair)
     label = if reserve == 13 { "×" } else { "{reserve}" }
     all.push(label)
-    if shown.quiet < reserve { short.push(label) }
+    arrival =
+      @referee.moves(shown).first_where(((_, next)) => stair > shown.stair and next.stair == stair)
+    if (arrival?.1 else shown).quiet < reserve { short.push(label) }
     if stair == shown.stair {
       expect text_of(tab, ".stair-reserve{at_stair(stair)}") == label
     }

@@ -47,6 +47,8 @@ pub proof fn stairs_foretell(house: House, before: Standing, choice: Choice, aft
   require before.position.stair < after.position.stair < top_stair
   claim before.stair_reserves[after.position.stair] == after.reserve
   claim before.is_stair_safe(after.position.stair) == after.is_safe()
+
+  reserves_foretell(house, before, choice, after)
 }
 
 pub fn Climb.new(house: House, start: Position, quiet: Quiet) -> Climb {

@@ -118,6 +118,13 @@ pub fn Referee.reserve(edit self, now: Plain, first_move: Move? = none) -> Int {
   13
 }
 
+// Any stair but the teenager's own takes as long to get to as a wait does.
+pub fn Referee.stair_reserve(edit self, now: Plain, stair: Int) -> Int {
+  if stair == now.stair or now.is_parents_turn { return @reserve(Plain { ..now, stair }) }
+  later = @after(now, :wait) else panic("the climb has ended")
+  @reserve(Plain { ..later, stair })
+}
+
 fn expect_agreement(edit referee: Referee, now: Plain, standing: Standing) {
   expect standing.quiet is some(quiet) and plain_of(standing.position, quiet) == now
   expect standing.reserve == referee.reserve(now)
@@ -129,7 +136,7 @@ fn expect_agreement(edit referee: Referee, now: Plain, standing: Standing) {
   }
 
   for stair, reserve in standing.stair_reserves {
-    expect reserve == referee.reserve(Plain { ..now, stair })
+    expect reserve == referee.stair_reserve(now, stair)
   }
 }
 

@@ -1,5 +1,5 @@
 // One moment of a climb, with every reserve that the page can show for it.
-import ./house { House, Quiet, Turns, top_stair }
+import ./house { House, Quiet, Stair, Turns, top_stair }
 import ./noise { Noise, cost_of, noise_of }
 import ./position { Move, Position }
 import ./solver { Reserve, Solver, is_reserve, is_reserve_for }
@@ -14,7 +14,7 @@ pub data Standing {
   quiet: Quiet?,
   reserve: Reserve,
   choices: List<Choice>,
-  // For each stair below the top, the reserve if the teenager stood there instead.
+  // For each stair below the top, the reserve once the teenager is on it.
   stair_reserves: List<Reserve>,
 }
 
@@ -35,7 +35,11 @@ pub fn Standing.turn_on_clock(self) -> Turns {
 pub fn Standing.can_afford(self, points: Int) -> Bool { @quiet is some(quiet) and quiet >= points }
 pub fn Standing.is_safe(self) -> Bool { @can_afford(@reserve) }
 
-pub fn Standing.is_stair_safe(self, stair: Int) -> Bool { @can_afford(@stair_reserves[stair]) }
+// A stair that's within reach has to be paid for first.
+pub fn Standing.is_stair_safe(self, stair: Int) -> Bool {
+  way_up = @choices.first_where(choice => @position.stair < stair and choice.to.stair == stair)
+  @can_afford(way_up?.reserve else @stair_reserves[stair])
+}
 
 // Returns none if the move isn't legal, or the climb has ended.
 pub fn Standing.choice(self, move: Move) -> Choice? {
@@ -67,8 +71,16 @@ pub spec fn is_choice(house: House, from: Position, choice: Choice) -> Bool {
 }
 
 spec fn are_stair_reserves(house: House, position: Position, reserves: [Reserve]) -> Bool {
-  reserves.size == top_stair and every stair in 0..top_stair {
-    is_reserve(house, Position { ..position, stair }, reserves[stair])
+  reserves.size == top_stair
+    and every stair in 0..top_stair { is_reserve(house, once_on(stair, position), reserves[stair]) }
+}
+
+// Going to another stair uses up the teenager's turn, and lets the parent reply.
+fn once_on(stair: Stair, from: Position) -> Position {
+  if from.mover == :teenager and stair != from.stair and not from.is_over() {
+    Position { ..from, stair, mover: :parent, turns_left: from.turns_left - 1 }
+  } else {
+    Position { ..from, stair }
   }
 }
 
@@ -106,9 +118,7 @@ fn list_stair_reserves(edit solver: Solver, position: Position) -> List<Reserve>
   claim identical(solver.house, old solver.house)
 
   var reserves = List<Reserve>()
-  for stair in 0..top_stair {
-    reserves.push(solver.reserve(Position { ..position, stair }))
-  }
+  for stair in 0..top_stair { reserves.push(solver.reserve(once_on(stair, position))) }
 
   reserves
 }
