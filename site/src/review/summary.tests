@@ -63,3 +63,13 @@ test "of two steps that overspent, both are marked and the later is explained" {
   expect text_of(tab, ".blame") == "Overspent at 2:45 | Overspent at 3:00"
   expect text_of(tab, ".explanation").starts_with("At 3:00 the meter held 1. “Stretch to stair 7”")
 }
+
+test "of two moves that overspent on one stair, neither's label hides the other's" {
+  set_time_limit(120s)
+  tab = open_muted(address: "/?night=6")
+  tab.click("Two players")
+  play(tab, ["Step", "Basket down", "Wait", "Cat down", "Stretch", "Basket up", "Stretch"])
+  expect tab.count(css(".blame")) == 2
+  labels = tab.bounding_boxes(css(".blame rect"))
+  expect labels.count(label => label.overlaps(labels[0])) == 1
+}
