@@ -52,6 +52,35 @@ test "every price, reserve and mark is right throughout a night, whoever plays" 
   }
 }
 
+// Hands the lead to the other side if it can, and otherwise keeps the climb going.
+fn Player.blunder(edit self) {
+  from = @model.now()
+  was_winnable = @model.referee.teenager_wins(from)
+  var legal = @model.referee.moves(from)
+  @rng.shuffle(edit legal)
+  lingering = legal.filter(((_, next)) => next.quiet >= 0 and next.stair < 12)
+  slips = lingering.filter(((_, next)) => @model.referee.teenager_wins(next) != was_winnable)
+  (move, _) = (slips + lingering + legal)[0]
+  @tab.click(css("#move-{move.name}"))
+  @model.add(move)
+}
+
+test "however often the teenager overspends, each label is in the picture and clear of the rest" {
+  set_time_limit(10m)
+  seed = each(0..12)
+  var player = Player(1 + seed % 6, :both, seed)
+  picture = player.tab.bounding_box(css(".scene"))
+  while not player.model.now().is_over() { player.blunder() }
+  player.model.expect_shown(player.tab)
+
+  labels = player.tab.bounding_boxes(css(".blame rect"))
+  for label in labels {
+    expect labels.count(other => other.overlaps(label)) == 1
+    expect picture.x <= label.x and label.x + label.width <= picture.x + picture.width
+    expect picture.y <= label.y and label.y + label.height <= picture.y + picture.height
+  }
+}
+
 type Whim =
   | move
   | finish
