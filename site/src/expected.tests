@@ -262,9 +262,13 @@ fn Attempt.expect_marks(edit self, tab: BrowserTab) {
   slips = @slips()
   blamed = slips.filter(index => not @moments[index].is_parents_turn)
   expect tab.count(css(".blame")) == blamed.size
-  for index in blamed {
-    on_its_stair = css(".blame{at_stair(@moments[index + 1].stair)}")
-    expect tab.texts(on_its_stair).has("Overspent at {clock(@moments[index].turns)}")
+  stairs = blamed.map(index => @moments[index + 1].stair)
+  for place, stair in stairs {
+    expect tab.count(css(".blame{at_stair(stair)}")) == stairs.count(other => other == stair)
+    near = stairs.filter(other => other == stair or max(other, stair) < 3 or min(other, stair) > 9)
+    time = clock(@moments[blamed[place]].turns)
+    expect text_of(tab, ".blame{at_stair(near[near.size - 1])} text")
+      == (if near.size == 1 { "Overspent at {time}" } else { "Overspent {near.size} times" })
   }
 
   expect tab.count(css(".chart .overspent, .chart .reopened")) == slips.size

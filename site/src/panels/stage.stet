@@ -1,6 +1,5 @@
 // The picture of the moment that's being played or replayed, with the timeline under it.
-import ../rules/review { moves_judged }
-import ../scene/overlays { Blame, Outburst, StairReserves, Targets }
+import ../scene/overlays { Blames, Outburst, StairReserves, Targets }
 import ../scene/scene { Scene }
 import ../session
 import ./timeline { Timeline }
@@ -18,14 +17,7 @@ pub view Stage() {
         <Targets standing={session.now} on.choose={session.attempt(value)}/>
       }
       if @latest_step is some(choice) { <Outburst choice={choice} key={choice.to.turns_left}/> }
-      if not session.is_playing {
-        for index in moves_judged(session.climb, :overspent) {
-          <Blame
-            from={session.climb.standings[index].position}
-            choice={session.climb.played[index]}
-          />
-        }
-      }
+      if not session.is_playing { <Blames climb={session.climb}/> }
     </Scene>
     <Timeline night={session.night} turns_left={session.shown.turn_on_clock()}/>
   </div>

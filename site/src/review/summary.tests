@@ -69,7 +69,7 @@ test "of two moves that overspent on one stair, neither's label hides the other'
   tab = open_muted(address: "/?night=6")
   tab.click("Two players")
   play(tab, ["Step", "Basket down", "Wait", "Cat down", "Stretch", "Basket up", "Stretch"])
-  expect tab.count(css(".blame")) == 2
+  expect tab.count(css(".blame")) == 2 and text_of(tab, ".blame text") == "Overspent 2 times"
   labels = tab.bounding_boxes(css(".blame rect"))
   expect labels.count(label => label.overlaps(labels[0])) == 1
 }

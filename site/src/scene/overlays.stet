@@ -1,5 +1,7 @@
 // What the game draws over the house.
+import ../rules/climb { Climb }
 import ../rules/position { Move, Position }
+import ../rules/review { moves_judged }
 import ../rules/solver { hopeless }
 import ../rules/standing { Choice, Standing }
 import ../words
@@ -78,15 +80,35 @@ pub view StairReserves(standing: Standing) {
   }
 }
 
-// Frames the board on which the teenager overspent.
-pub view Blame(from: Position, choice: Choice) {
-  // The label hangs under the staircase, and stays inside the picture.
-  live left = min(778 - x_of(choice.to.stair), 56)
-  live drop = min(700 - y_of(choice.to.stair), 70 + (56 - @left) / 2)
+// Frames each board on which the teenager overspent. Of those whose labels would overlap, the latest
+// speaks for them all.
+pub view Blames(climb: Climb) {
+  live blamed = moves_judged(climb, :overspent)
 
-  <g class="blame" transform="translate({x_of(choice.to.stair)} {y_of(choice.to.stair)})">
-    <path d="M-39-5h78v47h-78zM39 20L{max(@left + 14, 39)} {@drop}"/>
-    <rect x={@left} y={@drop - 17} width="212" height="34" rx="17"/>
-    <text x={@left + 106} y={@drop + 7}>"Overspent at {words.clock(from.turns_left)}"</text>
-  </g>
+  for index in @blamed {
+    stair = climb.played[index].to.stair
+    group = @blamed.filter(other => label_row(climb.played[other].to.stair) == label_row(stair))
+    <g class="blame" transform="translate({x_of(stair)} {y_of(stair)})">
+      <path d="M-39-5h78v47h-78z"/>
+      if group.size == 1 {
+        time = words.clock(climb.standings[index].position.turns_left)
+        <BlameLabel stair={stair} label="Overspent at {time}"/>
+      } else if group.last() == index {
+        <BlameLabel stair={stair} label="Overspent {group.size} times"/>
+      }
+    </g>
+  }
+}
+
+// The picture's edges push the labels of the three lowest stairs together, and of the three highest.
+fn label_row(stair: Int) -> Int { stair.clamp(2, 10) }
+
+view BlameLabel(stair: Int, label: Str) {
+  // The label hangs under the staircase, and stays inside the picture.
+  live left = min(778 - x_of(stair), 56)
+  live drop = min(700 - y_of(stair), 70 + (56 - @left) / 2)
+
+  <path d="M39 20L{max(@left + 14, 39)} {@drop}"/>
+  <rect x={@left} y={@drop - 17} width="212" height="34" rx="17"/>
+  <text x={@left + 106} y={@drop + 7}>{label}</text>
 }
