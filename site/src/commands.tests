@@ -37,3 +37,13 @@ test "the arrow keys step through the replay, and stop at its ends" {
   tab.press("right")
   expect text_of(tab, ".level") == "7 of 12 quiet"
 }
+
+test "two players can take turns with Enter, without losing the focus" {
+  tab = open_muted()
+  tab.click("Two players")
+  tab.focus(css("#move-step"))
+  for next in ["#move-cat_down", "#move-step", "#move-cat_down"] {
+    tab.press("enter")
+    expect tab.is_focused(css(next))
+  }
+}

@@ -1,6 +1,6 @@
 // Plays at random, and compares the page with expected.tests after every click.
 import random
-import test_tabs { BrowserTab, css }
+import test_tabs { BrowserTab, css, wait }
 import ./expected { Attempt }
 import ./helpers { open_muted, text_of }
 
@@ -78,6 +78,29 @@ test "however often the teenager overspends, each label is in the picture and cl
     expect labels.count(other => other.overlaps(label)) == 1
     expect picture.x <= label.x and label.x + label.width <= picture.x + picture.width
     expect picture.y <= label.y and label.y + label.height <= picture.y + picture.height
+  }
+}
+
+test "a double click makes one move, on any button or circle, all night long" {
+  set_time_limit(10m)
+  seed = each(0..4)
+  var player = Player(1 + seed, :both, seed)
+  while not player.model.now().is_over() {
+    legal = player.model.referee.moves(player.model.now())
+    (move, _) = legal[player.rng.below(legal.size)]
+    if player.rng.below(3) == 0 {
+      player.tab.double_click(css(".target-{move.name}"))
+    } else {
+      // The middle of a teenager's button is the gap between two of the parent's.
+      button = css("#move-{move.name}")
+      fraction = [0.25, 0.75][player.rng.below(2)]
+      player.tab.point_at(button, fraction * player.tab.bounding_box(button).width, 30.0)
+      player.tab.double_click(button)
+    }
+
+    player.model.add(move)
+    wait(1s)
+    player.model.expect_shown(player.tab)
   }
 }
 
