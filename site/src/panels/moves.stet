@@ -7,14 +7,23 @@ import ../words
 pub view Moves() {
   live position = session.now.position
 
+  // Each move has a button of its own, or a double click would make the other player's move too.
+  // So the focus has to be handed on to them.
+  fn press(move: Move) {
+    session.attempt(move)
+    if session.is_playing and session.offered_role != move.role {
+      Window.focus("move-{session.offered_moves[0].name}")
+    }
+  }
+
   <section class="panel">
     <header>
       <h2 class="prompt">{words.prompt(@position.mover, session.is_persons_turn)}</h2>
       <p class="muted countdown">"{@position.turns_left.with_noun("turn", "turns")} to dawn"</p>
     </header>
     <div class="moves for-{session.offered_role.name}">
-      for index, move in session.offered_moves key index {
-        <MoveButton move={move} shortcut={index + 1}/>
+      for index, move in session.offered_moves key move {
+        <MoveButton move={move} shortcut={index + 1} on.press={press(move)}/>
       }
     </div>
     <p class="bulletin" role="status">
@@ -26,14 +35,14 @@ pub view Moves() {
   </section>
 }
 
-view MoveButton(move: Move, shortcut: Int) {
+view MoveButton(move: Move, shortcut: Int, on.press) {
   live choice = session.now.choice(move)
 
   <button
     class="plain move"
     id="move-{move.name}"
     aria-disabled={@choice is none or not session.is_persons_turn}
-    on.click={session.attempt(move)}
+    on.click={on.press()}
   >
     <span>
       <kbd class="wide-only">"{shortcut}"</kbd><span class="name">{words.label(move)}</span>
