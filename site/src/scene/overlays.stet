@@ -80,8 +80,8 @@ pub view StairReserves(standing: Standing) {
   }
 }
 
-// Frames each board on which the teenager overspent. Of those whose labels would overlap, the latest
-// speaks for them all.
+// Frames each board on which the teenager overspent. Of those whose labels would overlap, the
+// latest speaks for them all.
 pub view Blames(climb: Climb) {
   live blamed = moves_judged(climb, :overspent)
 
@@ -100,7 +100,8 @@ pub view Blames(climb: Climb) {
   }
 }
 
-// The picture's edges push the labels of the three lowest stairs together, and of the three highest.
+// The picture's edges push the labels of the three lowest stairs together, and of the three
+// highest.
 fn label_row(stair: Int) -> Int { stair.clamp(2, 10) }
 
 view BlameLabel(stair: Int, label: Str) {
