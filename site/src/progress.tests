@@ -29,7 +29,7 @@ test "a later win with help announces its one star, and the two are kept" {
   win_the_night(tab)
   tab.click("Take back")
   play(tab, ["Stretch"])
-  expect text_of(tab, ".award") == "★☆ Win without hints or taking back for the second star."
+  expect text_of(tab, ".award") == "★☆ You won with help, and keep your two stars from before."
   expect first_stars(tab) == "★★ | ☆☆"
 }
 
