@@ -198,6 +198,12 @@ fn Player.choose_night(edit self, number: Int) {
   if number != @model.number or @model.now().is_over() { @expect_new_attempt(number, @model.cast) }
 }
 
+// A win asks for the second star exactly when that night and role don't have it yet.
+fn Player.expect_fair_award(self) {
+  is_missing = @model.stars() > 0 and @best.get((@model.number, @model.cast)) != 2
+  expect text_of(@tab, ".award").contains("for the second star") == is_missing
+}
+
 test "the house, its numbers, the review and the stars are right whatever is clicked" {
   set_time_limit(10m)
   seed = each(0..16)
@@ -207,6 +213,7 @@ test "the house, its numbers, the review and the stars are right whatever is cli
     whim = if count % 5 == 0 { Whim.finish } else { Whim.all[player.rng.below(Whim.all.size)] }
     player.follow(whim)
     player.model.expect_shown(player.tab)
+    player.expect_fair_award()
     expect player.tab.address() == "/?night={player.model.number}"
   }
 
