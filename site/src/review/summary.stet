@@ -1,4 +1,5 @@
 // How the night ended, and the move that decided it.
+import ../progress
 import ../rules/invent { NightNumber }
 import ../rules/review { last_word }
 import ../rules/standing { Ending }
@@ -12,13 +13,7 @@ pub view Summary(ending: Ending) {
       <h2 class.caught={ending != :in_bed}>{headline(ending)}</h2>
       <p class="explanation">{explain(session.climb)}</p>
       if session.win is some(win) {
-        <p class="award">
-          if win.stars() == 1 {
-            "★☆ Win without hints or taking back for the second star."
-          } else {
-            "★★ You won without any help."
-          }
-        </p>
+        <p class="award">{award(win.stars(), progress.stars_for(win.night, win.as_parent))}</p>
       }
     </div>
     if last_word(session.climb) is :slip(index) {
@@ -41,4 +36,10 @@ table headline(ending: Ending) -> Str {
   :in_bed => "In bed, and nobody knows."
   :heard  => "The light snaps on."
   :dawn   => "Dawn, and still not in bed."
+}
+
+table award(earned: Int, kept: Int) -> Str {
+  2 | _ => "★★ You won without any help."
+  _ | 2 => "★☆ You won with help, and keep your two stars from before."
+  _ | _ => "★☆ Win without hints or taking back for the second star."
 }
