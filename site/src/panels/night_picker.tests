@@ -67,3 +67,14 @@ test "watching and losing earn nothing, and the parent has stars of their own" {
   follow_hints(tab, ".need.short")
   expect first_stars(tab) == "☆☆ | ★☆"
 }
+
+test "the star for a made-up night can be seen again, and leads back to it" {
+  set_time_limit(120s)
+  tab = open_muted(address: "/?night=500")
+  follow_hints(tab, ".need:not(.short)")
+  tab.visit("/")
+  tab.click("Nights")
+  expect text_of(tab, ".night:nth-child(7) .stars") == "★☆ | ☆☆"
+  tab.click(css(".night strong", text: "Night 500"))
+  expect tab.address() == "/?night=500"
+}
