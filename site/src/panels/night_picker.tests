@@ -1,5 +1,7 @@
+import json
 import test_tabs { css, open_tab, wait }
 import ../helpers { first_stars, follow_hints, open_muted, play, text_of }
+import ../rules/stars { Progress, Win }
 
 with test_tabs
 
@@ -77,4 +79,29 @@ test "the star for a made-up night can be seen again, and leads back to it" {
   expect text_of(tab, ".night:nth-child(7) .stars") == "★☆ | ☆☆"
   tab.click(css(".night strong", text: "Night 500"))
   expect tab.address() == "/?night=500"
+}
+
+test "the picker shows the best of whatever wins are saved, in order and once for each night" (
+  saved: List<(NightNumber, Bool, Bool)>,
+) {
+  set_time_limit(10m)
+  wins = saved.map(((night, as_parent, is_unaided)) => Win { night, as_parent, is_unaided })
+  tab = open_muted()
+  tab.store(:local, "progress", json.encode(Progress { wins }))
+  tab.click("Nights")
+
+  var numbers = List<Text>(), shown = List<Text>()
+  for number in 1..=last_night {
+    if number > 6 and not wins.any(win => win.night == number) { continue }
+    if number > 6 { numbers.push("Night {number}") }
+    for as_parent in [false, true] {
+      own = wins.filter(win => win.night == number and win.as_parent == as_parent)
+      shown.push(
+        if own.any(win => win.is_unaided) { "★★" } else if own.is_empty() { "☆☆" } else { "★☆" }
+      )
+    }
+  }
+
+  expect tab.texts(css(".night .stars")) == shown
+  expect tab.texts(css(".night strong"))[6..] == numbers
 }
