@@ -22,17 +22,16 @@ pub view NightPicker(on.close) {
     </header>
     <div class="nights">
       for index, night in nights key index {
-        number = index + 1
-        <button
-          class="plain night"
-          aria-current={number == session.night_number}
-          on.click={choose(number)}
-        >
+        <Card number={index + 1} on.choose={choose(value)}>
           <Thumbnail house={night.house}/>
-          <strong>"{number}. {night.title}"</strong>
-          <Stars role="Teenager" count={progress.stars_for(number, as_parent: false)}/>
-          <Stars role="Parent" count={progress.stars_for(number, as_parent: true)}/>
-        </button>
+          <strong>"{index + 1}. {night.title}"</strong>
+        </Card>
+      }
+      // A made-up night has no thumbnail, since finding its house takes a search.
+      for won in progress.nights_won() {
+        if won > nights.size and NightNumber.of(won) is some(number) {
+          <Card number={number} on.choose={choose(value)}><strong>"Night {number}"</strong></Card>
+        }
       }
     </div>
     <p class="muted">
@@ -42,6 +41,18 @@ pub view NightPicker(on.close) {
       <Icon name={icons.dices}/>"Some other night"
     </button>
   </dialog.Dialog>
+}
+
+view Card(number: NightNumber, children: view(), on.choose: NightNumber) {
+  <button
+    class="plain night"
+    aria-current={number == session.night_number}
+    on.click={on.choose(number)}
+  >
+    children()
+    <Stars role="Teenager" count={progress.stars_for(number, as_parent: false)}/>
+    <Stars role="Parent" count={progress.stars_for(number, as_parent: true)}/>
+  </button>
 }
 
 view Thumbnail(house: House) {
