@@ -47,3 +47,11 @@ test "two players can take turns with Enter, without losing the focus" {
     expect tab.is_focused(css(next))
   }
 }
+
+test "holding H shows the hints, and doesn't hide them again" {
+  tab = open_muted()
+  tab.key_down("h")
+  tab.key_repeat("h")
+  tab.key_up("h")
+  expect tab.count(css(".need")) == 3
+}
