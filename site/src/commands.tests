@@ -1,4 +1,4 @@
-import test_tabs { css, wait }
+import test_tabs { css, open_tab, wait }
 import ./helpers { open_lost_climb, open_muted, text_of }
 
 with test_tabs
@@ -54,4 +54,26 @@ test "holding H shows the hints, and doesn't hide them again" {
   tab.key_repeat("h")
   tab.key_up("h")
   expect tab.count(css(".need")) == 3
+}
+
+test "a held key acts once, unless it steps through the night's moves" {
+  set_time_limit(120s)
+  key = each("1", "2", "3", "4", "5", "6", "left", "right", "h", "u", "R", "m", "n", "?")
+  (held, pressed) = (open_tab("/"), open_tab("/", browser: "other"))
+  for tab in [held, pressed] {
+    tab.press("m")
+    tab.click("Two players")
+    for setup in ["2", "1", "1", "5", "3", "1", "2"] { tab.press(setup) }
+    if key is "left" | "right" {
+      for setup in ["4", "1", "left", "left", "left"] { tab.press(setup) }
+    }
+  }
+
+  held.key_down(key)
+  held.key_repeat(key)
+  held.key_up(key)
+  pressed.press(key)
+  if key is "left" | "right" | "u" { pressed.press(key) }
+  expect text_of(held, ".sidebar, dialog") == text_of(pressed, ".sidebar, dialog")
+  expect held.is_visible("Turn the sound on") == pressed.is_visible("Turn the sound on")
 }
