@@ -35,8 +35,11 @@ const for_any_time: List<Command<Action>> = [
 ]
 
 pub fn press(key: KeyEvent) {
-  match @listener.press(key, @available) else return {
-    :make(move) => if not key.repeat { session.attempt(move) }
+  command = @listener.press(key, @available) else return
+  if key.repeat and command is not :earlier | :later | :take_back { return }
+
+  match command {
+    :make(move) => session.attempt(move)
     :earlier => session.show(session.shown_index - 1)
     :later => session.show(session.shown_index + 1)
     :hints => session.toggle_reserves()

@@ -69,6 +69,7 @@ test "a held key acts once, unless it steps through the night's moves" {
     }
   }
 
+  if key == "R" { held.key_down("shift") }
   held.key_down(key)
   held.key_repeat(key)
   held.key_up(key)
