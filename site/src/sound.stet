@@ -9,6 +9,9 @@ pub live is_on = @setting.value
 // A browser allows sound only after a click or a key press, so this is made for the first move.
 var audio: AudioContext? = none
 
+// While the sound is off, there's nothing that could make one.
+tested claim @is_on or @audio is none
+
 pub fn toggle() { @setting.set(not @is_on) }
 
 pub fn play(tones: [Tone]) {
