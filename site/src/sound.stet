@@ -3,7 +3,7 @@ import browser
 import storage
 import ./score { Tone }
 
-live setting = storage.slot("sound", true)
+live setting = storage.slot("sound", true, on.outside_change: hush_if_off())
 pub live is_on = @setting.value
 
 // A browser allows sound only after a click or a key press, so this is made for the first move.
@@ -12,7 +12,22 @@ var audio: AudioContext? = none
 // While the sound is off, there's nothing that could make one.
 tested claim @is_on or @audio is none
 
-pub fn toggle() { @setting.set(not @is_on) }
+pub fn toggle() {
+  @setting.set(not @is_on)
+  hush_if_off()
+}
+
+// Tones are scheduled seconds ahead, and closing their context cuts them all short.
+action hush_if_off() {
+  overlap if running
+
+  if @is_on { return }
+  context = @audio.take() else return
+
+  // Closing would make a resume that's still waiting fail.
+  wake.stop()
+  await context.close()
+}
 
 pub fn play(tones: [Tone]) {
   if not @is_on { return }
