@@ -105,3 +105,13 @@ test "the picker shows the best of whatever wins are saved, in order and once fo
   expect tab.texts(css(".night .stars")) == shown
   expect tab.texts(css(".night strong"))[6..] == numbers
 }
+
+test "going back to an earlier address opens the night that it names" {
+  tab = open_muted(address: "/?night=3")
+  tab.visit("/?night=3#top")
+  tab.click("Nights")
+  tab.click(css(".night:nth-child(2)"))
+  tab.back()
+  expect tab.address() == "/?night=3"
+  expect text_of(tab, ".tonight h2") == "Night 3 · The last bus"
+}
