@@ -1,4 +1,5 @@
 import json
+import random
 import test_tabs { css, open_tab, wait }
 import ../helpers { first_stars, follow_hints, open_muted, play, text_of }
 import ../rules/stars { Progress, Win }
@@ -114,4 +115,35 @@ test "going back to an earlier address opens the night that it names" {
   tab.back()
   expect tab.address() == "/?night=3"
   expect text_of(tab, ".tonight h2") == "Night 3 · The last bus"
+}
+
+test "the address names the night on show, however one moves through the history" {
+  set_time_limit(120s)
+  var rng = random.new(each(0..4))
+  tab = open_muted()
+  var place = 0, entries = 1
+  for count in 0..16 {
+    match rng.below(4) {
+      0 if place > 0 => {
+        tab.back()
+        place -= 1
+      }
+      1 if place + 1 < entries => {
+        tab.forward()
+        place += 1
+      }
+      2 => {
+        tab.visit("{tab.address().cut('#').0}#{count}")
+        place += 1
+        entries = place + 1
+      }
+      else => {
+        tab.click("Nights")
+        tab.click(css(".night:nth-child({1 + rng.below(6)})"))
+      }
+    }
+
+    number = tab.address().cut('#').0.cut('=').1?.to_int() else 1
+    expect text_of(tab, ".tonight h2").starts_with("Night {number} ·")
+  }
 }
