@@ -48,6 +48,14 @@ pub fn open_night(number: NightNumber) {
   router.replace("?night={number}")
 }
 
+// Back and Forward can change the address without loading the page again.
+task follow_the_address {
+  restart on router.url
+
+  number = night_in_address() else 1
+  if number != @night_number { @game.begin(number, @cast) }
+}
+
 pub fn toggle_reserves() { @game.toggle_reserves() }
 
 pub fn take_back() { go_back_to(@latest_own_move else return) }
