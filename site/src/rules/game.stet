@@ -47,6 +47,9 @@ pub type Game {
         or @climb.played.size < old @climb.played.size)
   }
 
+  // An attempt keeps its night and its players, so a win can't be set up by playing both sides.
+  claim every method except [begin] { @night_number == old @night_number and @cast == old @cast }
+
   // Only a move brings a win, and its stars don't change for as long as it's announced.
   claim every method except [play] { @win() is none or @win() == (old self).win() }
 

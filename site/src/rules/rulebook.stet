@@ -1,9 +1,10 @@
-// The rules as README.md gives them, proved of position.stet and noise.stet. The numbers are
-// written out, and none of those files' helpers is used, so that a slip there can't change both.
+// The rules as README.md gives them, proved of the code that applies them. The numbers are
+// written out, and none of that code's helpers is used, so that a slip there can't change both.
 import ./climb { Climb }
 import ./house { House, Quiet }
 import ./noise { cost_of, noise_of, spend }
 import ./position { Move, Obstacle, Position }
+import ./standing { Standing }
 
 spec fn is_under_way(position: Position) -> Bool { position.stair < 12 and position.turns_left > 0 }
 
@@ -119,6 +120,14 @@ pub proof fn the_prices(house: House, from: Position, move: Move, to: Position) 
 pub proof fn the_meter(quiet: Quiet) {
   claim 0 <= quiet <= 12
   claim spend(quiet, -1) is some(left) and left == min(quiet + 1, 12)
+}
+
+// The top stair counts only if it's reached unheard, and then even on the stroke of 5:00.
+pub proof fn the_endings(now: Standing) {
+  spec is_asleep = now.quiet is not none
+  claim (now.ending() == :heard) == (not is_asleep)
+  claim (now.ending() == :in_bed) == (is_asleep and now.position.stair == 12)
+  claim (now.ending() is none) == (is_asleep and is_under_way(now.position))
 }
 
 // This goes by where things stood, and not by what a position remembers.
