@@ -11,6 +11,14 @@ step where you overspent.
 
 It's written in Stet, whose pages are experimental. It has only been tried in Chromium.
 
+## Questions for the owner
+
+- Should a game that's under way be kept? A reload, or a click on another role or night, ends it
+  without asking. It could be saved with the stars, or the page could ask first.
+- Should Hints number the stairs that are out of reach? It does, as if the teenager could land there
+  this turn, so those numbers will have changed by the time anyone does. It could number just the
+  stairs within reach.
+
 ## How to play
 
 Be the teenager or the parent, share the screen with a friend, or watch the page play itself. Move
@@ -26,13 +34,15 @@ with the buttons, the circles in the picture or the number keys.
   The teenager wins by reaching stair 12 unheard, even on the stroke of 5:00.
 
 The meter always shows the **safe reserve**, and **Hints** adds one for each move and each stair.
-When a night ends, you can replay it from the chart and play on from any moment.
+A stair's number is what has to be left after landing there this turn, and the teenager's own stair
+repeats the meter's. When a night ends, you can replay it from the chart and play on from any
+moment. Each board where the teenager overspent is framed, and labels that would overlap are merged.
 
 There are six chosen nights, whose room for error shrinks from four points to none. Nights 7 to
 9999 are made up from their numbers, and `?night=500` in the address opens one. Against the page you
 always start on the side that can win, so the meter starts lower when you're the parent. A win earns
 a star, or two without hints or taking back. The browser keeps the stars and the sound setting, but
-not a game that's under way.
+not a game that's under way. **Nights** lists the six, and any other night on which you have a star.
 
 ## The rules that it keeps
 
@@ -43,14 +53,17 @@ position:
 - The legal moves and their prices are just the ones above, which `rules/rulebook.stet` restates. A
   shift moves exactly one thing, to the nearest place that it can go, and no climb shifts the same
   one twice running.
+- A night ends in bed, in a noise or at dawn just as it says above.
 - Noise and recovery are whole points, and the meter stays from 0 to its cap. Only waiting raises it.
-- Every safe reserve, whether of a position, a move or a stair, is enough against every legal reply,
-  and any less isn't. Where none is safe, a full meter isn't enough.
+- The safe reserve of a position or a move is enough against every legal reply, and any less isn't.
+  Where none is safe, a full meter isn't enough.
+- A teenager who steps or stretches to a stair needs exactly the reserve that was under it, and can
+  still win from there exactly when it was green.
 - A teenager who holds the reserve always has a move that keeps it, can't lose it to a shift, and
   can only finish in bed.
 - The review blames a move if, and only if, it turned a winnable climb into a lost one. That move is
-  always the teenager's, and the one that's suggested instead was safe. A shift that turned a lost
-  climb into a winnable one gets a different mark, "reopened".
+  always the teenager's, and the one that the page would have made was safe. A shift that turned a
+  lost climb into a winnable one gets a different mark, "reopened".
 - The review says "Every move kept the climb winnable", or "The climb was never winnable", exactly
   when that's true. Otherwise it picks the last move that changed who was ahead. That move was the
   loser's, and they can win by trying again from just before it.
@@ -62,8 +75,9 @@ These are **proved** of the one value that holds the page's game, so they hold w
 
 - The night is the one that its number names, and every reserve is for that night's house.
 - The moment on show exists, and until the climb ends it's the latest one.
-- Only beating the page is a win. It's worth two stars, or one if that attempt had hints showing
-  during play or a move taken back. Nothing that's done in the review changes what it's worth.
+- An attempt keeps its night and its players, and is a win only if it's against the page and the
+  person's side wins. That's worth two stars, or one if the attempt had hints showing during play or
+  a move taken back. Nothing that's done in the review changes what it's worth.
 - Adding a win to the saved list leaves that night and role with the better of its stars and those
   that it had, and changes no other. So a later win with help announces one star, and two are kept.
 
@@ -76,16 +90,21 @@ and views work as it says. These are **only tested**:
   compared with that after each move of 32 games, on eight nights, and after each of 640 random
   steps, such as finishing a game, taking back, replaying, changing the role or night, or reloading.
   The solver is compared with it too, on generated houses and for up to 15 turns.
+- That the page makes the move that it picks, that nobody else can move for it, and that the review
+  suggests that same move.
 - That a win gets saved, even with two tabs playing. The compiler checks that every move goes
   through the function that saves it. If storage is full, the page says that it couldn't save.
 - That the six chosen nights can be won in either role, and that every number from 7 to 9999 finds
   a night. The tests try every one.
+- That the picker shows every saved star, no overspent label hides another, and a double click makes
+  one move.
 - The rest of what the page draws and says, and its controls, keys and addresses, on a few games.
 
 One thing is **checked as it runs**: a made-up night draws houses until the solver accepts one, and
 would panic if six weren't enough.
 
-The sounds are played in tests, but nobody has listened to them.
+The sounds are played and muted in tests, but nobody has listened to them. No test guards how long a
+move takes. Passing the whole game to a function that saves has made it several times slower.
 
 ## The code
 
