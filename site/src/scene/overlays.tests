@@ -1,0 +1,40 @@
+import test_tabs { BrowserTab, css }
+import ../helpers { open_muted, play, text_of }
+
+with test_tabs
+
+// Reads each number under a stair, as in "2: green 10". The hall is 0.
+fn stair_numbers(tab: BrowserTab) -> List<Text> {
+  var found = List<Text>()
+  for stair in 0..=12 {
+    badge = ".stair-reserve[transform^='translate({88 + 64 * stair} ']"
+    color = if tab.count(css("{badge}.short")) == 0 { "green" } else { "red" }
+    for number in tab.texts(css(badge)) { found.push("{stair}: {color} {number}") }
+  }
+
+  found
+}
+
+fn open_with_hints(night: Int) -> BrowserTab {
+  tab = open_muted(address: "/?night={night}")
+  tab.click("Two players")
+  tab.click("Hints")
+  tab
+}
+
+test "a stair has no number until it's within reach, and then the number comes true" {
+  tab = open_with_hints(4)
+  expect stair_numbers(tab) == ["0: green 10", "1: red ×", "2: green 10"]
+  play(tab, ["Stretch"])
+  expect stair_numbers(tab) == ["2: green 10"]
+  play(tab, ["Cat down"])
+  expect stair_numbers(tab) == ["2: green 10", "3: red ×", "4: green 9"]
+  play(tab, ["Step"])
+  expect text_of(tab, ".outlook") == "No reserve is safe from here."
+}
+
+test "a stair that has the basket has no number" {
+  tab = open_with_hints(6)
+  play(tab, ["Stretch", "Cat up"])
+  expect stair_numbers(tab) == ["2: green 5", "4: green 5"]
+}
