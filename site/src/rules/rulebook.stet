@@ -1,10 +1,11 @@
 // The rules as README.md gives them, proved of the code that applies them. The numbers are
 // written out, and none of that code's helpers is used, so that a slip there can't change both.
 import ./climb { Climb }
-import ./house { House, Quiet }
+import ./house { House, Quiet, Stair }
 import ./noise { cost_of, noise_of, spend }
 import ./position { Move, Obstacle, Position }
-import ./standing { Standing }
+import ./solver { is_reserve }
+import ./standing { Standing, is_accurate }
 
 spec fn is_under_way(position: Position) -> Bool { position.stair < 12 and position.turns_left > 0 }
 
@@ -128,6 +129,26 @@ pub proof fn the_endings(now: Standing) {
   claim (now.ending() == :heard) == (not is_asleep)
   claim (now.ending() == :in_bed) == (is_asleep and now.position.stair == 12)
   claim (now.ending() is none) == (is_asleep and is_under_way(now.position))
+}
+
+// Hints number the stairs below the top where the teenager is or can land with this move, and no
+// others. Each number is exact for the position that they'd really be in.
+pub proof fn the_numbered_stairs(house: House, now: Standing, stair: Stair) {
+  require is_accurate(house, now)
+
+  spec here = now.position
+  spec is_within_reach = here.after(:step)?.stair == stair or here.after(:stretch)?.stair == stair
+  claim (now.stair_reserves.get(stair) is not none)
+    == (stair < 12 and (stair == here.stair or is_within_reach))
+  claim if now.stair_reserves.get(stair) is some(reserve) {
+    if stair == here.stair {
+      is_reserve(house, here, reserve) and now.is_stair_safe(stair) == now.is_safe()
+    } else {
+      any move: Move {
+        here.after(move) is some(to) and to.stair == stair and is_reserve(house, to, reserve)
+      }
+    }
+  }
 }
 
 // This goes by where things stood, and not by what a position remembers.
