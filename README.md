@@ -15,9 +15,6 @@ It's written in Stet, whose pages are experimental. It has only been tried in Ch
 
 - Should a game that's under way be kept? A reload, or a click on another role or night, ends it
   without asking. It could be saved with the stars, or the page could ask first.
-- Should Hints number the stairs that are out of reach? It does, as if the teenager could land there
-  this turn, so those numbers will have changed by the time anyone does. It could number just the
-  stairs within reach.
 
 ## How to play
 
@@ -33,10 +30,10 @@ with the buttons, the circles in the picture or the number keys.
 - The meter holds 12. The house sleeps on at 0, and wakes at a noise that's more than what's left.
   The teenager wins by reaching stair 12 unheard, even on the stroke of 5:00.
 
-The meter always shows the **safe reserve**, and **Hints** adds one for each move and each stair.
-A stair's number is what has to be left after landing there this turn, and the teenager's own stair
-repeats the meter's. When a night ends, you can replay it from the chart and play on from any
-moment. Each board where the teenager overspent is framed, and labels that would overlap are merged.
+The meter always shows the **safe reserve**, and **Hints** adds one for each move, for the
+teenager's own stair, and for each stair below the top that they can land on with this move. A
+stair's number is what has to be left after landing there, and their own stair repeats the meter's.
+When a night ends, you can replay it from the chart and play on from any moment. Each board where the teenager overspent is framed, and labels that would overlap are merged.
 
 There are six chosen nights, whose room for error shrinks from four points to none. Nights 7 to
 9999 are made up from their numbers, and `?night=500` in the address opens one. Against the page you
@@ -57,6 +54,8 @@ position:
 - Noise and recovery are whole points, and the meter stays from 0 to its cap. Only waiting raises it.
 - The safe reserve of a position or a move is enough against every legal reply, and any less isn't.
   Where none is safe, a full meter isn't enough.
+- Only the teenager's own stair and those within reach have numbers, and each is exact for being
+  there.
 - A teenager who steps or stretches to a stair needs exactly the reserve that was under it, and can
   still win from there exactly when it was green.
 - A teenager who holds the reserve always has a move that keeps it, can't lose it to a shift, and

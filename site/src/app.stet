@@ -105,7 +105,7 @@ view Tools() {
   </div>
   if session.shows_reserves and session.shown.ending() is none {
     <small class="muted">
-      "Under each stair is the safe reserve to have left after landing there this turn. Green suits the teenager, and red the parent."
+      "Under the teenager’s stair, and each within reach, is the safe reserve to have left there. Green suits the teenager, and red the parent."
     </small>
   }
 }

@@ -109,12 +109,12 @@ test "both roles can move by clicking in the picture, but only on their turn" {
 
 // The moves' figures came from the separate program that chose the nights. The step is free and the
 // stretch costs 4, which leaves 7 for the first stair and 5 for the second.
-test "hints give the reserve for each move and each stair" {
+test "hints give the reserve for each move, and each stair within reach" {
   tab = open_muted()
   expect tab.count(css(".need, .stair-reserve")) == 0
   tab.click("Hints")
   expect text_of(tab, ".need") == "Needs 7 quiet | Needs 9 quiet | Needs 7 quiet"
-  expect text_of(tab, ".stair-reserve") == "7 | 7 | 5 | 5 | 4 | 2 | 0 | 0 | 0 | 0 | 0"
+  expect text_of(tab, ".stair-reserve") == "7 | 7 | 5"
 }
 
 test "taking back undoes a person's move together with the page's reply" {

@@ -138,21 +138,19 @@ fn Attempt.expect_meter(edit self, tab: BrowserTab, shown: Plain) {
 }
 
 fn Attempt.expect_stair_reserves(edit self, tab: BrowserTab, shown: Plain) {
-  var all = List<Text>(), short = List<Text>()
-  for stair in 0..12 {
-    if not @has_hints or shown.is_over() or stair == shown.basket { continue }
-    reserve = @referee.stair_reserve(shown, stair)
-    label = if reserve == 13 { "×" } else { "{reserve}" }
-    all.push(label)
-    arrival =
-      @referee.moves(shown).first_where(((_, next)) => stair > shown.stair and next.stair == stair)
-    if (arrival?.1 else shown).quiet < reserve { short.push(label) }
-    if stair == shown.stair {
-      expect text_of(tab, ".stair-reserve{at_stair(stair)}") == label
-    }
+  if not @has_hints or shown.is_over() {
+    expect tab.count(css(".stair-reserve")) == 0
+    return
   }
 
-  expect tab.texts(css(".stair-reserve")) == all and tab.texts(css(".stair-reserve.short")) == short
+  places = @referee.numbered_places(shown)
+  expect tab.count(css(".stair-reserve")) == places.size
+  for place in places {
+    reserve = @referee.reserve(place)
+    color = if place.quiet < reserve { ".short" } else { ":not(.short)" }
+    expect text_of(tab, ".stair-reserve{color}{at_stair(place.stair)}")
+      == (if reserve == 13 { "×" } else { "{reserve}" })
+  }
 }
 
 fn Attempt.expect_moves(edit self, tab: BrowserTab) {

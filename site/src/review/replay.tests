@@ -53,6 +53,8 @@ test "hints follow the replay, and a reserve that's just met isn't marked as sho
   tab.click("Hints")
   tab.click(css(moment(5)))
   expect text_of(tab, ".outlook") == "Safe reserve 8 · 0 to spare"
-  expect tab.texts(css(".stair-reserve:not(.short)")).first() == "8"
-  expect tab.texts(css(".stair-reserve.short")).first() == "×"
+  expect text_of(tab, ".stair-reserve") == "8" and text_of(tab, ".stair-reserve.short") == ""
+  tab.click("Later")
+  expect text_of(tab, ".stair-reserve") == "7 | 6 | 5"
+  expect text_of(tab, ".stair-reserve.short") == "5"
 }

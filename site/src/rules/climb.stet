@@ -45,7 +45,7 @@ pub proof fn stairs_foretell(house: House, before: Standing, choice: Choice, aft
   require is_accurate(house, before) and is_accurate(house, after)
   require leads_to(house, before, choice, after)
   require before.position.stair < after.position.stair < top_stair
-  claim before.stair_reserves[after.position.stair] == after.reserve
+  claim before.stair_reserves.get(after.position.stair) == after.reserve
   claim before.is_stair_safe(after.position.stair) == after.is_safe()
 
   reserves_foretell(house, before, choice, after)

@@ -118,11 +118,14 @@ pub fn Referee.reserve(edit self, now: Plain, first_move: Move? = none) -> Int {
   13
 }
 
-// Any stair but the teenager's own takes as long to get to as a wait does.
-pub fn Referee.stair_reserve(edit self, now: Plain, stair: Int) -> Int {
-  if stair == now.stair or now.is_parents_turn { return @reserve(Plain { ..now, stair }) }
-  later = @after(now, :wait) else panic("the climb has ended")
-  @reserve(Plain { ..later, stair })
+// Where the teenager is, and then wherever below the top they can land with this move.
+pub fn Referee.numbered_places(self, now: Plain) -> List<Plain> {
+  var places: List<Plain> = [now]
+  for (_, next) in @moves(now) {
+    if now.stair < next.stair < 12 { places.push(next) }
+  }
+
+  places
 }
 
 fn expect_agreement(edit referee: Referee, now: Plain, standing: Standing) {
@@ -135,8 +138,10 @@ fn expect_agreement(edit referee: Referee, now: Plain, standing: Standing) {
       == plain_of(choice.to, -choice.cost)
   }
 
-  for stair, reserve in standing.stair_reserves {
-    expect reserve == referee.stair_reserve(now, stair)
+  places = referee.numbered_places(now)
+  expect standing.stair_reserves.keys() == places.map(place => place.stair)
+  for place in places {
+    expect standing.stair_reserves[place.stair] == referee.reserve(place)
   }
 }
 

@@ -14,8 +14,8 @@ pub data Standing {
   quiet: Quiet?,
   reserve: Reserve,
   choices: List<Choice>,
-  // For each stair below the top, the reserve once the teenager is on it.
-  stair_reserves: List<Reserve>,
+  // For the teenager's own stair and each that's within reach, the reserve once they're on it.
+  stair_reserves: Map<Stair, Reserve>,
 }
 
 pub type Ending = in_bed | heard | dawn
@@ -36,7 +36,7 @@ pub fn Standing.can_afford(self, points: Int) -> Bool { @quiet is some(quiet) an
 pub fn Standing.is_safe(self) -> Bool { @can_afford(@reserve) }
 
 // A stair that's within reach has to be paid for first.
-pub fn Standing.is_stair_safe(self, stair: Int) -> Bool {
+pub fn Standing.is_stair_safe(self, stair: Stair) -> Bool {
   way_up = @choices.first_where(choice => @position.stair < stair and choice.to.stair == stair)
   @can_afford(way_up?.reserve else @stair_reserves[stair])
 }
@@ -70,17 +70,28 @@ pub spec fn is_choice(house: House, from: Position, choice: Choice) -> Bool {
     and is_reserve_for(house, from, choice.move, choice.reserve)
 }
 
-spec fn are_stair_reserves(house: House, position: Position, reserves: [Reserve]) -> Bool {
-  reserves.size == top_stair
-    and every stair in 0..top_stair { is_reserve(house, once_on(stair, position), reserves[stair]) }
+spec fn are_stair_reserves(
+  house: House,
+  position: Position,
+  reserves: Map<Stair, Reserve>,
+) -> Bool {
+  every stair: Stair {
+    match once_on(stair, position) {
+      some(there) => reserves.get(stair) is some(reserve) and is_reserve(house, there, reserve)
+      none => not reserves.has(stair)
+    }
+  }
 }
 
-// Going to another stair uses up the teenager's turn, and lets the parent reply.
-fn once_on(stair: Stair, from: Position) -> Position {
-  if from.mover == :teenager and stair != from.stair and not from.is_over() {
-    Position { ..from, stair, mover: :parent, turns_left: from.turns_left - 1 }
-  } else {
-    Position { ..from, stair }
+// Returns none unless the stair is below the top, and the teenager is on it or can land there now.
+fn once_on(stair: Stair, from: Position) -> Position? {
+  if stair == top_stair { return none }
+
+  match stair - from.stair {
+    0 => from
+    1 => from.after(:step)
+    2 => from.after(:stretch)
+    else => none
   }
 }
 
@@ -94,7 +105,7 @@ pub fn appraise(edit solver: Solver, position: Position, quiet: Quiet?) -> Stand
     quiet,
     reserve: solver.reserve(position),
     choices: list_choices(edit solver, position),
-    stair_reserves: list_stair_reserves(edit solver, position),
+    stair_reserves: find_stair_reserves(edit solver, position),
   }
 }
 
@@ -113,12 +124,15 @@ fn list_choices(edit solver: Solver, from: Position) -> List<Choice> {
   choices
 }
 
-fn list_stair_reserves(edit solver: Solver, position: Position) -> List<Reserve> {
+fn find_stair_reserves(edit solver: Solver, position: Position) -> Map<Stair, Reserve> {
   claim are_stair_reserves(solver.house, position, result)
   claim identical(solver.house, old solver.house)
 
-  var reserves = List<Reserve>()
-  for stair in 0..top_stair { reserves.push(solver.reserve(once_on(stair, position))) }
+  var reserves = Map<Stair, Reserve>()
+  for stair in 0..top_stair {
+    there = once_on(stair, position) else continue
+    reserves[stair] = solver.reserve(there)
+  }
 
   reserves
 }

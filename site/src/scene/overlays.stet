@@ -63,10 +63,8 @@ pub view Outburst(choice: Choice) {
   </text>
 }
 
-// Nobody can stand on the basket's stair, so it has no reserve.
 pub view StairReserves(standing: Standing) {
   for stair, reserve in standing.stair_reserves key stair {
-    if stair == standing.position.basket { continue }
     <g
       class="stair-reserve"
       class.short={not standing.is_stair_safe(stair)}
