@@ -38,3 +38,14 @@ test "a stair that has the basket has no number" {
   play(tab, ["Stretch", "Cat up"])
   expect stair_numbers(tab) == ["2: green 5", "4: green 5"]
 }
+
+test "the names of the stairs that have numbers can be read" {
+  set_time_limit(120s)
+  tab = open_with_hints(4)
+  play(tab, ["Stretch", "Cat down"])
+  badges = tab.bounding_boxes(css(".stair-reserve rect"))
+  for stair in 2..=4 {
+    name = tab.bounding_box(css(".stair-number", text: "stair {stair}"))
+    expect not badges.any(badge => badge.overlaps(name))
+  }
+}
