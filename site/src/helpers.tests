@@ -52,3 +52,13 @@ pub fn first_stars(tab: BrowserTab) -> Text {
   tab.click("Close")
   shown
 }
+
+// Each reserve is inside the picture, and clear of every name, figure and label.
+pub fn expect_clear_reserves(tab: BrowserTab) {
+  picture = tab.bounding_box(css(".scene"))
+  words = tab.bounding_boxes(css(".stair-number, .board text, .stair-reserve rect, .blame rect"))
+  for badge in tab.bounding_boxes(css(".stair-reserve rect")) {
+    expect words.count(other => other.overlaps(badge)) == 1
+    expect badge.y + badge.height <= picture.y + picture.height
+  }
+}

@@ -2,7 +2,7 @@
 import random
 import test_tabs { BrowserTab, css, wait }
 import ./expected { Attempt }
-import ./helpers { open_muted, text_of }
+import ./helpers { expect_clear_reserves, open_muted, text_of }
 
 with test_tabs
 
@@ -78,6 +78,12 @@ test "however often the teenager overspends, each label is in the picture and cl
     expect labels.count(other => other.overlaps(label)) == 1
     expect picture.x <= label.x and label.x + label.width <= picture.x + picture.width
     expect picture.y <= label.y and label.y + label.height <= picture.y + picture.height
+  }
+
+  player.toggle_hints()
+  for _ in player.model.moves {
+    player.tab.press("left")
+    expect_clear_reserves(player.tab)
   }
 }
 

@@ -1,5 +1,5 @@
 import test_tabs { BrowserTab, css }
-import ../helpers { open_muted, play, text_of }
+import ../helpers { expect_clear_reserves, open_muted, play, text_of }
 
 with test_tabs
 
@@ -48,4 +48,28 @@ test "the names of the stairs that have numbers can be read" {
     name = tab.bounding_box(css(".stair-number", text: "stair {stair}"))
     expect not badges.any(badge => badge.overlaps(name))
   }
+}
+
+test "a reserve covers nothing, under any stair and on a phone too" {
+  set_time_limit(120s)
+  tab = open_muted()
+  tab.resize(each(1280, 390), 800)
+  tab.click("Hints")
+  var stairs_seen = Set<Text>()
+  for move in ["Step", "Step", "Step", "Step", "Step", "Stretch", "Step", "Stretch", "Wait"] {
+    expect_clear_reserves(tab)
+    for number in stair_numbers(tab) { stairs_seen.add(number.cut(':').0) }
+    play(tab, [move])
+  }
+
+  expect stairs_seen.size == 12
+}
+
+test "the label for overspending in the hall doesn't hide a reserve in the replay" {
+  set_time_limit(120s)
+  tab = open_with_hints(6)
+  play(tab, ["Wait", "Cat down", "Step", "Lower door", "Step", "Cat up", "Stretch"])
+  tab.click(css(".moment:nth-of-type(1)"))
+  expect text_of(tab, ".blame") == "Overspent at 2:00"
+  expect_clear_reserves(tab)
 }
