@@ -30,7 +30,7 @@
   --muted-foreground: var(--dim);
 }
 
-.page { max-width: clamp(1040px, (100dvh - 150px) / 0.724 + 480px, 1640px); margin: 0 auto; padding: 0 20px 12px; }
+.page { max-width: clamp(1040px, (100dvh - 150px) / 0.732 + 480px, 1640px); margin: 0 auto; padding: 0 20px 12px; }
 
 .masthead { display: flex; flex-wrap: wrap; align-items: center; gap: 8px 16px; padding: 12px 0; }
 .masthead h1 { margin: 0 auto 0 0; font: italic 600 1.8rem var(--font-heading); color: var(--lamp); }
@@ -38,7 +38,7 @@
 /* The stage is as wide as it can be while the whole house still fits in the window. */
 .game {
   display: grid;
-  grid-template-columns: minmax(0, max(560px, (100dvh - 150px) / 0.724)) minmax(350px, 1fr);
+  grid-template-columns: minmax(0, max(560px, (100dvh - 150px) / 0.732)) minmax(350px, 1fr);
   align-items: start;
   gap: 16px;
 }

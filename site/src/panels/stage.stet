@@ -10,6 +10,7 @@ pub view Stage() {
 
   <div class="stage">
     <Scene house={session.night.house} standing={session.shown}>
+      if not session.is_playing { <Blames climb={session.climb}/> }
       if session.shows_reserves and session.shown.ending() is none {
         <StairReserves standing={session.shown}/>
       }
@@ -17,7 +18,6 @@ pub view Stage() {
         <Targets standing={session.now} on.choose={session.attempt(value)}/>
       }
       if @latest_step is some(choice) { <Outburst choice={choice} key={choice.to.turns_left}/> }
-      if not session.is_playing { <Blames climb={session.climb}/> }
     </Scene>
     <Timeline night={session.night} turns_left={session.shown.turn_on_clock()}/>
   </div>

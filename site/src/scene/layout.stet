@@ -1,4 +1,4 @@
-// Where things are in the picture, which is 1000 wide and 724 high.
+// Where things are in the picture, which is 1000 wide and 732 high.
 
 pub const tread = 64
 pub const rise = 38

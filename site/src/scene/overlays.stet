@@ -63,12 +63,13 @@ pub view Outburst(choice: Choice) {
   </text>
 }
 
+// A reserve goes below its stair's name. There's no room for the hall's to be lower than stair 1's.
 pub view StairReserves(standing: Standing) {
   for stair, reserve in standing.stair_reserves key stair {
     <g
       class="stair-reserve"
       class.short={not standing.is_stair_safe(stair)}
-      transform="translate({x_of(stair)} {min(y_of(stair) + 44, 687)})"
+      transform="translate({x_of(stair)} {y_of(max(stair, 1)) + 64})"
     >
       <rect x="-27" width="54" height="26" rx="13"/>
       <text y="20">
@@ -103,9 +104,9 @@ pub view Blames(climb: Climb) {
 fn label_row(stair: Int) -> Int { stair.clamp(2, 10) }
 
 view BlameLabel(stair: Int, label: Str) {
-  // The label hangs under the staircase, and stays inside the picture.
-  live left = min(778 - x_of(stair), 56)
-  live drop = min(700 - y_of(stair), 70 + (56 - @left) / 2)
+  // The label hangs under the staircase and its reserves, and stays inside the picture.
+  live left = (x_of(stair) + 56).clamp(252, 778) - x_of(stair)
+  live drop = min(704 - y_of(stair), 80 + max(56 - @left, 0) / 2)
 
   <path d="M39 20L{max(@left + 14, 39)} {@drop}"/>
   <rect x={@left} y={@drop - 17} width="212" height="34" rx="17"/>

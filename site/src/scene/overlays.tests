@@ -52,14 +52,16 @@ test "the names of the stairs that have numbers can be read" {
 
 test "a reserve covers nothing, under any stair and on a phone too" {
   set_time_limit(120s)
-  tab = open_muted()
+  tab = open_with_hints(1)
   tab.resize(each(1280, 390), 800)
-  tab.click("Hints")
   var stairs_seen = Set<Text>()
-  for move in ["Step", "Step", "Step", "Step", "Step", "Stretch", "Step", "Stretch", "Wait"] {
+  for turn in [
+    ["Step", "Cat up"], ["Stretch", "Lower door"], ["Stretch", "Basket down"],
+    ["Stretch", "Cat down"], ["Stretch", "Lower door"], ["Wait", "Cat down"],
+  ] {
     expect_clear_reserves(tab)
     for number in stair_numbers(tab) { stairs_seen.add(number.cut(':').0) }
-    play(tab, [move])
+    play(tab, turn)
   }
 
   expect stairs_seen.size == 12

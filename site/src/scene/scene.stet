@@ -14,7 +14,7 @@ pub view Scene(house: House, standing: Standing, children: view()) {
 
   <svg
     class="scene"
-    viewBox="0 0 1000 724"
+    viewBox="0 0 1000 732"
     role="img"
     aria-label={words.describe(house, @position)}
   >

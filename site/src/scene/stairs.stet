@@ -7,7 +7,7 @@ pub view Staircase(house: House) {
   live steps = "v-{rise}h{tread}".repeat(top_stair)
 
   <path class="stringer" d="M{x_of(1) - tread / 2} {y_of(0)}{@steps}H1000v88H872L252 676z"/>
-  <rect y={y_of(0)} width="1000" height="48" fill="#3f2f3a"/>
+  <rect y={y_of(0)} width="1000" height="56" fill="#3f2f3a"/>
   <rect x={x_of(top_stair)} y={y_of(top_stair)} width="150" height="9" fill="#6a4b48"/>
   for stair in 1..=top_stair {
     <Board stair={stair} creak={house.creak(stair)}/>
