@@ -11,11 +11,6 @@ step where you overspent.
 
 It's written in Stet, whose pages are experimental. It has only been tried in Chromium.
 
-## Questions for the owner
-
-- Should a game that's under way be kept? A reload, or a click on another role or night, ends it
-  without asking. It could be saved with the stars, or the page could ask first.
-
 ## How to play
 
 Be the teenager or the parent, share the screen with a friend, or watch the page play itself. Move
@@ -38,8 +33,27 @@ When a night ends, you can replay it from the chart and play on from any moment.
 There are six chosen nights, whose room for error shrinks from four points to none. Nights 7 to
 9999 are made up from their numbers, and `?night=500` in the address opens one. Against the page you
 always start on the side that can win, so the meter starts lower when you're the parent. A win earns
-a star, or two without hints or taking back. The browser keeps the stars and the sound setting, but
-not a game that's under way. **Nights** lists the six, and any other night on which you have a star.
+a star, or two without hints or taking back. The browser keeps the stars and the sound setting.
+**Nights** lists the six, and any other night on which you have a star.
+
+## Games that are kept
+
+A game is *under way* while it holds a move that a person made, and hasn't ended. The browser keeps
+one for each night and each of Teenager, Parent and Two players, with all of its moves and whether
+it has had help.
+
+- Choosing a role or a night goes back to the game that's kept for them, or else starts afresh. So
+  do Next night, Back and Forward. A line says that the game was picked up, until you play on.
+- Loading the page opens the night's kept game that was played in last, or else starts as the
+  teenager. Making a move or taking one back is playing. Looking at a game, or at its hints, isn't.
+- Going back to a game with Hints showing counts as help, and that's kept at once.
+- Start over drops the kept game, and so does its ending, or taking back every move of your own.
+  Playing on from the review puts it under way again.
+- If two tabs play the same night and role, the later change is kept, with that tab's help. Neither
+  tab's climb changes under its player, and a tab that changes nothing writes nothing.
+- A kept game that can't be read, has an illegal move or isn't under way counts as not being there.
+- If a game can't be saved, play goes on and the page says so. Its older copy is dropped, since that
+  could come back without a move or the help that it has had since.
 
 ## The rules that it keeps
 
