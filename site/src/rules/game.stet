@@ -2,6 +2,7 @@
 // its claims hold.
 import ./climb { Climb }
 import ./invent { NightNumber, night_numbered }
+import ./kept { KeptGame, is_under_way }
 import ./nights { Cast, Night, nights }
 import ./position { Move }
 import ./standing { Standing, is_accurate }
@@ -53,12 +54,27 @@ pub type Game {
   // Only a move brings a win, and its stars don't change for as long as it's announced.
   claim every method except [play] { @win() is none or @win() == (old self).win() }
 
-pub fn Game.new(night_number: NightNumber) -> Game {
-  claim result.night_number == night_number and result.climb.played.is_empty()
-  claim result.win() is none and not result.has_had_help
+// Picks up the first of these games that it can, and otherwise starts as the teenager.
+pub fn Game.new(night_number: NightNumber, latest_first: [(Cast, KeptGame)] = []) -> Game {
+  claim result.night_number == night_number and result.win() is none
+  claim if result.kept() is none {
+    result.cast == :teenager and result.climb.played.is_empty() and not result.has_had_help
+  }
 
   night = night_numbered(night_number)
+  for (cast, kept) in latest_first {
+    climb = kept.retrace(night, cast) else continue
+    shown_index = climb.played.size
+    return Game { night_number, night, cast, climb, shown_index, has_had_help: kept.has_had_help }
+  }
+
   Game { night_number, night, cast: :teenager, climb: night.begin(:teenager) }
+}
+
+// Returns none unless the game is under way.
+pub fn Game.kept(self) -> KeptGame? {
+  if not is_under_way(@climb, @cast) { return none }
+  KeptGame { moves: @climb.played.map(choice => choice.move), has_had_help: @has_had_help }
 }
 
 pub fn Game.is_playing(self) -> Bool { @climb.now().ending() is none }
@@ -88,16 +104,25 @@ pub fn Game.win(self) -> Win? {
   Win { night: @night_number, as_parent: @cast == :parent, is_unaided: not @has_had_help }
 }
 
-pub fn Game.begin(edit self, night_number: NightNumber, cast: Cast) {
-  claim @night_number == night_number and @cast == cast and @climb.played.is_empty()
-  claim @has_had_help == @shows_reserves
+// Picks up the kept game if it can, and otherwise starts afresh.
+pub fn Game.begin(edit self, night_number: NightNumber, cast: Cast, kept: KeptGame? = none) {
+  claim @night_number == night_number and @cast == cast
+  claim if @kept() is none {
+    @climb.played.is_empty() and @has_had_help == @shows_reserves
+  }
 
   if night_number != @night_number { @night = night_numbered(night_number) }
   @night_number = night_number
   @cast = cast
-  @climb = @night.begin(cast)
-  @shown_index = 0
-  @has_had_help = @shows_reserves
+  if kept is some(left) and left.retrace(@night, cast) is some(climb) {
+    @climb = climb
+    @has_had_help = left.has_had_help or @shows_reserves
+  } else {
+    @climb = @night.begin(cast)
+    @has_had_help = @shows_reserves
+  }
+
+  @shown_index = @climb.played.size
 }
 
 // Does nothing if the move isn't legal, or the climb has ended.

@@ -1,4 +1,5 @@
 // Where everyone stands, and which moves are legal. What a move costs is in noise.stet.
+import json { Json }
 import ./house { Door, Stair, Turns, top_stair }
 
 pub type Role = teenager | parent
@@ -18,6 +19,8 @@ pub table Move | role: Role | obstacle: Obstacle? {
   door_down    | :parent    | :door
   door_up      | :parent    | :door
 }
+
+Move is Json
 
 pub data Position {
   stair: Stair = 0,

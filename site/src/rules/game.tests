@@ -1,0 +1,67 @@
+import random
+
+fn played(number: NightNumber, cast: Cast, moves: [Move]) -> Game {
+  var game = Game(number)
+  game.begin(number, cast)
+  for move in moves { game.play(move) }
+  expect game.climb.played.size == moves.size
+  game
+}
+
+fn unaided(moves: List<Move>) -> KeptGame { KeptGame { moves, has_had_help: false } }
+
+test "a game is kept only while it holds a person's move and hasn't ended" {
+  expect played(1, :teenager, []).kept() is none
+  expect played(1, :teenager, [:step]).kept() == unaided([:step])
+  expect played(1, :parent, [:step]).kept() is none
+  expect played(1, :parent, [:step, :cat_up]).kept() == unaided([:step, :cat_up])
+  expect played(1, :neither, [:step, :cat_up]).kept() is none
+  expect played(6, :both, [:wait, :cat_down, :step, :door_down, :step, :cat_up, :stretch]).kept()
+    is none
+}
+
+test "at any moment of a night, the game that comes back is the one that was left" {
+  set_time_limit(120s)
+  (number, cast) = (each(1, 5, 500), each(Cast.teenager, Cast.parent, Cast.both))
+  var rng = random.new(number), game = played(number, cast, [])
+  while game.is_playing() {
+    if game.kept() is some(kept) {
+      back = Game(number, latest_first: [(cast, kept)])
+      expect back.cast == cast and back.has_had_help == game.has_had_help
+      expect back.climb.standings == game.climb.standings and back.climb.played == game.climb.played
+    }
+
+    if game.climb.played.size == 4 { game.toggle_reserves() }
+    choices = game.climb.now().choices
+    game.play(choices[rng.below(choices.size)].move)
+  }
+}
+
+test "moves that aren't a game under way give way to a fresh start, which has had no help" {
+  moves: List<Move> = each(
+    [],
+    [:cat_up],
+    [:step, :step],
+    [:step, :cat_up, :step, :cat_up],
+    // The last of these wakes the house, and nothing can follow it.
+    [:wait, :cat_down, :step, :door_down, :step, :cat_up, :stretch],
+    [:wait, :cat_down, :step, :door_down, :step, :cat_up, :stretch, :door_up],
+  )
+  var game = Game(6)
+  game.begin(6, :both, kept: KeptGame { moves, has_had_help: true })
+  expect game.climb.played.is_empty() and not game.has_had_help
+}
+
+test "a night opens with the latest game that can be picked up, or else as the teenager" {
+  (broken, sound) = (unaided([:cat_up]), unaided([:step, :cat_up]))
+  expect Game(1, latest_first: [(:parent, sound), (:both, sound)]).cast == :parent
+  expect Game(1, latest_first: [(:parent, broken), (:both, sound)]).cast == :both
+  expect Game(1, latest_first: [(:parent, broken), (:neither, sound)]).cast == :teenager
+}
+
+test "going back to a game with the hints showing counts as help" {
+  var game = Game(1)
+  game.toggle_reserves()
+  game.begin(1, :both, kept: unaided([:step]))
+  expect game.kept() == KeptGame { moves: [:step], has_had_help: true }
+}
