@@ -32,6 +32,10 @@ pub fn Attempt.is_persons_turn(self, index: Int) -> Bool {
     or @cast == (if @moments[index].is_parents_turn { Cast.parent } else { Cast.teenager })
 }
 
+pub fn Attempt.is_under_way(self) -> Bool {
+  not @now().is_over() and @moves.any(move => @cast == :both or @cast.name == move.role.name)
+}
+
 pub fn Attempt.add(edit self, move: Move) {
   @moments.push(@referee.after(@now(), move) else panic("that move isn't legal"))
   @moves.push(move)

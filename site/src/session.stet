@@ -7,12 +7,20 @@ import ./rules/nights { Cast }
 import ./rules/position { Move, Role }
 import ./rules/strategy { best_choice }
 import ./score
+import ./shelf
 import ./sound
 
 // This is long enough to see one move finish before the next begins.
 const thinking_time = 1s
 
-var game = Game(night_in_address() else 1)
+var game = game_on_loading()
+
+// The game as it was when it was last opened or saved. Only a change from this is written, so a tab
+// that's standing by never undoes another's moves.
+var last_kept = @game.kept()
+
+// No change is left unsaved. Page tests check this after each event.
+tested claim @last_kept == @game.kept()
 
 pub live night_number = @game.night_number
 pub live night = @game.night
@@ -43,8 +51,34 @@ tested claim if @win is some(win) { progress.stars_for(win.night, win.as_parent)
 
 fn night_in_address() -> NightNumber? { NightNumber.of(try router.query("night")?.to_int()) }
 
+fn game_on_loading() -> Game {
+  number = night_in_address() else 1
+  Game(number, latest_first: shelf.latest_first(number))
+}
+
+fn open(number: NightNumber, new_cast: Cast) {
+  found = shelf.find(number, new_cast)
+  @game.begin(number, new_cast, kept: found)
+  @last_kept = if @game.kept() is none { none } else { found }
+
+  // Hints that are showing have already helped.
+  save()
+}
+
+fn save() {
+  kept = @game.kept()
+  if kept == @last_kept { return }
+
+  match kept {
+    some(left) => shelf.put(@night_number, @cast, left, was_played: left.moves != @last_kept?.moves)
+    none => shelf.drop(@night_number, @cast)
+  }
+
+  @last_kept = kept
+}
+
 pub fn open_night(number: NightNumber) {
-  @game.begin(number, @cast)
+  open(number, @cast)
   router.replace("?night={number}")
 }
 
@@ -53,21 +87,30 @@ task follow_the_address {
   restart on router.url
 
   number = night_in_address() else 1
-  if number != @night_number { @game.begin(number, @cast) }
+  if number != @night_number { open(number, @cast) }
 }
 
-pub fn toggle_reserves() { @game.toggle_reserves() }
+pub fn toggle_reserves() {
+  @game.toggle_reserves()
+  save()
+}
 
 pub fn take_back() { go_back_to(@latest_own_move else return) }
 
-pub fn go_back_to(move_count: Int) { @game.go_back_to(move_count) }
+pub fn go_back_to(move_count: Int) {
+  @game.go_back_to(move_count)
+  save()
+}
 
 pub fn show(index: Int) { @game.show(index) }
 
-pub fn start_over() { @game.begin(@night_number, @cast) }
+pub fn start_over() {
+  shelf.drop(@night_number, @cast)
+  open(@night_number, @cast)
+}
 
 pub fn recast(new_cast: Cast) {
-  if new_cast != @cast { @game.begin(@night_number, new_cast) }
+  if new_cast != @cast { open(@night_number, new_cast) }
 }
 
 // Makes a person's move, if it's their turn and the move is legal.
@@ -78,6 +121,7 @@ pub fn attempt(move: Move) {
 fn play(move: Move) {
   choice = @now.choice(move) else return
   @game.play(move)
+  save()
   if @win is some(win) { progress.record(win) }
   sound.play(score.tones_for(@night.house, choice, @now))
 }

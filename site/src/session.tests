@@ -2,9 +2,12 @@
 import random
 import test_tabs { BrowserTab, css, wait }
 import ./expected { Attempt }
+import ./rules/position { Move }
 import ./helpers { expect_clear_reserves, open_muted, text_of }
 
 with test_tabs
+
+data Left { number: Int, role: Cast, moves: List<Move>, was_helped: Bool }
 
 type Player {
   tab: BrowserTab,
@@ -12,6 +15,8 @@ type Player {
   model: Attempt,
   // The most stars that have been announced for each night and role.
   best: Map<(Int, Cast), Int> = Map(),
+  // The games that the browser should have, ending with the one that was played in last.
+  kept: List<Left> = [],
 }
 
 fn Player.new(number: Int, role: Cast, seed: Int) -> Player {
@@ -20,10 +25,48 @@ fn Player.new(number: Int, role: Cast, seed: Int) -> Player {
   Player { tab, rng: random.new(seed), model: Attempt(number, role, has_hints: false) }
 }
 
-// Most moves are good ones, or hardly any game would be won.
-fn Player.take_turn(edit self) {
-  if not @model.is_persons_turn(@model.moves.size) { return @model.await_reply(@tab) }
+fn Player.place_in_kept(self) -> Int? {
+  @kept.find_where(left => left.number == @model.number and left.role == @model.cast)
+}
 
+fn Player.left(self) -> Left {
+  Left {
+    number: @model.number,
+    role: @model.cast,
+    moves: @model.moves,
+    was_helped: @model.was_helped,
+  }
+}
+
+fn Player.expect_dropped(edit self) {
+  if @place_in_kept() is some(place) { @kept.remove(place) }
+}
+
+// A move has been made or taken back.
+fn Player.expect_played(edit self, was_under_way: Bool) {
+  if was_under_way or @model.is_under_way() { @expect_dropped() }
+  if @model.is_under_way() { @kept.push(@left()) }
+}
+
+fn Player.expect_helped(edit self) {
+  if @model.was_helped or @model.now().is_over() { return }
+  @model.was_helped = true
+  if not @model.is_under_way() { return }
+
+  match @place_in_kept() {
+    some(place) => @kept[place] = @left()
+    none => @kept.push(@left())
+  }
+}
+
+fn Player.take_turn(edit self) {
+  was_under_way = @model.is_under_way()
+  if @model.is_persons_turn(@model.moves.size) { @make_move() } else { @model.await_reply(@tab) }
+  @expect_played(was_under_way)
+}
+
+// Most moves are good ones, or hardly any game would be won.
+fn Player.make_move(edit self) {
   from = @model.now()
   legal = @model.referee.moves(from)
   good = legal.filter(((_, next)) => @model.referee.teenager_wins(next) != from.is_parents_turn)
@@ -36,7 +79,7 @@ fn Player.take_turn(edit self) {
 fn Player.toggle_hints(edit self) {
   @tab.click("Hints")
   @model.has_hints = not @model.has_hints
-  if not @model.now().is_over() { @model.was_helped = true }
+  @expect_helped()
 }
 
 test "every price, reserve and mark is right throughout a night, whoever plays" {
@@ -132,17 +175,20 @@ fn Player.follow(edit self, whim: Whim) {
     :take_back => @take_back()
     :start_over => {
       @tab.click("Start over")
-      @expect_new_attempt(@model.number, @model.cast)
+      @expect_dropped()
+      @expect_opened(@model.number, @model.cast)
     }
     :recast => {
       role = Cast.all[@rng.below(4)]
       @tab.click(role.label)
-      if role != @model.cast { @expect_new_attempt(@model.number, role) }
+      if role != @model.cast { @expect_opened(@model.number, role) }
     }
     :choose_night => @choose_night(1 + @rng.below(6))
     :reload => {
       @tab.reload()
-      @model = Attempt(@model.number, :teenager, has_hints: false)
+      @model.has_hints = false
+      latest = @kept.last_where(left => left.number == @model.number)
+      @expect_opened(@model.number, latest?.role else :teenager)
     }
     :replay => if is_over { @replay(@rng.below(@model.moments.size)) }
     :play_on => if is_over { @play_on() }
@@ -153,14 +199,24 @@ fn Player.follow(edit self, whim: Whim) {
   most = max(most, @model.stars())
 }
 
-fn Player.expect_new_attempt(edit self, number: Int, role: Cast) {
+fn Player.expect_opened(edit self, number: Int, role: Cast) {
   @model = Attempt(number, role, @model.has_hints)
+  left = @kept[@place_in_kept() else return]
+  for move in left.moves { @model.add(move) }
+  @model.was_helped = left.was_helped
+  if @model.has_hints { @expect_helped() }
+}
+
+fn Player.expect_back_at(edit self, index: Int) {
+  was_under_way = @model.is_under_way()
+  @model.go_back_to(index)
+  @expect_played(was_under_way)
 }
 
 fn Player.take_back(edit self) {
   @tab.press("u")
   for index in reverse 0..@model.moves.size {
-    if @model.is_persons_turn(index) { return @model.go_back_to(index) }
+    if @model.is_persons_turn(index) { return @expect_back_at(index) }
   }
 }
 
@@ -180,15 +236,15 @@ fn Player.play_on(edit self) {
   expect @tab.is_disabled("Play on from here") == (@model.shown == @model.moves.size)
   if @model.shown == @model.moves.size { return }
   @tab.click("Play on from here")
-  @model.go_back_to(@model.shown)
+  @expect_back_at(@model.shown)
 }
 
 // The summary offers another try at the latest slip, or else the next night.
 fn Player.accept_offer(edit self) {
   @tab.click(css(".summary .primary"))
   match @model.slips().last() {
-    some(index) => @model.go_back_to(index)
-    none => @expect_new_attempt(@model.number + 1, @model.cast)
+    some(index) => @expect_back_at(index)
+    none => @expect_opened(@model.number + 1, @model.cast)
   }
 }
 
@@ -201,7 +257,7 @@ fn Player.choose_night(edit self, number: Int) {
   }
 
   @tab.click(css(".night:nth-child({number})"))
-  if number != @model.number or @model.now().is_over() { @expect_new_attempt(number, @model.cast) }
+  if number != @model.number or @model.now().is_over() { @expect_opened(number, @model.cast) }
 }
 
 // A win asks for the second star exactly when that night and role don't have it yet.

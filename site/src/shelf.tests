@@ -1,0 +1,150 @@
+import test_tabs { BrowserTab, css, open_tab, wait }
+import ./helpers { first_stars, open_muted, play, text_of }
+
+with test_tabs
+
+// Reads the role, the clock, the teenager's stair and the meter, as in "Teenager 2:45 stair 3 11".
+fn state_of(tab: BrowserTab) -> Text {
+  picture = tab.attribute(css(".scene"), "aria-label") else ""
+  [
+    text_of(tab, ".segmented [aria-pressed=true]"),
+    text_of(tab, "[aria-current=time] .time"),
+    picture.cut('.').0.replace("The teenager has reached ", ""),
+    text_of(tab, ".level strong"),
+  ].join(" ")
+}
+
+const fresh = "Teenager 2:00 the hall 11"
+const three_steps_up = "Teenager 2:45 stair 3 11"
+
+fn open_three_steps_up() -> BrowserTab {
+  tab = open_muted()
+  play(tab, ["Step", "Step", "Step"])
+  tab
+}
+
+fn finish_for_stars(tab: BrowserTab) -> Text {
+  play(tab, ["Step", "Step", "Stretch", "Step", "Stretch", "Wait", "Stretch"])
+  text_of(tab, ".award").cut(' ').0
+}
+
+test "a climb comes back after a reload, and can still win two stars" {
+  tab = open_three_steps_up()
+  before = text_of(tab, ".sidebar")
+  tab.reload()
+  expect state_of(tab) == three_steps_up and text_of(tab, ".sidebar") == before
+  expect text_of(tab, ".outlook") == "Safe reserve 9 · 2 to spare"
+  expect (tab.attribute(css(".scene"), "aria-label") else "").contains(
+    "The cat is on stair 7, the basket is on stair 5, and the study door is open"
+  )
+  expect finish_for_stars(tab) == "★★"
+}
+
+type Help = hints | taking_back | returning_with_hints
+
+test "help is remembered" {
+  tab = open_three_steps_up()
+  match each(Help.all) {
+    :hints => for _ in 0..2 { tab.click("Hints") }
+    :taking_back => {
+      tab.click("Take back")
+      play(tab, ["Step"])
+    }
+    :returning_with_hints => for button in ["Watch", "Hints", "Teenager"] { tab.click(button) }
+  }
+
+  tab.reload()
+  expect state_of(tab) == three_steps_up and tab.count(css(".need")) == 0
+  expect finish_for_stars(tab) == "★☆"
+}
+
+test "each role has its own game, and Start over drops just that one" {
+  tab = open_three_steps_up()
+  tab.click("Two players")
+  expect state_of(tab) == "Two players 2:00 the hall 11"
+  play(tab, ["Stretch"])
+  tab.click("Nights")
+  tab.click(css(".night:nth-child(2)"))
+  tab.visit("/?night=1")
+  expect state_of(tab) == "Two players 2:15 stair 2 7"
+  expect text_of(tab, ".prompt") == "Your move, parent"
+  tab.click("Teenager")
+  expect state_of(tab) == three_steps_up
+  tab.click("Start over")
+  tab.reload()
+  expect state_of(tab) == "Two players 2:15 stair 2 7"
+  tab.click("Teenager")
+  expect state_of(tab) == fresh
+}
+
+test "looking at a game or its hints doesn't make it the one that was played in last" {
+  tab = open_three_steps_up()
+  tab.click("Two players")
+  play(tab, ["Stretch"])
+  tab.click("Teenager")
+  tab.click("Hints")
+  tab.reload()
+  expect state_of(tab) == "Two players 2:15 stair 2 7"
+}
+
+test "a page that hadn't replied before the reload makes just one shift" {
+  tab = open_muted()
+  tab.click(css("#move-step"))
+  tab.reload()
+  expect text_of(tab, ".prompt") == "Something’s shifting…"
+  wait(5s)
+  expect state_of(tab) == "Teenager 2:15 stair 1 11"
+  expect text_of(tab, ".prompt") == "Your move, teenager"
+  expect text_of(tab, ".news").starts_with("A silent step to stair 1. The")
+}
+
+test "the review has the moves from before a reload, and the ending drops the game" {
+  tab = open_muted(address: "/?night=5")
+  play(tab, ["Wait"])
+  tab.reload()
+  for _ in 0..14 { play(tab, ["Wait"]) }
+  expect text_of(tab, ".summary h2") == "Dawn, and still not in bed."
+  expect text_of(tab, ".blame") == "Overspent at 1:15" and tab.count(css(".moment")) == 30
+  tab.click(css(".moment:nth-of-type(1)"))
+  expect text_of(tab, ".caption").starts_with("1:15, before “Wait”.")
+  tab.reload()
+  expect state_of(tab) == "Teenager 1:15 the hall 8"
+}
+
+test "going back through the history picks up that night's game" {
+  tab = open_three_steps_up()
+  tab.visit("/#top")
+  tab.click("Nights")
+  tab.click(css(".night:nth-child(2)"))
+  tab.back()
+  expect state_of(tab) == three_steps_up
+}
+
+test "a game that's stored in today's form is picked up" {
+  tab = open_muted()
+  stored = `{"game":{"moves":["stretch"],"has_had_help":false},"recency":9223372036854775807}`
+  tab.store(:local, "game/1/both", stored)
+  tab.reload()
+  expect state_of(tab) == "Two players 2:15 stair 2 7"
+  play(tab, ["Cat up", "Step"])
+  tab.reload()
+  expect state_of(tab) == "Two players 2:30 stair 3 7"
+}
+
+test "a damaged game gives way to a fresh one, and leaves the stars and the sound alone" {
+  tab = open_muted()
+  tab.store(:local, "progress", `{"wins":[{"night":1,"as_parent":false,"is_unaided":true}]}`)
+  damaged = each(
+    `{"game":{"moves":["cat_up","step"],"has_had_help":false},"recency":0}`,
+    `{"game":{"moves":["step","fly"],"has_had_help":false},"recency":0}`,
+    `{"game":{"moves":["step"]},"recency":0}`,
+    `{"game":{"moves":["st`,
+  )
+  tab.store(:local, "game/1/teenager", damaged)
+  tab.reload()
+  expect state_of(tab) == fresh and first_stars(tab) == "★★ | ☆☆"
+  expect tab.is_visible("Turn the sound on")
+  play(tab, ["Stretch"])
+  tab.reload()
+  expect state_of(tab) == "Teenager 2:15 stair 2 7"
+}
