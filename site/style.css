@@ -43,7 +43,7 @@
   gap: 16px;
 }
 
-.stage { overflow: hidden; border: 1px solid var(--line); border-radius: 14px; background: var(--panel); }
+.stage { position: relative; overflow: hidden; border: 1px solid var(--line); border-radius: 14px; background: var(--panel); }
 .scene { display: block; width: 100%; height: auto; user-select: none; }
 
 .creak-0 { color: #9a93b5; }

@@ -22,6 +22,10 @@ var last_kept = @game.kept()
 // No change is left unsaved. Page tests check this after each event.
 tested claim @last_kept == @game.kept()
 
+// Whether this is a kept game in which nobody has played since it was opened.
+pub var is_picked_up = @last_kept is not none
+pub var is_unsaved = false
+
 pub live night_number = @game.night_number
 pub live night = @game.night
 pub live cast = @game.cast
@@ -59,7 +63,9 @@ fn game_on_loading() -> Game {
 fn open(number: NightNumber, new_cast: Cast) {
   found = shelf.find(number, new_cast)
   @game.begin(number, new_cast, kept: found)
-  @last_kept = if @game.kept() is none { none } else { found }
+  @is_picked_up = @game.kept() is not none
+  @last_kept = if @is_picked_up { found } else { none }
+  @is_unsaved = false
 
   // Hints that are showing have already helped.
   save()
@@ -69,9 +75,12 @@ fn save() {
   kept = @game.kept()
   if kept == @last_kept { return }
 
-  match kept {
-    some(left) => shelf.put(@night_number, @cast, left, was_played: left.moves != @last_kept?.moves)
-    none => shelf.drop(@night_number, @cast)
+  if kept is some(left) {
+    was_played = left.moves != @last_kept?.moves
+    @is_unsaved = not shelf.put(@night_number, @cast, left, was_played)
+  } else {
+    shelf.drop(@night_number, @cast)
+    @is_unsaved = false
   }
 
   @last_kept = kept
@@ -99,6 +108,7 @@ pub fn take_back() { go_back_to(@latest_own_move else return) }
 
 pub fn go_back_to(move_count: Int) {
   @game.go_back_to(move_count)
+  @is_picked_up = false
   save()
 }
 
@@ -121,6 +131,7 @@ pub fn attempt(move: Move) {
 fn play(move: Move) {
   choice = @now.choice(move) else return
   @game.play(move)
+  if @cast.has(move.role) or not @is_playing { @is_picked_up = false }
   save()
   if @win is some(win) { progress.record(win) }
   sound.play(score.tones_for(@night.house, choice, @now))

@@ -14,14 +14,18 @@ pub fn latest_first(night: Int) -> List<(Cast, KeptGame)> {
   entries(night).map(((cast, entry)) => (cast, entry.game))
 }
 
-// A game that wasn't played in keeps its place in the order.
-pub fn put(night: Int, cast: Cast, game: KeptGame, was_played: Bool) {
+// A game that wasn't played in keeps its place in the order. Returns false if it couldn't be saved.
+pub fn put(night: Int, cast: Cast, game: KeptGame, was_played: Bool) -> Bool {
   recency = match entry_for(night, cast) {
     some(entry) if not was_played => entry.recency
     else => next_recency(night)
   }
 
-  _ = Storage.set(:local, key_of(night, cast), json.encode(Entry { game, recency }))
+  is_saved = Storage.set(:local, key_of(night, cast), json.encode(Entry { game, recency }))
+
+  // An older copy would come back without the moves and the help that the game has had since.
+  if not is_saved { drop(night, cast) }
+  is_saved
 }
 
 pub fn drop(night: Int, cast: Cast) { _ = Storage.set(:local, key_of(night, cast), none) }

@@ -1,4 +1,4 @@
-import test_tabs { BrowserTab, css, open_tab, wait }
+import test_tabs { BrowserTab, css, open_tab, role, wait }
 import ./helpers { first_stars, open_muted, play, text_of }
 
 with test_tabs
@@ -147,4 +147,37 @@ test "a damaged game gives way to a fresh one, and leaves the stars and the soun
   play(tab, ["Stretch"])
   tab.reload()
   expect state_of(tab) == "Teenager 2:15 stair 2 7"
+}
+
+test "a line says that the game was picked up, until its player plays on" {
+  picked_up = "Picked up where you left off."
+  tab = open_muted()
+  tab.click(css("#move-step"))
+  expect not tab.is_visible(picked_up)
+  tab.reload()
+  wait(5s)
+  expect tab.is_visible(picked_up)
+  tab.click(each(css("#move-step"), "Take back", "Start over", "Parent"))
+  expect not tab.is_visible(picked_up)
+}
+
+test "if storage is full, play goes on, and the page says so until a save works" {
+  tab = open_muted()
+  tab.set_storage_full(true)
+  play(tab, ["Step", "Step"])
+  expect tab.texts(role(:alert)) == ["This game couldn’t be saved."]
+  tab.set_storage_full(false)
+  play(tab, ["Step"])
+  expect tab.count(role(:alert)) == 0
+  tab.reload()
+  expect state_of(tab) == three_steps_up
+}
+
+test "a game that couldn't be saved doesn't come back without its last move or its help" {
+  tab = open_three_steps_up()
+  tab.set_storage_full(true)
+  tab.click(each(css("#move-wait"), "Hints", "Take back"))
+  expect tab.count(role(:alert)) == 1
+  tab.reload()
+  expect state_of(tab) == fresh
 }

@@ -19,6 +19,15 @@ pub view Stage() {
       }
       if @latest_step is some(choice) { <Outburst choice={choice} key={choice.to.turns_left}/> }
     </Scene>
+    // These lie over the picture, so that no button moves when they come or go.
+    <div class="memos">
+      <div role="status">
+        if session.is_picked_up { <p class="memo">"Picked up where you left off."</p> }
+      </div>
+      if session.is_unsaved {
+        <p class="memo unsaved" role="alert">"This game couldn’t be saved."</p>
+      }
+    </div>
     <Timeline night={session.night} turns_left={session.shown.turn_on_clock()}/>
   </div>
 }

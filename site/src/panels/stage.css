@@ -1,0 +1,13 @@
+.memos { position: absolute; inset: 8px 8px auto; pointer-events: none; }
+
+.memo {
+  width: fit-content;
+  margin: 0 0 4px;
+  padding: 3px 12px;
+  border: 1px solid var(--line);
+  border-radius: var(--radius);
+  background: var(--night);
+  color: var(--lamp);
+}
+
+.unsaved { border-color: var(--alarm); color: var(--alarm); }
