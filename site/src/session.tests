@@ -1,6 +1,6 @@
 // Plays at random, and compares the page with expected.tests after every click.
 import random
-import test_tabs { BrowserTab, css, wait }
+import test_tabs { BrowserTab, css, open_tab, wait }
 import ./expected { Attempt }
 import ./rules/position { Move }
 import ./helpers { expect_clear_reserves, open_muted, text_of }
@@ -280,4 +280,41 @@ test "the house, its numbers, the review and the stars are right whatever is cli
   }
 
   player.follow(:choose_night)
+}
+
+// Few games are finished here, so most are left while they're under way.
+const wanderings: List<Whim> = [
+  :move, :move, :move, :move, :move, :move, :hints, :take_back, :take_back, :start_over, :recast,
+  :recast, :reload, :reload, :choose_night, :finish, :play_on,
+]
+
+test "two tabs each show their own climb, and come back to the game that was changed last" {
+  set_time_limit(10m)
+  seed = each(0..6)
+  first = Player(1, Cast.all[seed % 3], seed)
+  second = Player {
+    tab: open_tab("/?night=1"),
+    rng: random.new(100 + seed),
+    model: Attempt(1, :teenager, has_hints: false),
+  }
+
+  var players = [first, second], rng = random.new(200 + seed)
+  players[0].let_the_page_finish()
+  for _ in 0..50 {
+    index = rng.below(2)
+    edit player = players[index]
+    whim = wanderings[rng.below(wanderings.size)]
+    if whim == :choose_night { player.choose_night(1 + rng.below(2)) } else { player.follow(whim) }
+    player.let_the_page_finish()
+
+    // The browser has one store for both.
+    players[1 - index].kept = players[index].kept
+    players[1 - index].best = players[index].best
+    for edit either in players { either.model.expect_shown(either.tab) }
+  }
+}
+
+// Time passes in every tab, so none can be left with a reply on its way.
+fn Player.let_the_page_finish(edit self) {
+  while not (@model.now().is_over() or @model.is_persons_turn(@model.moves.size)) { @follow(:move) }
 }

@@ -181,3 +181,43 @@ test "a game that couldn't be saved doesn't come back without its last move or i
   tab.reload()
   expect state_of(tab) == fresh
 }
+
+test "two tabs whose pages reply at the same moment keep both games" {
+  (first, second) = (open_muted(), open_tab("/"))
+  second.click("Parent")
+  first.click(css("#move-stretch"))
+  wait(1100ms)
+  first.click(css("#move-wait"))
+  second.click(css("#move-cat_up"))
+  wait(1100ms)
+
+  third = open_tab("/")
+  for (tab, button) in [(first, "Teenager"), (second, "Parent")] {
+    third.click(button)
+    expect text_of(third, ".sidebar") == text_of(tab, ".sidebar")
+  }
+}
+
+test "of two tabs in one game, the later change is kept, and neither's climb changes" {
+  first = open_three_steps_up()
+  second = open_tab("/")
+  play(first, ["Step"])
+  expect state_of(second) == three_steps_up
+  play(second, ["Wait"])
+  expect state_of(first) == "Teenager 3:00 stair 4 10"
+
+  // Leaving isn't a change.
+  first.click("Two players")
+  first.click("Teenager")
+  expect state_of(first) == "Teenager 3:00 stair 3 12"
+}
+
+test "a tab in which nobody has moved doesn't drop another's game" {
+  idle = open_muted()
+  busy = open_tab("/")
+  play(busy, ["Step", "Step", "Step"])
+  idle.click("Hints")
+  idle.press("u")
+  idle.reload()
+  expect state_of(idle) == three_steps_up and finish_for_stars(idle) == "★★"
+}
