@@ -2,7 +2,7 @@
 // its claims hold.
 import ./climb { Climb }
 import ./invent { NightNumber, night_numbered }
-import ./kept { KeptGame, is_under_way }
+import ./kept { KeptGame, is_retraced, is_under_way }
 import ./nights { Cast, Night, nights }
 import ./position { Move }
 import ./standing { Standing, is_accurate }
@@ -59,6 +59,18 @@ pub fn Game.new(night_number: NightNumber, latest_first: [(Cast, KeptGame)] = []
   claim result.night_number == night_number and result.win() is none
   claim if result.kept() is none {
     result.cast == :teenager and result.climb.played.is_empty() and not result.has_had_help
+  } else {
+    any (cast, kept) in latest_first { result.cast == cast and result.kept() == kept }
+  }
+
+  // The game that was played in last comes back, and is worth what it was.
+  claim every left: Game {
+    if left.night_number == night_number
+        and latest_first.first() is some((cast, kept))
+        and left.cast == cast
+        and left.kept() == kept {
+      result.is_same_climb(left) and result.has_had_help == left.has_had_help
+    }
   }
 
   night = night_numbered(night_number)
@@ -73,8 +85,26 @@ pub fn Game.new(night_number: NightNumber, latest_first: [(Cast, KeptGame)] = []
 
 // Returns none unless the game is under way.
 pub fn Game.kept(self) -> KeptGame? {
+  spec has_persons_move = any choice in @climb.played {
+    (@cast, choice.move.role) is (:both, _) | (:teenager, :teenager) | (:parent, :parent)
+  }
+
+  claim (result is not none) == (@is_playing() and has_persons_move)
+  claim if result is some(kept) {
+    kept.tells_of(@climb, @night, @cast) and kept.has_had_help == @has_had_help
+  }
+
   if not is_under_way(@climb, @cast) { return none }
   KeptGame { moves: @climb.played.map(choice => choice.move), has_had_help: @has_had_help }
+}
+
+// The night, the players, every move, and the position and the meter at every moment are the same.
+spec fn Game.is_same_climb(self, other: Game) -> Bool {
+  @night_number == other.night_number
+    and @cast == other.cast
+    and @climb.played.size == other.climb.played.size
+    and (every i in 0..@climb.played.size { @climb.played[i].move == other.climb.played[i].move })
+    and is_retraced(other.climb, @climb)
 }
 
 pub fn Game.is_playing(self) -> Bool { @climb.now().ending() is none }
@@ -107,16 +137,29 @@ pub fn Game.win(self) -> Win? {
 // Picks up the kept game if it can, and otherwise starts afresh.
 pub fn Game.begin(edit self, night_number: NightNumber, cast: Cast, kept: KeptGame? = none) {
   claim @night_number == night_number and @cast == cast
-  claim if @kept() is none {
-    @climb.played.is_empty() and @has_had_help == @shows_reserves
+  claim @shows_reserves == old @shows_reserves
+  claim match @kept() {
+    some(back) => back.moves == kept?.moves
+    none => @climb.played.is_empty() and @has_had_help == @shows_reserves
+  }
+
+  // A game that was left comes back, and is never worth more for it. It's worth less only if the
+  // hints are showing.
+  claim every left: Game {
+    if left.night_number == night_number
+        and left.cast == cast
+        and kept is not none
+        and left.kept() == kept {
+      @is_same_climb(left) and @has_had_help == (left.has_had_help or @shows_reserves)
+    }
   }
 
   if night_number != @night_number { @night = night_numbered(night_number) }
   @night_number = night_number
   @cast = cast
-  if kept is some(left) and left.retrace(@night, cast) is some(climb) {
+  if kept is some(found) and found.retrace(@night, cast) is some(climb) {
     @climb = climb
-    @has_had_help = left.has_had_help or @shows_reserves
+    @has_had_help = found.has_had_help or @shows_reserves
   } else {
     @climb = @night.begin(cast)
     @has_had_help = @shows_reserves
