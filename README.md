@@ -28,7 +28,8 @@ with the buttons, the circles in the picture or the number keys.
 The meter always shows the **safe reserve**, and **Hints** adds one for each move, for the
 teenager's own stair, and for each stair below the top that they can land on with this move. A
 stair's number is what has to be left after landing there, and their own stair repeats the meter's.
-When a night ends, you can replay it from the chart and play on from any moment. Each board where the teenager overspent is framed, and labels that would overlap are merged.
+When a night ends, you can replay it from the chart and play on from any moment. Each board where
+the teenager overspent is framed, and labels that would overlap are merged.
 
 There are six chosen nights, whose room for error shrinks from four points to none. Nights 7 to
 9999 are made up from their numbers, and `?night=500` in the address opens one. Against the page you
@@ -43,14 +44,16 @@ one for each night and each of Teenager, Parent and Two players, with all of its
 it has had help.
 
 - Choosing a role or a night goes back to the game that's kept for them, or else starts afresh. So
-  do Next night, Back and Forward. A line says that the game was picked up, until you play on.
+  do Next night, Back and Forward. Choosing the role that's on show changes nothing, and nor does
+  choosing a night that you're playing. A line says that a game was picked up, until you play on.
 - Loading the page opens the night's kept game that was played in last, or else starts as the
-  teenager. Making a move or taking one back is playing. Looking at a game, or at its hints, isn't.
+  teenager. A move, even the page's reply, or taking one back is playing. Looking at a game, or at
+  its hints, isn't.
 - Going back to a game with Hints showing counts as help, and that's kept at once.
 - Start over drops the kept game, and so does its ending, or taking back every move of your own.
   Playing on from the review puts it under way again.
 - If two tabs play the same night and role, the later change is kept, with that tab's help. Neither
-  tab's climb changes under its player, and a tab that changes nothing writes nothing.
+  tab's climb changes under its player. A game's first help is a change, and leaving it isn't.
 - A kept game that can't be read, has an illegal move or isn't under way counts as not being there.
 - If a game can't be saved, play goes on and the page says so. Its older copy is dropped, since that
   could come back without a move or the help that it has had since.
@@ -68,8 +71,8 @@ position:
 - Noise and recovery are whole points, and the meter stays from 0 to its cap. Only waiting raises it.
 - The safe reserve of a position or a move is enough against every legal reply, and any less isn't.
   Where none is safe, a full meter isn't enough.
-- Only the teenager's own stair and those within reach have numbers, and each is exact for being
-  there.
+- The stairs that have numbers are just the teenager's own and those below the top that this move
+  can land on. Each number is exact for being there.
 - A teenager who steps or stretches to a stair needs exactly the reserve that was under it, and can
   still win from there exactly when it was green.
 - A teenager who holds the reserve always has a move that keeps it, can't lose it to a shift, and
@@ -91,6 +94,11 @@ These are **proved** of the one value that holds the page's game, so they hold w
 - An attempt keeps its night and its players, and is a win only if it's against the page and the
   person's side wins. That's worth two stars, or one if the attempt had hints showing during play or
   a move taken back. Nothing that's done in the review changes what it's worth.
+- There's something to keep exactly while a game is under way. Opening a night and role with what
+  was kept of a game brings back its moves, and its position and meter at every moment. It has had
+  help exactly if it had before, or Hints are showing.
+- Whatever is handed over as a kept game, what opens is a legal climb of that night: either one
+  that's under way and has just those moves, or a fresh one.
 - Adding a win to the saved list leaves that night and role with the better of its stars and those
   that it had, and changes no other. So a later win with help announces one star, and two are kept.
 
@@ -107,10 +115,14 @@ and views work as it says. These are **only tested**:
   suggests that same move.
 - That a win gets saved, even with two tabs playing. The compiler checks that every move goes
   through the function that saves it. If storage is full, the page says that it couldn't save.
+- That each change to a game is stored under its own night and role and read back, that the right
+  games are dropped, and that loading finds the one that was played in last. Two tabs are compared
+  with the second version after each of 300 more random steps. Damaged games and a full storage are
+  tried on a few examples.
 - That the six chosen nights can be won in either role, and that every number from 7 to 9999 finds
   a night. The tests try every one.
-- That the picker shows every saved star, no overspent label hides another, and a double click makes
-  one move.
+- That the picker shows every saved star, no overspent label hides another, no reserve covers a
+  stair's name or is covered by a label, and a double click makes one move.
 - The rest of what the page draws and says, and its controls, keys and addresses, on a few games.
 
 One thing is **checked as it runs**: a made-up night draws houses until the solver accepts one, and
@@ -122,13 +134,15 @@ move takes. Passing the whole game to a function that saves has made it several 
 ## The code
 
 In `site/src`, `rules/` is the game, with no vars or views, and `session.stet` holds the game that's
-being played. `scene/` draws the house, `panels/` the controls and dialogs, and `review/` the end of
-a night. The second version of the rules is `rules/plain.tests`, and `expected.tests` works out from
-it what the page should show. Keep both, and the rulebook, apart from the code that they check.
+being played. `shelf.stet` stores the kept games, under keys such as `game/4/both`. `scene/` draws
+the house, `panels/` the controls and dialogs, and `review/` the end of a night. The second version
+of the rules is `rules/plain.tests`, and `expected.tests` works out from it what the page should
+show. Keep both, and the rulebook, apart from the code that they check.
 
 The page uses Stet's look, icons, dialog, shortcuts and tooltips. It leaves out:
 
-- widgets/tabs, since choosing a role starts a new game and doesn't switch between panels.
+- widgets/tabs, since choosing a role opens another game and doesn't switch between panels.
 - extra/undo, since a climb keeps its own history, which the review's proofs are about.
 - extra/data_table, since the review is a chart with a replay, and there's no table.
-- widgets/toasts, since news of a move has to stay in view until the next one.
+- widgets/toasts, since news of a move, or of a game that was picked up or couldn't be saved, has to
+  stay in view for as long as it's true.
