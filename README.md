@@ -37,6 +37,31 @@ always start on the side that can win, so the meter starts lower when you're the
 a star, or two without hints or taking back. The browser keeps the stars and the sound setting.
 **Nights** lists the six, and any other night on which you have a star.
 
+## Giving up, and seeing why
+
+**Give up**, or G, is offered on a person's turn exactly when their side can no longer force a win.
+It ends the game where it stands and opens the review. It isn't a move and earns no star. Take back
+then undoes the person's last move, and Play on from here works at the last moment too. Both count
+as help.
+
+The review explains an overspent move by what it did. If it woke the house, that's its cost and what
+the meter held. Otherwise it's what it left and the safe reserve just after it, if any meter would
+have been enough. A wait also spent time that couldn't be spared, and may have missed the hum.
+
+Every marked move has **Show why**, which opens two *lines* from just before it. "What it allowed"
+begins with the move that was made, and "What would have worked" with the page's choice. Then the
+page plays both sides until the night ends.
+
+- Whoever made the marked move loses the first line, and wins the second.
+- An *only move* is one after which its side can force a win, when no other legal move would do.
+- A line opens at its start, also when you switch to it. Clicking one of its moves shows the moment
+  just after that move, and any arrow key steps. The picture blames just the overspent moves that
+  led to the moment on show, including real ones from before the line.
+- Looking at a line changes no game, star or kept game, and a reload forgets it. Back to the review,
+  or Escape, returns to the moment that was selected. Take back and Start over act on the real game.
+- Play on from here, at any moment before a line's ending, makes the line up to there the real game,
+  in the same night and role. It has had help, and the line's moves for your role count as yours.
+
 ## Games that are kept
 
 A game is *under way* while it holds a move that a person made, and hasn't ended. The browser keeps
@@ -50,8 +75,8 @@ it has had help.
   teenager. A move, even the page's reply, or taking one back is playing. Looking at a game, or at
   its hints, isn't.
 - Going back to a game with Hints showing counts as help, and that's kept at once.
-- Start over drops the kept game, and so does its ending, or taking back every move of your own.
-  Playing on from the review puts it under way again.
+- Start over drops the kept game, and so does its ending, giving up, or taking back every move of
+  your own. Playing on from the review or from a line puts it under way again.
 - If two tabs play the same night and role, the later change is kept, with that tab's help. Neither
   tab's climb changes under its player. A game's first help is a change, and leaving it isn't.
 - A kept game that can't be read, has an illegal move or isn't under way counts as not being there.
