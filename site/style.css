@@ -66,7 +66,7 @@
 .panel :is(h2, p) { margin: 0; }
 .panel h2 { font-size: 1.3rem; }
 .tools { display: flex; flex-wrap: wrap; align-items: center; justify-content: space-between; gap: 4px; }
-.tools [aria-pressed="true"] { color: var(--lamp); }
+.tools [aria-pressed="true"], .give-up { color: var(--lamp); }
 
 .tonight { gap: 4px; }
 .tonight h2 { font: 600 1.2rem var(--font-heading); color: var(--lamp); }

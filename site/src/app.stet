@@ -25,11 +25,11 @@ view Page() {
       <div class="sidebar" tabindex="-1">
         if session.is_playing { <Tonight/> }
         <Meter standing={session.shown}/>
-        if session.now.ending() is some(ending) {
-          <Summary ending={ending}/>
-          <Replay/>
-        } else {
+        if session.is_playing {
           <Moves/>
+        } else {
+          <Summary/>
+          <Replay/>
         }
         <Tools/>
       </div>
@@ -102,6 +102,11 @@ view Tools() {
     <button class="ghost" on.click={session.start_over()}>
       <Icon name={icons.rotate_ccw}/>"Start over"
     </button>
+    if session.can_give_up {
+      <button class="give-up" aria-keyshortcuts="g" on.click={session.give_up()}>
+        <Icon name={icons.flag}/>"Give up"
+      </button>
+    }
   </div>
   if session.shows_reserves and session.shown.ending() is none {
     <small class="muted">

@@ -6,19 +6,23 @@ import ./sound
 import ./words
 
 pub type Popup = nights | help
-pub type Action = make(Move) | earlier | later | hints | take_back | start_over | mute | open(Popup)
+pub type Action = make(Move) | give_up | earlier | later | hints | take_back | start_over | mute | open(Popup)
 
 pub var popup: Popup? = none
 var listener = shortcuts.Listener()
 
 pub live available: List<Command<Action>> =
-  (if session.is_playing { @for_moves } else { for_replay }) + for_any_time
+  (if session.is_playing { @for_moves + for_play } else { for_replay }) + for_any_time
 
 // The moves are numbered in the order of their buttons.
 live for_moves = List.filled_by(session.offered_moves.size, index => {
   move = session.offered_moves[index]
   Command { id: Action.make(move), label: words.label(move), keys: "{index + 1}" }
 })
+
+const for_play: List<Command<Action>> = [
+  Command { id: Action.give_up, label: "Give up a lost game", keys: "g" },
+]
 
 const for_replay: List<Command<Action>> = [
   Command { id: Action.earlier, label: "Earlier moment", keys: "left" },
@@ -40,6 +44,7 @@ pub fn press(key: KeyEvent) {
 
   match command {
     :make(move) => session.attempt(move)
+    :give_up => session.give_up()
     :earlier => session.show(session.shown_index - 1)
     :later => session.show(session.shown_index + 1)
     :hints => session.toggle_reserves()

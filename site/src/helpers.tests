@@ -17,6 +17,32 @@ pub fn play(tab: BrowserTab, labels: [Str]) {
 
 pub fn text_of(tab: BrowserTab, selector: Str) -> Text { tab.texts(css(selector)).join(" | ") }
 
+// Reads the role, the clock, the teenager's stair and the meter, as in "Teenager 2:45 stair 3 11".
+pub fn state_of(tab: BrowserTab) -> Text {
+  picture = tab.attribute(css(".scene"), "aria-label") else ""
+  [
+    text_of(tab, ".masthead .segmented [aria-pressed=true]"),
+    text_of(tab, "[aria-current=time] .time"),
+    picture.cut('.').0.replace("The teenager has reached ", ""),
+    text_of(tab, ".level strong"),
+  ].join(" ")
+}
+
+// Opens a night in a role, and makes these moves once the page has made any of its own.
+pub fn open_played(night: Int, role: Str, labels: [Str]) -> BrowserTab {
+  tab = open_muted(address: "/?night={night}")
+  tab.click(role)
+  wait(1100ms)
+  play(tab, labels)
+  tab
+}
+
+pub fn open_given_up(night: Int, role: Str, labels: [Str]) -> BrowserTab {
+  tab = open_played(night, role, labels)
+  tab.click("Give up")
+  tab
+}
+
 // On the first night, two players bring the teenager onto the cat at 2:45 with 8 on the meter. That
 // leaves 1, and the next step wakes the house.
 pub fn open_lost_climb() -> BrowserTab {

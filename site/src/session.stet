@@ -33,6 +33,7 @@ pub live climb = @game.climb
 pub live now = @climb.now()
 pub live is_playing = @game.is_playing()
 pub live is_persons_turn = @is_playing and @cast.has(@now.position.mover)
+pub live can_give_up = @game.can_give_up()
 pub live shown_index = @game.shown_index
 pub live shown = @game.shown()
 pub live shows_reserves = @game.shows_reserves
@@ -101,6 +102,13 @@ task follow_the_address {
 
 pub fn toggle_reserves() {
   @game.toggle_reserves()
+  save()
+}
+
+pub fn give_up() {
+  if not @can_give_up { return }
+  @game.give_up()
+  @is_picked_up = false
   save()
 }
 

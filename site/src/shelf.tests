@@ -1,18 +1,7 @@
 import test_tabs { BrowserTab, css, open_tab, role, wait }
-import ./helpers { first_stars, open_muted, play, text_of }
+import ./helpers { first_stars, open_muted, play, state_of, text_of }
 
 with test_tabs
-
-// Reads the role, the clock, the teenager's stair and the meter, as in "Teenager 2:45 stair 3 11".
-fn state_of(tab: BrowserTab) -> Text {
-  picture = tab.attribute(css(".scene"), "aria-label") else ""
-  [
-    text_of(tab, ".segmented [aria-pressed=true]"),
-    text_of(tab, "[aria-current=time] .time"),
-    picture.cut('.').0.replace("The teenager has reached ", ""),
-    text_of(tab, ".level strong"),
-  ].join(" ")
-}
 
 const fresh = "Teenager 2:00 the hall 11"
 const three_steps_up = "Teenager 2:45 stair 3 11"

@@ -27,7 +27,8 @@ pub view Help(on.close) {
       <p>
         "This is the least quiet with which the teenager can get to bed, whatever the parent does. "
         "With any less, a parent who makes no mistakes always wins. The page makes none, "
-        "so you start each night on the side that can win. If you lose, it shows you where."
+        "so you start each night on the side that can win. If you lose, it shows you where. "
+        "Once you can’t force a win, you may give up and go straight to that."
       </p>
     </div>
     <div class="wide-only">

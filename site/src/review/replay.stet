@@ -5,6 +5,7 @@ import ../rules/review { Verdict, verdict }
 import ../session
 import ../words
 import ./chart { Chart }
+import ./clicks { is_deliberate }
 
 pub view Replay() {
   live index = session.shown_index
@@ -22,7 +23,10 @@ pub view Replay() {
       >
         <Icon name={icons.chevron_left}/>
       </button>
-      <button aria-disabled={@is_last} on.click={session.go_back_to(@index)}>
+      <button
+        aria-disabled={session.shown.ending() is not none}
+        on.click={if is_deliberate(event) { session.go_back_to(@index) }}
+      >
         "Play on from here"
       </button>
       <button

@@ -1,16 +1,20 @@
 // How the night ended, and the move that decided it.
 import ../progress
 import ../rules/invent { NightNumber }
+import ../rules/position { Role }
 import ../rules/review { last_word }
 import ../rules/standing { Ending }
 import ../session
 import ../words
+import ./clicks { is_deliberate }
 import ./explanation { explain }
 
-pub view Summary(ending: Ending) {
+pub view Summary() {
+  live ending = session.now.ending()
+
   <section class="panel summary">
     <div class="stack" role="alert">
-      <h2 class.caught={ending != :in_bed}>{headline(ending)}</h2>
+      <h2 class.caught={@ending != :in_bed}>{headline(@ending, session.now.position.mover)}</h2>
       <p class="explanation">{explain(session.climb)}</p>
       if session.win is some(win) {
         <p class="award">{award(win.stars(), progress.stars_for(win.night, win.as_parent))}</p>
@@ -28,14 +32,13 @@ pub view Summary(ending: Ending) {
   </section>
 }
 
-// The summary appears where the move buttons were, so a double click on the last move may land on
-// it.
-fn is_deliberate(click: PointerEvent) -> Bool { click.click_count <= 1 }
-
-table headline(ending: Ending) -> Str {
-  :in_bed => "In bed, and nobody knows."
-  :heard  => "The light snaps on."
-  :dawn   => "Dawn, and still not in bed."
+// A night that has no ending was given up by whoever's turn it was.
+table headline(ending: Ending?, mover: Role) -> Str {
+  some(:in_bed) | _         => "In bed, and nobody knows."
+  some(:heard)  | _         => "The light snaps on."
+  some(:dawn)   | _         => "Dawn, and still not in bed."
+  none          | :teenager => "The teenager gave up."
+  none          | :parent   => "The parent gave up."
 }
 
 table award(earned: Int, kept: Int) -> Str {

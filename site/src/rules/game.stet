@@ -5,7 +5,7 @@ import ./invent { NightNumber, night_numbered }
 import ./kept { KeptGame, is_retraced, is_under_way }
 import ./nights { Cast, Night, nights }
 import ./position { Move }
-import ./standing { Standing, is_accurate }
+import ./standing { Standing, can_be_won, is_accurate }
 import ./stars { Win }
 import ./winnable { is_winnable }
 
@@ -14,6 +14,8 @@ pub type Game {
   pub readonly night: Night,
   pub readonly cast: Cast,
   pub readonly climb: Climb,
+  // Whether the person whose turn it is has ended the game there.
+  pub readonly is_given_up: Bool = false,
   // The moment that's on show, as a count of moves.
   pub readonly shown_index: Int = 0,
   pub readonly shows_reserves: Bool = false,
@@ -34,18 +36,26 @@ pub type Game {
       and not is_winnable(@night.house, @night.start, @night.light_sleep)
   }
 
-  // The moment on show exists, and until the climb ends it's the latest one.
-  claim 0 <= @shown_index <= @climb.played.size
-  claim if @climb.now().ending() is none { @shown_index == @climb.played.size }
+  // Nobody has given up a game that they could still force, or given up for the page.
+  claim if @is_given_up {
+    @climb.now().ending() is none
+      and @cast.has(@climb.now().position.mover)
+      and can_be_won(@night.house, @climb.now()) == (@climb.now().position.mover == :parent)
+  }
 
-  // Hints during play and taking a move back count as help, and nothing else does. Only a new
-  // attempt forgets it.
-  claim if @shows_reserves and @climb.now().ending() is none { @has_had_help }
+  // The moment on show exists, and until the game ends it's the latest one.
+  claim 0 <= @shown_index <= @climb.played.size
+  claim if @climb.now().ending() is none and not @is_given_up { @shown_index == @climb.played.size }
+
+  // Hints during play, taking a move back and playing on after the end count as help, and nothing
+  // else does. Only a new attempt forgets it.
+  claim if @shows_reserves and @climb.now().ending() is none and not @is_given_up { @has_had_help }
   claim every method except [begin] {
     @has_had_help
       == (old @has_had_help
         or (@shows_reserves and @is_playing())
-        or @climb.played.size < old @climb.played.size)
+        or @climb.played.size < old @climb.played.size
+        or (@is_playing() and not (old self).is_playing()))
   }
 
   // An attempt keeps its night and its players, so a win can't be set up by playing both sides.
@@ -94,7 +104,7 @@ pub fn Game.kept(self) -> KeptGame? {
     kept.tells_of(@climb, @night, @cast) and kept.has_had_help == @has_had_help
   }
 
-  if not is_under_way(@climb, @cast) { return none }
+  if @is_given_up or not is_under_way(@climb, @cast) { return none }
   KeptGame { moves: @climb.played.map(choice => choice.move), has_had_help: @has_had_help }
 }
 
@@ -107,7 +117,19 @@ spec fn Game.is_same_climb(self, other: Game) -> Bool {
     and is_retraced(other.climb, @climb)
 }
 
-pub fn Game.is_playing(self) -> Bool { @climb.now().ending() is none }
+pub fn Game.is_playing(self) -> Bool { @climb.now().ending() is none and not @is_given_up }
+
+pub fn Game.can_give_up(self) -> Bool {
+  spec now = @climb.now()
+  claim result
+    == (@is_playing() and match now.position.mover {
+      :teenager => @cast is :teenager | :both and not can_be_won(@night.house, now)
+      :parent => @cast is :parent | :both and can_be_won(@night.house, now)
+    })
+
+  mover = @climb.now().position.mover
+  @is_playing() and @cast.has(mover) and @climb.now().is_safe() == (mover == :parent)
+}
 
 pub fn Game.shown(self) -> read Standing {
   // Its prices and reserves are those of the night's own house.
@@ -157,6 +179,7 @@ pub fn Game.begin(edit self, night_number: NightNumber, cast: Cast, kept: KeptGa
   if night_number != @night_number { @night = night_numbered(night_number) }
   @night_number = night_number
   @cast = cast
+  @is_given_up = false
   if kept is some(found) and found.retrace(@night, cast) is some(climb) {
     @climb = climb
     @has_had_help = found.has_had_help or @shows_reserves
@@ -168,7 +191,7 @@ pub fn Game.begin(edit self, night_number: NightNumber, cast: Cast, kept: KeptGa
   @shown_index = @climb.played.size
 }
 
-// Does nothing if the move isn't legal, or the climb has ended.
+// Does nothing if the move isn't legal, or the game has ended.
 pub fn Game.play(edit self, move: Move) {
   claim if (old self).is_playing() and (old @climb).now().position.after(move) is not none {
     @climb.standings == old @climb.standings + [@climb.now()]
@@ -178,7 +201,17 @@ pub fn Game.play(edit self, move: Move) {
     identical(self, old self)
   }
 
+  if @is_given_up { return }
   if @climb.play(move) { @shown_index = @climb.played.size }
+}
+
+// Does nothing unless it's the turn of a person who can't force a win.
+pub fn Game.give_up(edit self) {
+  claim identical(self, Game { ..old self, is_given_up: @is_given_up })
+  claim @is_given_up == (old @is_given_up or (old self).can_give_up())
+  claim if @is_given_up { @win() is none and @kept() is none }
+
+  if @can_give_up() { @is_given_up = true }
 }
 
 // Hints in the review of a finished climb come too late to help.
@@ -187,21 +220,24 @@ pub fn Game.toggle_reserves(edit self) {
   @shows_reserves = not @shows_reserves
 }
 
-// Does nothing unless that's an earlier moment.
+// Does nothing unless that's an earlier moment, or the one at which the game was given up.
 pub fn Game.go_back_to(edit self, move_count: Int) {
-  claim if 0 <= move_count < old @climb.played.size {
-    @is_playing() and @climb.now() == (old @climb.standings)[move_count]
+  spec end = old @climb.played.size
+  claim if 0 <= move_count < end or (move_count == end and old @is_given_up) {
+    @is_playing() and @climb.now() == (old @climb.standings)[move_count] and @has_had_help
   } else {
     identical(self, old self)
   }
 
-  if not (0 <= move_count < @climb.played.size) { return }
+  if not (0 <= move_count <= @climb.played.size) { return }
+  if move_count == @climb.played.size and not @is_given_up { return }
   @climb.rewind(move_count)
+  @is_given_up = false
   @shown_index = move_count
   @has_had_help = true
 }
 
-// Does nothing unless the climb has ended, and has such a moment.
+// Does nothing unless the game has ended, and has such a moment.
 pub fn Game.show(edit self, index: Int) {
   claim identical(self, Game { ..old self, shown_index: @shown_index })
   claim if not @is_playing() and 0 <= index < @climb.standings.size { @shown_index == index }

@@ -65,3 +65,20 @@ test "going back to a game with the hints showing counts as help" {
   game.begin(1, :both, kept: unaided([:step]))
   expect game.kept() == KeptGame { moves: [:step], has_had_help: true }
 }
+
+test "a game that's given up takes no more moves, and playing on from its end is help" {
+  var game = played(5, :teenager, [:wait, :cat_down])
+  game.give_up()
+  game.play(:step)
+  game.toggle_reserves()
+  expect not game.is_playing() and game.climb.played.size == 2 and not game.has_had_help
+  game.toggle_reserves()
+  game.go_back_to(2)
+  expect game.kept() == KeptGame { moves: [:wait, :cat_down], has_had_help: true }
+}
+
+test "nobody gives up for the page" {
+  var game = played(1, each(Cast.teenager, Cast.neither), [:step])
+  game.give_up()
+  expect game.is_playing()
+}

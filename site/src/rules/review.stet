@@ -80,12 +80,14 @@ pub spec fn was_winnable_at(climb: Climb, moment: Int) -> Bool {
   can_be_won(climb.house, climb.standings[moment])
 }
 
-// Nobody is sent back to a moment from which they can't win, or to the winner's move.
+// Nobody is sent back to a moment from which they can't win, or to the winner's move. The loser is
+// whoever is behind at the last moment, so this covers a game that was given up too.
 pub proof fn trying_again_can_win(climb: Climb, index: Int) {
-  require climb.now().ending() is not none and last_word(climb) == :slip(index)
+  require last_word(climb) == :slip(index)
 
   spec before = climb.standings[index]
-  spec parent_lost = climb.now().ending() == :in_bed
+  spec parent_lost = was_winnable_at(climb, climb.played.size)
+  claim if climb.now().ending() is some(ending) { parent_lost == (ending == :in_bed) }
   claim before.ending() is none and (before.position.mover == :parent) == parent_lost
   claim verdict(climb, index) == (if parent_lost { Verdict.reopened } else { Verdict.overspent })
   claim best_choice(before) is some(better)
@@ -93,7 +95,6 @@ pub proof fn trying_again_can_win(climb: Climb, index: Int) {
     and before.quiet is some(quiet)
     and is_winnable_after(climb.house, before.position, better.move, quiet) != parent_lost
 
-  prove was_winnable_at(climb, climb.played.size) == parent_lost
   reserves_foretell(climb.house, before, climb.played[index], climb.standings[index + 1])
   plays_perfectly(climb.house, before)
 }
