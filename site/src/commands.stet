@@ -6,7 +6,17 @@ import ./sound
 import ./words
 
 pub type Popup = nights | help
-pub type Action = make(Move) | give_up | earlier | later | hints | take_back | start_over | mute | open(Popup)
+
+pub type Action =
+  | make(Move)
+  | give_up
+  | earlier
+  | later
+  | hints
+  | take_back
+  | start_over
+  | mute
+  | open(Popup)
 
 pub var popup: Popup? = none
 var listener = shortcuts.Listener()

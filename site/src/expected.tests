@@ -228,6 +228,7 @@ fn Attempt.fair_explanations(edit self, index: Int) -> List<Text> {
     "At {clock(before.turns)} the meter held {before.quiet}. “{event(before, @moments[index + 1])}”"
   needed = amount(@referee.reserve(before, first_move: @moves[index]))
   best = @referee.reserve(before)
+  deed = @deed(index)
   var found = List<Text>()
   for (move, next) in @referee.moves(before) {
     if @referee.reserve(before, first_move: move) != best { continue }
@@ -236,12 +237,39 @@ fn Attempt.fair_explanations(edit self, index: Int) -> List<Text> {
       if before.is_parents_turn {
         "{opening} reopened the climb, which then needed only {needed}. After “{better}” it would have needed {amount(best)}."
       } else {
-        "{opening} overspent: it needed {needed}. “{better}” needed only {best}."
+        "{opening} overspent: it {deed}. “{better}” needed only {best}."
       }
     )
   }
 
   found
+}
+
+// What a move did, if it overspent. Its cost is how far the meter fell, which may be below 0.
+fn Attempt.deed(edit self, index: Int) -> Text {
+  (before, after) = (@moments[index], @moments[index + 1])
+  if after.quiet < 0 {
+    return "cost {before.quiet - after.quiet}, with {before.quiet} on the meter, and woke the house"
+  }
+
+  var told = ""
+  if after.stair == before.stair {
+    told += "spent time that couldn’t be spared"
+    told += if @referee.boards.hums.has(before.turns) {
+      ", and missed the hum. It "
+    } else {
+      ". It "
+    }
+  }
+
+  reserve = @referee.reserve(after)
+  told += "left {after.quiet}"
+  told
+    + (if reserve == 13 {
+      ", and no meter would have been enough"
+    } else {
+      " where {reserve} was needed"
+    })
 }
 
 fn amount(reserve: Int) -> Text {
@@ -309,11 +337,11 @@ fn Attempt.expect_caption(edit self, tab: BrowserTab) {
   (before, after) = (@moments[@shown], @moments[@shown + 1])
   needed = need(before, @referee.reserve(before, first_move: @moves[@shown]))
   remark = match (@referee.teenager_wins(before), @referee.teenager_wins(after)) {
-    (true, true) => "The climb stayed winnable."
-    (true, false) => "This move overspent."
-    (false, true) => "This reopened the climb."
-    (false, false) => "The climb was already lost."
+    (true, true) => "{needed}. The climb stayed winnable."
+    (true, false) => "This move overspent: it {@deed(@shown)}."
+    (false, true) => "{needed}. This reopened the climb."
+    (false, false) => "{needed}. The climb was already lost."
   }
 
-  expect caption == "{clock(before.turns)}, before “{event(before, after)}”. {needed}. {remark}"
+  expect caption == "{clock(before.turns)}, before “{event(before, after)}”. {remark}"
 }

@@ -1,8 +1,8 @@
 // The review's last word, as a sentence.
 import ../rules/climb { Climb }
-import ../rules/review { last_word, was_winnable_at }
+import ../rules/review { damage, last_word, was_winnable_at }
 import ../rules/solver { hopeless }
-import ../rules/standing { Choice, Standing }
+import ../rules/standing { Choice }
 import ../rules/strategy { best_choice }
 import ../words
 
@@ -16,20 +16,35 @@ pub fn explain(climb: Climb) -> Text {
   match last_word(climb) {
     :always_winnable => "Every move kept the climb winnable, so there’s nothing to blame."
     :never_winnable => "The climb was never winnable, so no step is to blame."
-    :slip(index) => explain_slip(climb.standings[index], climb.played[index])
+    :slip(index) => explain_slip(climb, index)
   }
 }
 
-fn explain_slip(before: Standing, played: Choice) -> Text {
+fn explain_slip(climb: Climb, index: Int) -> Text {
+  (before, played) = (climb.standings[index], climb.played[index])
   better = best_choice(before) else panic("a move was made after the climb had ended")
   opening = "At {words.clock(before.position.turns_left)} the meter held {before.quiet else 0}."
 
   match played.move.role {
-    :teenager => "{opening} “{words.event(played)}” overspent: it needed {amount(played)}. "
+    :teenager => "{opening} “{words.event(played)}” overspent: it {what_it_did(climb, index)}. "
       + "“{words.event(better)}” needed only {amount(better)}."
     :parent => "{opening} “{words.event(played)}” reopened the climb, which then needed only {amount(played)}. "
       + "After “{words.event(better)}” it would have needed {amount(better)}."
   }
+}
+
+// Tells of an overspent move, in words that follow "it".
+pub fn what_it_did(climb: Climb, index: Int) -> Text {
+  outcome = match damage(climb, index) {
+    :woke(cost, held) => "cost {cost}, with {held} on the meter, and woke the house"
+    :fell_short(left, needed) => "left {left} where {needed} was needed"
+    :past_saving(left) => "left {left}, and no meter would have been enough"
+  }
+
+  if climb.played[index].move != :wait { return outcome }
+  was_humming = climb.house.is_humming(climb.standings[index].position.turns_left)
+  hum = if was_humming { ", and missed the hum" } else { "" }
+  "spent time that couldn’t be spared{hum}. It {outcome}"
 }
 
 fn amount(choice: Choice) -> Text {

@@ -1,1 +1,1 @@
-.caption { min-height: 2lh; }
+.caption { min-height: 3lh; }

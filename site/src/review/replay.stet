@@ -1,11 +1,12 @@
 // Steps through a finished climb. The picture and the meter follow the moment that's chosen here.
 import icons { Icon }
 import ../rules/climb { Climb }
-import ../rules/review { Verdict, verdict }
+import ../rules/review { verdict }
 import ../session
 import ../words
 import ./chart { Chart }
 import ./clicks { is_deliberate }
+import ./explanation { what_it_did }
 
 pub view Replay() {
   live index = session.shown_index
@@ -44,12 +45,12 @@ pub view Replay() {
 fn caption(climb: Climb, index: Int) -> Text {
   choice = climb.played.get(index) else return "Pick a bar to see any moment of the night again."
   time = words.clock(climb.standings[index].position.turns_left)
-  "{time}, before “{words.event(choice)}”. {words.need(choice)}. {remark(verdict(climb, index))}"
-}
+  remark = match verdict(climb, index) {
+    :still_safe => "{words.need(choice)}. The climb stayed winnable."
+    :overspent => "This move overspent: it {what_it_did(climb, index)}."
+    :reopened => "{words.need(choice)}. This reopened the climb."
+    :still_lost => "{words.need(choice)}. The climb was already lost."
+  }
 
-table remark(judged: Verdict) -> Str {
-  :still_safe => "The climb stayed winnable."
-  :overspent  => "This move overspent."
-  :reopened   => "This reopened the climb."
-  :still_lost => "The climb was already lost."
+  "{time}, before “{words.event(choice)}”. {remark}"
 }

@@ -26,7 +26,7 @@ test "choosing a moment shows the house as it was" {
   tab = open_lost_climb()
   tab.click(css(moment(6)))
   expect text_of(tab, ".caption")
-    == "2:45, before “Stretch to stair 5”. Needs 12 quiet. This move overspent."
+    == "2:45, before “Stretch to stair 5”. This move overspent: it left 1 where 5 was needed."
   expect text_of(tab, ".level") == "8 of 12 quiet"
   expect text_of(tab, "[aria-current=time] .time") == "2:45"
   expect (tab.attribute(css(".scene"), "aria-label") else "").starts_with(

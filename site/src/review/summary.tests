@@ -7,7 +7,7 @@ test "the review marks the step that overspent, and not the one that was heard" 
   tab = open_lost_climb()
   expect text_of(tab, ".summary h2") == "The light snaps on."
   expect text_of(tab, ".explanation")
-    == "At 2:45 the meter held 8. “Stretch to stair 5” overspent: it needed 12. “Step to stair 4” needed only 7."
+    == "At 2:45 the meter held 8. “Stretch to stair 5” overspent: it left 1 where 5 was needed. “Step to stair 4” needed only 7."
   expect text_of(tab, "[aria-current=time] .time") == "3:00" and tab.count(css(".humming")) == 0
   expect text_of(tab, ".blame") == "Overspent at 2:45"
   expect tab.attribute(css(".blame"), "transform") == "translate(408 486)"
@@ -28,7 +28,8 @@ test "waiting all night ends at dawn, and one of the waits is blamed" {
   for _ in 0..12 { play(tab, ["Wait"]) }
   expect text_of(tab, ".summary h2") == "Dawn, and still not in bed."
   expect text_of(tab, ".explanation")
-    .contains("held 12. “Wait” overspent: it needed more than any meter")
+    .contains("held 12. “Wait” overspent: it spent time that couldn’t be spared")
+  expect text_of(tab, ".explanation").contains("It left 12, and no meter would have been enough.")
   expect tab.count(css(".blame")) == 1
 }
 

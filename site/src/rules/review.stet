@@ -1,8 +1,10 @@
 // Judges each move of a climb by what it did to the teenager's chances.
 import ./climb { Climb, reserves_foretell }
+import ./house { Quiet }
+import ./solver { Reserve, hopeless, is_reserve }
 import ./standing { can_be_won }
 import ./strategy { best_choice, plays_perfectly }
-import ./winnable { is_winnable_after }
+import ./winnable { is_winnable, is_winnable_after }
 
 pub type Verdict = still_safe | overspent | reopened | still_lost
 
@@ -18,9 +20,9 @@ pub fn verdict(climb: Climb, index: Int) -> Verdict {
   spec before = climb.standings[index]
   spec after = climb.standings[index + 1]
   spec was_winnable = can_be_won(climb.house, before)
-  spec is_winnable = can_be_won(climb.house, after)
-  claim (result == :overspent) == (was_winnable and not is_winnable)
-  claim (result == :reopened) == (not was_winnable and is_winnable)
+  spec is_winnable_now = can_be_won(climb.house, after)
+  claim (result == :overspent) == (was_winnable and not is_winnable_now)
+  claim (result == :reopened) == (not was_winnable and is_winnable_now)
 
   // Nobody is blamed for the other side's move, or for a move that they couldn't have bettered.
   claim if result == :reopened { climb.played[index].move.role == :parent }
@@ -48,6 +50,33 @@ pub fn moves_judged(climb: Climb, wanted: Verdict) -> List<Int> {
   }
 
   found
+}
+
+pub type Damage =
+  | woke(cost: Int, held: Quiet)
+  | fell_short(left: Quiet, needed: Reserve)
+  | past_saving(left: Quiet)
+
+// What an overspent move did.
+pub fn damage(climb: Climb, index: Int) -> Damage {
+  require 0 <= index < climb.played.size and verdict(climb, index) == :overspent
+  spec after = climb.standings[index + 1]
+  claim match result {
+    :woke(cost, held) => after.ending() == :heard
+      and cost == climb.played[index].cost
+      and climb.standings[index].quiet == held
+      and held < cost
+    :fell_short(left, needed) => after.quiet == left
+      and left < needed < hopeless
+      and is_reserve(climb.house, after.position, needed)
+    :past_saving(left) => after.quiet == left
+      and every quiet: Quiet { not is_winnable(climb.house, after.position, quiet) }
+  }
+
+  held = climb.standings[index].quiet else panic("a move was made after the house had woken")
+  left = climb.standings[index + 1].quiet else return :woke(climb.played[index].cost, held)
+  needed = climb.standings[index + 1].reserve
+  if needed == hopeless { :past_saving(left) } else { :fell_short(left, needed) }
 }
 
 pub type LastWord = always_winnable | never_winnable | slip(index: Int)
