@@ -8,6 +8,7 @@ import ./panels/night_picker { NightPicker }
 import ./panels/stage { Stage }
 import ./review/replay { Replay }
 import ./review/summary { Summary }
+import ./review/why { Why }
 import ./rules/game { Game }
 import ./rules/nights { Cast }
 import ./session
@@ -20,13 +21,15 @@ claim never uses Game.play except [session.play]
 view Page() {
   <div class="page dark" on.keydown={commands.press(event)}>
     <Masthead/>
-    <main class="game">
+    <main class="game" id="game">
       <Stage/>
       <div class="sidebar" tabindex="-1">
         if session.is_playing { <Tonight/> }
         <Meter standing={session.shown}/>
         if session.is_playing {
           <Moves/>
+        } else if session.line is some(line) {
+          <Why line={line}/>
         } else {
           <Summary/>
           <Replay/>

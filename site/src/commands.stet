@@ -1,5 +1,6 @@
 // The keyboard shortcuts, and the dialogs that they can open.
 import widgets/shortcuts { Command }
+import ./review/why
 import ./rules/position { Move }
 import ./session
 import ./sound
@@ -12,6 +13,7 @@ pub type Action =
   | give_up
   | earlier
   | later
+  | close_line
   | hints
   | take_back
   | start_over
@@ -21,8 +23,15 @@ pub type Action =
 pub var popup: Popup? = none
 var listener = shortcuts.Listener()
 
-pub live available: List<Command<Action>> =
-  (if session.is_playing { @for_moves + for_play } else { for_replay }) + for_any_time
+pub live available: List<Command<Action>> = @for_now + for_any_time
+
+live for_now: List<Command<Action>> = if session.is_playing {
+  @for_moves + for_play
+} else if session.line is none {
+  for_replay
+} else {
+  for_replay + for_line
+}
 
 // The moves are numbered in the order of their buttons.
 live for_moves = List.filled_by(session.offered_moves.size, index => {
@@ -37,6 +46,12 @@ const for_play: List<Command<Action>> = [
 const for_replay: List<Command<Action>> = [
   Command { id: Action.earlier, label: "Earlier moment", keys: "left" },
   Command { id: Action.later, label: "Later moment", keys: "right" },
+]
+
+const for_line: List<Command<Action>> = [
+  Command { id: Action.earlier, label: "Up the line", keys: "up" },
+  Command { id: Action.later, label: "Down the line", keys: "down" },
+  Command { id: Action.close_line, label: "Back to the review", keys: "escape" },
 ]
 
 const for_any_time: List<Command<Action>> = [
@@ -55,8 +70,9 @@ pub fn press(key: KeyEvent) {
   match command {
     :make(move) => session.attempt(move)
     :give_up => session.give_up()
-    :earlier => session.show(session.shown_index - 1)
-    :later => session.show(session.shown_index + 1)
+    :earlier => session.step_by(-1)
+    :later => session.step_by(1)
+    :close_line => why.go_back()
     :hints => session.toggle_reserves()
     :take_back => session.take_back()
     :start_over => session.start_over()

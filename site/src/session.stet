@@ -3,6 +3,7 @@ import router
 import ./progress
 import ./rules/game { Game }
 import ./rules/invent { NightNumber }
+import ./rules/line { Branch }
 import ./rules/nights { Cast }
 import ./rules/position { Move, Role }
 import ./rules/strategy { best_choice }
@@ -36,6 +37,7 @@ pub live is_persons_turn = @is_playing and @cast.has(@now.position.mover)
 pub live can_give_up = @game.can_give_up()
 pub live shown_index = @game.shown_index
 pub live shown = @game.shown()
+pub live line = @game.line
 pub live shows_reserves = @game.shows_reserves
 pub live win = @game.win()
 
@@ -121,6 +123,19 @@ pub fn go_back_to(move_count: Int) {
 }
 
 pub fn show(index: Int) { @game.show(index) }
+
+pub fn open_line(index: Int, branch: Branch) { @game.open_line(index, branch) }
+pub fn show_in_line(index: Int) { @game.show_in_line(index) }
+pub fn close_line() { @game.close_line() }
+
+// Goes to a later or an earlier moment of the line that's open, or else of the replay.
+pub fn step_by(distance: Int) {
+  if @line is some(line) {
+    show_in_line(line.shown_index + distance)
+  } else {
+    show(@shown_index + distance)
+  }
+}
 
 pub fn start_over() {
   shelf.drop(@night_number, @cast)

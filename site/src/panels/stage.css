@@ -11,3 +11,6 @@
 }
 
 .unsaved { border-color: var(--alarm); color: var(--alarm); }
+
+.imagined { outline: 3px dashed var(--hum); outline-offset: -2px; }
+.what-if { border-color: var(--hum); background: var(--hum); color: var(--night); font-weight: 700; }

@@ -1,16 +1,25 @@
 // The picture of the moment that's being played or replayed, with the timeline under it.
+import ../rules/climb { Climb }
+import ../rules/review { moves_judged }
+import ../rules/standing { Choice }
 import ../scene/overlays { Blames, Outburst, StairReserves, Targets }
 import ../scene/scene { Scene }
 import ../session
 import ./timeline { Timeline }
 
 pub view Stage() {
-  live latest_step =
-    session.climb.played[..session.shown_index].last_where(choice => choice.move.role == :teenager)
+  live latest_step = match session.line {
+    some(line) => step_before(line.climb, line.shown_index)
+    none => step_before(session.climb, session.shown_index)
+  }
 
-  <div class="stage">
+  <div class="stage" class.imagined={session.line is not none}>
     <Scene house={session.night.house} standing={session.shown}>
-      if not session.is_playing { <Blames climb={session.climb}/> }
+      if session.line is some(line) {
+        <Blames climb={line.climb} blamed={line.blamed()}/>
+      } else if not session.is_playing {
+        <Blames climb={session.climb} blamed={moves_judged(session.climb, :overspent)}/>
+      }
       if session.shows_reserves and session.shown.ending() is none {
         <StairReserves standing={session.shown}/>
       }
@@ -23,6 +32,9 @@ pub view Stage() {
     <div class="memos">
       <div role="status">
         if session.is_picked_up { <p class="memo">"Picked up where you left off."</p> }
+        if session.line is some(line) {
+          <p class="memo what-if">"{line.branch.label}: not the real game"</p>
+        }
       </div>
       if session.is_unsaved {
         <p class="memo unsaved" role="alert">"This game couldn’t be saved."</p>
@@ -30,4 +42,8 @@ pub view Stage() {
     </div>
     <Timeline night={session.night} turns_left={session.shown.turn_on_clock()}/>
   </div>
+}
+
+fn step_before(climb: Climb, moment: Int) -> Choice? {
+  climb.played[..moment].last_where(choice => choice.move.role == :teenager)
 }

@@ -1,44 +1,29 @@
 // Steps through a finished climb. The picture and the meter follow the moment that's chosen here.
-import icons { Icon }
 import ../rules/climb { Climb }
+import ../rules/line { is_marked }
 import ../rules/review { verdict }
 import ../session
 import ../words
 import ./chart { Chart }
-import ./clicks { is_deliberate }
 import ./explanation { what_it_did }
+import ./stepper { Stepper }
+import ./why { ShowWhy }
 
 pub view Replay() {
   live index = session.shown_index
-  live is_last = @index == session.climb.played.size
 
   <section class="panel" aria-label="Replay">
     <Chart climb={session.climb} selected={@index} on.select={session.show(value)}/>
     <p class="caption" role="status">{caption(session.climb, @index)}</p>
-    <div class="tools">
-      <button
-        class="icon"
-        aria-label="Earlier"
-        aria-disabled={@index == 0}
-        on.click={session.show(@index - 1)}
-      >
-        <Icon name={icons.chevron_left}/>
-      </button>
+    if is_marked(session.climb, @index) { <ShowWhy index={@index} id="why-selected"/> }
+    <Stepper is_first={@index == 0} is_last={@index == session.climb.played.size}>
       <button
         aria-disabled={session.shown.ending() is not none}
-        on.click={if is_deliberate(event) { session.go_back_to(@index) }}
+        on.click={session.go_back_to(@index)}
       >
         "Play on from here"
       </button>
-      <button
-        class="icon"
-        aria-label="Later"
-        aria-disabled={@is_last}
-        on.click={session.show(@index + 1)}
-      >
-        <Icon name={icons.chevron_right}/>
-      </button>
-    </div>
+    </Stepper>
   </section>
 }
 

@@ -2,3 +2,4 @@
 .summary h2 { font-size: 1.55rem; font-style: italic; color: var(--safe); }
 .summary h2.caught { color: var(--lamp); }
 .award { color: var(--lamp); }
+.offers { display: grid; grid-template-columns: auto 1fr; gap: 8px; }

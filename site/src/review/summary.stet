@@ -6,8 +6,8 @@ import ../rules/review { last_word }
 import ../rules/standing { Ending }
 import ../session
 import ../words
-import ./clicks { is_deliberate }
 import ./explanation { explain }
+import ./why { ShowWhy }
 
 pub view Summary() {
   live ending = session.now.ending()
@@ -21,9 +21,12 @@ pub view Summary() {
       }
     </div>
     if last_word(session.climb) is :slip(index) {
-      <button class="primary" on.click={if is_deliberate(event) { session.go_back_to(index) }}>
-        "Try again from {words.clock(session.climb.standings[index].position.turns_left)}"
-      </button>
+      <div class="offers">
+        <ShowWhy index={index} id="why-last-word"/>
+        <button class="primary" on.click={if is_deliberate(event) { session.go_back_to(index) }}>
+          "Try again from {words.clock(session.climb.standings[index].position.turns_left)}"
+        </button>
+      </div>
     } else if NightNumber.of(session.night_number + 1) is some(next) {
       <button class="primary" on.click={if is_deliberate(event) { session.open_night(next) }}>
         "Next night"
@@ -31,6 +34,10 @@ pub view Summary() {
     }
   </section>
 }
+
+// The summary appears where the move buttons were, so a double click on the last move may land on
+// it.
+fn is_deliberate(click: PointerEvent) -> Bool { click.click_count <= 1 }
 
 // A night that has no ending was given up by whoever's turn it was.
 table headline(ending: Ending?, mover: Role) -> Str {

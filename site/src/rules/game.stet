@@ -3,6 +3,7 @@
 import ./climb { Climb }
 import ./invent { NightNumber, night_numbered }
 import ./kept { KeptGame, is_retraced, is_under_way }
+import ./line { Branch, Line, is_marked }
 import ./nights { Cast, Night, nights }
 import ./position { Move }
 import ./standing { Standing, can_be_won, is_accurate }
@@ -18,6 +19,8 @@ pub type Game {
   pub readonly is_given_up: Bool = false,
   // The moment that's on show, as a count of moves.
   pub readonly shown_index: Int = 0,
+  // While a line is open it's on show instead, and the review waits as it was left.
+  pub readonly line: Line? = none,
   pub readonly shows_reserves: Bool = false,
   // Whether this attempt has had hints, or a move taken back.
   has_had_help: Bool = false,
@@ -46,6 +49,11 @@ pub type Game {
   // The moment on show exists, and until the game ends it's the latest one.
   claim 0 <= @shown_index <= @climb.played.size
   claim if @climb.now().ending() is none and not @is_given_up { @shown_index == @climb.played.size }
+
+  // A line is open only in the review, and is about a marked move of this very game.
+  claim if @line is some(line) {
+    (@climb.now().ending() is not none or @is_given_up) and line.explains(@climb)
+  }
 
   // Hints during play, taking a move back and playing on after the end count as help, and nothing
   // else does. Only a new attempt forgets it.
@@ -136,7 +144,11 @@ pub fn Game.shown(self) -> read Standing {
   claim is_accurate(@night.house, result)
   claim if @is_playing() { identical(result, @climb.now()) }
 
-  @climb.standings[@shown_index]
+  if @line is some(line) {
+    line.climb.standings[line.shown_index]
+  } else {
+    @climb.standings[@shown_index]
+  }
 }
 
 // The win to announce, if there is one.
@@ -180,6 +192,7 @@ pub fn Game.begin(edit self, night_number: NightNumber, cast: Cast, kept: KeptGa
   @night_number = night_number
   @cast = cast
   @is_given_up = false
+  @line = none
   if kept is some(found) and found.retrace(@night, cast) is some(climb) {
     @climb = climb
     @has_had_help = found.has_had_help or @shows_reserves
@@ -233,6 +246,7 @@ pub fn Game.go_back_to(edit self, move_count: Int) {
   if move_count == @climb.played.size and not @is_given_up { return }
   @climb.rewind(move_count)
   @is_given_up = false
+  @line = none
   @shown_index = move_count
   @has_had_help = true
 }
@@ -243,4 +257,30 @@ pub fn Game.show(edit self, index: Int) {
   claim if not @is_playing() and 0 <= index < @climb.standings.size { @shown_index == index }
 
   if not @is_playing() and 0 <= index <= @climb.played.size { @shown_index = index }
+}
+
+// Does nothing unless the game has ended, and that move is marked.
+pub fn Game.open_line(edit self, index: Int, branch: Branch) {
+  claim identical(self, Game { ..old self, line: @line })
+  claim if not @is_playing() and is_marked(@climb, index) {
+    @line is some(line)
+      and line.branch == branch
+      and line.start_index == index
+      and line.shown_index == index
+  }
+
+  if not @is_playing() and is_marked(@climb, index) { @line = Line(@climb, index, branch) }
+}
+
+// Does nothing unless a line is open, and has such a moment.
+pub fn Game.show_in_line(edit self, index: Int) {
+  claim identical(self, Game { ..old self, line: @line })
+
+  if edit @line is some(line) { line.show(index) }
+}
+
+pub fn Game.close_line(edit self) {
+  claim identical(self, Game { ..old self, line: none })
+
+  @line = none
 }

@@ -3,7 +3,7 @@
 import ./climb { Climb }
 import ./house { House }
 import ./position { Move, Role }
-import ./review { verdict, was_winnable_at }
+import ./review { moves_judged, verdict, was_winnable_at }
 import ./standing { Standing, can_be_won }
 import ./strategy { best_choice, plays_perfectly }
 import ./winnable { is_winnable_after }
@@ -95,6 +95,17 @@ pub fn Line.show(edit self, index: Int) {
     == (if @start_index <= index <= @climb.played.size { index } else { old @shown_index })
 
   if @start_index <= index <= @climb.played.size { @shown_index = index }
+}
+
+// The overspent moves that have led to the moment on show.
+pub fn Line.blamed(self) -> List<Int> {
+  claim every index in result {
+    0 <= index < @shown_index and verdict(@climb, index) == :overspent
+  }
+
+  claim every index in 0..@shown_index { verdict(@climb, index) != :overspent or result.has(index) }
+
+  moves_judged(@climb, :overspent).filter(index => index < @shown_index)
 }
 
 // The side that made this move can force a win after it, and after no other legal move.

@@ -1,7 +1,6 @@
 // What the game draws over the house.
 import ../rules/climb { Climb }
 import ../rules/position { Move, Position }
-import ../rules/review { moves_judged }
 import ../rules/solver { hopeless }
 import ../rules/standing { Choice, Standing }
 import ../words
@@ -79,14 +78,12 @@ pub view StairReserves(standing: Standing) {
   }
 }
 
-// Frames each board on which the teenager overspent. Of those whose labels would overlap, the
-// latest speaks for them all.
-pub view Blames(climb: Climb) {
-  live blamed = moves_judged(climb, :overspent)
-
-  for index in @blamed {
+// Frames the board of each move that's blamed. Of those whose labels would overlap, the latest
+// speaks for them all.
+pub view Blames(climb: Climb, blamed: [Int]) {
+  for index in blamed {
     stair = climb.played[index].to.stair
-    group = @blamed.filter(other => label_row(climb.played[other].to.stair) == label_row(stair))
+    group = blamed.filter(other => label_row(climb.played[other].to.stair) == label_row(stair))
     <g class="blame" transform="translate({x_of(stair)} {y_of(stair)})">
       <path d="M-39-5h78v47h-78z"/>
       if group.size == 1 {
