@@ -128,6 +128,13 @@ pub fn open_line(index: Int, branch: Branch) { @game.open_line(index, branch) }
 pub fn show_in_line(index: Int) { @game.show_in_line(index) }
 pub fn close_line() { @game.close_line() }
 
+// Plays on from the moment on show, in the line that's open or else in the replay.
+pub fn play_on() {
+  if @line is none { return go_back_to(@shown_index) }
+  @game.play_on_from_line()
+  save()
+}
+
 // Goes to a later or an earlier moment of the line that's open, or else of the replay.
 pub fn step_by(distance: Int) {
   if @line is some(line) {

@@ -16,14 +16,7 @@ pub view Replay() {
     <Chart climb={session.climb} selected={@index} on.select={session.show(value)}/>
     <p class="caption" role="status">{caption(session.climb, @index)}</p>
     if is_marked(session.climb, @index) { <ShowWhy index={@index} id="why-selected"/> }
-    <Stepper is_first={@index == 0} is_last={@index == session.climb.played.size}>
-      <button
-        aria-disabled={session.shown.ending() is not none}
-        on.click={session.go_back_to(@index)}
-      >
-        "Play on from here"
-      </button>
-    </Stepper>
+    <Stepper is_first={@index == 0} is_last={@index == session.climb.played.size}/>
   </section>
 }
 

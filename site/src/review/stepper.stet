@@ -1,8 +1,8 @@
-// The buttons that step through the replay or a line, on either side of their children.
+// The buttons that step through the replay or a line, and play on from it.
 import icons { Icon }
 import ../session
 
-pub view Stepper(is_first: Bool, is_last: Bool, children: view()) {
+pub view Stepper(is_first: Bool, is_last: Bool) {
   <div class="tools">
     <button
       class="icon"
@@ -12,7 +12,9 @@ pub view Stepper(is_first: Bool, is_last: Bool, children: view()) {
     >
       <Icon name={icons.chevron_left}/>
     </button>
-    children()
+    <button aria-disabled={session.shown.ending() is not none} on.click={session.play_on()}>
+      "Play on from here"
+    </button>
     <button class="icon" aria-label="Later" aria-disabled={is_last} on.click={session.step_by(1)}>
       <Icon name={icons.chevron_right}/>
     </button>

@@ -48,9 +48,7 @@ pub view Why(line: Line) {
     <Stepper
       is_first={line.shown_index == line.start_index}
       is_last={line.shown_index == line.climb.played.size}
-    >
-      <span></span>
-    </Stepper>
+    />
   </section>
 }
 

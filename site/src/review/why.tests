@@ -1,5 +1,5 @@
 import test_tabs { BrowserTab, css, wait }
-import ../helpers { open_given_up, open_played, state_of, text_of }
+import ../helpers { open_given_up, open_played, play, state_of, text_of }
 
 with test_tabs
 
@@ -136,4 +136,47 @@ test "from a line, the tools and the roles act on the real game" {
   )
   tab.click(button)
   expect state_of(tab) == state and tab.count(css(".why, .memo")) == 0
+}
+
+test "a line that's played on from is kept, and wins one star" {
+  tab = open_why_wait_lost()
+  tab.click(worked)
+  select_move(tab, 25)
+  expect tab.is_disabled("Play on from here")
+  tab.click("Earlier")
+  tab.click("Play on from here")
+  expect tab.count(css(".why, .memo")) == 0
+  tab.reload()
+  expect state_of(tab) == "Teenager 4:15 stair 10 5"
+    and tab.is_visible("Picked up where you left off.")
+  expect (tab.attribute(css(".scene"), "aria-label") else "").contains(
+    "The cat is on stair 2, the basket is on stair 11, and the kitchen door is open"
+  )
+  play(tab, ["Stretch"])
+  expect text_of(tab, ".award").starts_with("★☆") and tab.count(css(".moment")) == 26
+  expect tab.count(css(".overspent, .reopened, .blame")) == 0 and not tab.is_visible("Show why")
+}
+
+test "the page takes its turn in a line that's played on from, whose moves are the person's own" {
+  tab = open_why_wait_lost()
+  tab.click(worked)
+  select_move(tab, 3)
+  tab.click("Play on from here")
+  expect text_of(tab, ".prompt") == "Something’s shifting…"
+  wait(5s)
+  expect state_of(tab) == "Teenager 1:45 stair 4 4"
+    and text_of(tab, ".prompt") == "Your move, teenager"
+  tab.click("Take back")
+  expect state_of(tab) == "Teenager 1:30 stair 2 8"
+}
+
+test "playing on from a line keeps the real moves before the marked one, and drops the rest" {
+  tab = open_three_slips()
+  select_bar(tab, 3)
+  tab.click(css("#why-selected"))
+  tab.click(worked)
+  tab.click("Play on from here")
+  expect (tab.stored(:local, "game/5/both") else "").contains(
+    `"moves":["step","cat_up","stretch"],"has_had_help":true`
+  )
 }

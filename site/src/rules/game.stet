@@ -3,7 +3,7 @@
 import ./climb { Climb }
 import ./invent { NightNumber, night_numbered }
 import ./kept { KeptGame, is_retraced, is_under_way }
-import ./line { Branch, Line, is_marked }
+import ./line { Branch, Line, begin_alike, is_marked }
 import ./nights { Cast, Night, nights }
 import ./position { Move }
 import ./standing { Standing, can_be_won, is_accurate }
@@ -283,4 +283,25 @@ pub fn Game.close_line(edit self) {
   claim identical(self, Game { ..old self, line: none })
 
   @line = none
+}
+
+// Makes the line the real game, as far as the moment on show. Does nothing at the line's ending.
+pub fn Game.play_on_from_line(edit self) {
+  claim if old @line is some(line) and (old self).shown().ending() is none {
+    @is_playing()
+      and @has_had_help
+      and @climb.played.size == line.shown_index
+      and begin_alike(line.climb, @climb, line.shown_index)
+      and begin_alike(old @climb, @climb, line.start_index)
+  } else {
+    identical(self, old self)
+  }
+
+  if @shown().ending() is not none { return }
+  line = @line.take() else return
+  @climb = line.climb
+  @climb.rewind(line.shown_index)
+  @is_given_up = false
+  @shown_index = line.shown_index
+  @has_had_help = true
 }
