@@ -30,17 +30,19 @@
   --muted-foreground: var(--dim);
 }
 
-.page { max-width: clamp(1040px, (100dvh - 150px) / 0.732 + 480px, 1640px); margin: 0 auto; padding: 0 20px 12px; }
+.page { max-width: clamp(1040px, (100dvh - 182px) / 0.732 + 480px, 1640px); margin: 0 auto; padding: 0 20px 12px; }
 
 .masthead { display: flex; flex-wrap: wrap; align-items: center; gap: 8px 16px; padding: 12px 0; }
 .masthead h1 { margin: 0 auto 0 0; font: italic 600 1.8rem var(--font-heading); color: var(--lamp); }
 
-/* The stage is as wide as it can be while the whole house still fits in the window. */
+/* The stage is as wide as it can be while the whole house and the tools still fit in the window. */
 .game {
   display: grid;
-  grid-template-columns: minmax(0, max(560px, (100dvh - 150px) / 0.732)) minmax(350px, 1fr);
+  grid-template-columns: minmax(0, max(560px, (100dvh - 182px) / 0.732)) minmax(350px, 1fr);
+  grid-template-rows: auto 1fr;
   align-items: start;
-  gap: 16px;
+  gap: 8px 16px;
+  outline: none;
 }
 
 .stage { position: relative; overflow: hidden; border: 1px solid var(--line); border-radius: 14px; background: var(--panel); }
@@ -52,7 +54,12 @@
 .creak-3 { color: #fa9250; }
 .creak-4 { color: #ff6b6b; }
 
-.sidebar { display: grid; gap: 12px; outline: none; }
+.sidebar { display: grid; grid-area: 1 / 2 / 3; gap: 12px; }
+
+.toolbar { display: flex; flex-wrap: wrap; align-items: start; gap: 4px 12px; }
+.toolbar .tools { flex: 0 1 400px; justify-content: start; }
+.toolbar button { padding-inline: 8px; }
+.toolbar small { flex: 1 1 400px; line-height: 1.35; }
 
 .panel {
   display: grid;
@@ -68,6 +75,9 @@
 .tools { display: flex; flex-wrap: wrap; align-items: center; justify-content: space-between; gap: 4px; }
 .tools [aria-pressed="true"], .give-up { color: var(--lamp); }
 
+/* The meter keeps its height at a line's ending, so that the arrows stay put. */
+.meter:has(+ .why) { grid-template-rows: auto auto 0 1lh; }
+
 .tonight { gap: 4px; }
 .tonight h2 { font: 600 1.2rem var(--font-heading); color: var(--lamp); }
 .tonight .story { font-style: italic; color: var(--dim); }
@@ -77,13 +87,14 @@ dialog.roomy { width: min(740px, 100vw - 20px); max-width: none; }
 @media (max-width: 860px) {
   :root { --figure-size: 31px; --caption-size: 25px; }
   .page { padding: 0 10px 16px; }
-  .game { grid-template-columns: minmax(0, 1fr); gap: 10px; }
+  .game { display: flex; flex-direction: column; align-items: stretch; }
   .masthead h1 { font-size: 1.4rem; }
   .masthead { gap: 4px; padding: 6px 0 10px; }
   .masthead .tools { gap: 0; }
   .masthead .segmented { order: 1; width: 100%; }
   .masthead .segmented button { flex: auto; }
-  .sidebar { gap: 8px; }
+  .sidebar { display: contents; }
+  .toolbar .tools { gap: 0; }
   .panel { padding: 10px; }
 }
 

@@ -21,9 +21,9 @@ claim never uses Game.play except [session.play]
 view Page() {
   <div class="page dark" on.keydown={commands.press(event)}>
     <Masthead/>
-    <main class="game" id="game">
+    <main class="game" id="game" tabindex="-1">
       <Stage/>
-      <div class="sidebar" tabindex="-1">
+      <div class="sidebar">
         if session.is_playing { <Tonight/> }
         <Meter standing={session.shown}/>
         if session.is_playing {
@@ -34,8 +34,8 @@ view Page() {
           <Summary/>
           <Replay/>
         }
-        <Tools/>
       </div>
+      <div class="toolbar"><Tools/></div>
     </main>
     <tooltips.Tooltips/>
     if commands.popup == :nights { <NightPicker on.close={commands.close()}/> }

@@ -22,7 +22,8 @@ header { display: flex; align-items: baseline; justify-content: space-between; g
 .move[aria-disabled="true"] { opacity: 0.55; cursor: default; }
 .move[aria-disabled="false"]:hover { border-color: var(--lamp); }
 kbd { margin-right: 7px; color: var(--dim); }
-.name { font-size: 1.05rem; font-weight: 700; }
+.name { font-size: 1.05rem; font-weight: 700; white-space: nowrap; }
+.for-parent .move { padding-inline: 10px 4px; }
 small { grid-column: 1; color: var(--dim); }
 .need { color: var(--safe); font-weight: 700; }
 .need.short { color: var(--alarm); }

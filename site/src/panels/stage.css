@@ -14,3 +14,9 @@
 
 .imagined { outline: 3px dashed var(--hum); outline-offset: -2px; }
 .what-if { border-color: var(--hum); background: var(--hum); color: var(--night); font-weight: 700; }
+
+/* The picture stays in view while a line's moves scroll under it, and leaves room for them. */
+@media (max-width: 860px) {
+  .imagined { position: sticky; top: 0; z-index: 1; }
+  .imagined :global(.scene) { max-height: 40dvh; }
+}

@@ -23,7 +23,9 @@ li {
   .event :global(svg) { display: none; }
 }
 
-/* The narrowest strip keeps its icons, and leaves the words to screen readers. */
+/* The narrowest strip keeps its icons and the whole hours, and leaves the rest to screen readers. */
 @container (width <= 520px) {
-  .time, .event span { position: absolute; width: 1px; overflow: hidden; opacity: 0; }
+  li { position: relative; margin-top: 12px; }
+  li:not(.hour) .time, .event span { position: absolute; width: 1px; overflow: hidden; opacity: 0; }
+  .hour .time { position: absolute; bottom: calc(100% + 2px); left: 50%; translate: -50%; font-size: 0.75rem; color: var(--dim); }
 }

@@ -12,6 +12,7 @@ pub view Timeline(night: Night, turns_left: Turns) {
         class.hum={is_humming}
         class.past={turn > turns_left}
         class.dawn={turn == 0}
+        class.hour={words.minutes_after_midnight(turn) % 60 == 0}
         aria-current={if turn == turns_left { "time" } else { "false" }}
       >
         <span class="time">{words.clock(turn)}</span>

@@ -15,8 +15,9 @@ pub view Replay() {
   <section class="panel" aria-label="Replay">
     <Chart climb={session.climb} selected={@index} on.select={session.show(value)}/>
     <p class="caption" role="status">{caption(session.climb, @index)}</p>
-    if is_marked(session.climb, @index) { <ShowWhy index={@index} id="why-selected"/> }
     <Stepper is_first={@index == 0} is_last={@index == session.climb.played.size}/>
+    // This comes last, so that the arrows stay put when it comes or goes.
+    if is_marked(session.climb, @index) { <ShowWhy index={@index} id="why-selected"/> }
   </section>
 }
 

@@ -24,3 +24,8 @@ li button[aria-current="false"] { outline: none; }
 .only { padding: 0 7px; border: 1px solid; border-radius: 9px; font-size: 0.75rem; color: var(--lamp); }
 .left { margin-left: auto; color: var(--quiet); }
 .heard { color: var(--alarm); }
+
+@media (max-width: 860px) {
+  .moments { max-height: max(88px, 100dvh - min(73.2vw, 40dvh) - 410px); }
+  .outcome { min-height: 0; }
+}

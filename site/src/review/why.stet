@@ -14,6 +14,7 @@ pub view ShowWhy(index: Int, id: HtmlName) {
     @opener = copy Str(id)
     session.open_line(index, :allowed)
     Window.focus("why")
+    Window.scroll_to("game")
   }
 
   <button id={id} on.click={open()}><Icon name={icons.split}/>"Show why"</button>

@@ -1,0 +1,91 @@
+import test_tabs { BrowserTab, css, wait }
+import ./helpers { open_given_up, open_played, play }
+
+with test_tabs
+
+fn expect_in_view(tab: BrowserTab, selector: Str, window_height: Int) {
+  box = tab.bounding_box(css(selector))
+  expect box.y >= 0.0 and box.y + box.height <= F64(window_height)
+}
+
+fn expect_no_scrolling(tab: BrowserTab) {
+  for selector in [".page", ".toolbar .tools", ".toolbar small"] {
+    expect_in_view(tab, selector, 800)
+  }
+}
+
+test "at 1280 by 800 the tools and the line about Hints fit, in play, in the review and in a line" {
+  set_time_limit(5m)
+  (night, role) = (each(1, 5, 6, 9999), each("Teenager", "Parent"))
+  tab = open_played(night, role, [])
+  tab.resize(1280, 800)
+  tab.click("Hints")
+  while not tab.is_visible("Give up") {
+    expect_no_scrolling(tab)
+    losing = if role == "Teenager" { ".need.short" } else { ".need:not(.short)" }
+    wanted = tab.texts(css(".move:has({losing}):not(:has(.ruinous)) .name"))
+    legal = tab.texts(css(".move:has(.need) .name"))
+    play(tab, [wanted.last() else legal[legal.size - 1]])
+  }
+
+  for button in ["Give up", "Show why", "Later"] {
+    expect_no_scrolling(tab)
+    tab.click(button)
+  }
+}
+
+test "no shift's name wraps, or runs out of its button" {
+  set_time_limit(120s)
+  tab = open_played(1, "Parent", [])
+  tab.click("Hints")
+  tab.resize(each(1280, 1024, 360), 800)
+  (name, button) =
+    (tab.bounding_box(css("#move-basket_down .name")), tab.bounding_box(css("#move-basket_down")))
+  expect name.height == tab.bounding_box(css("#move-cat_up .name")).height
+  expect name.x + name.width < button.x + button.width
+}
+
+test "on a phone the timeline shows the whole hours, each over its own turn" {
+  set_time_limit(120s)
+  tab = open_played(5, "Teenager", [])
+  tab.resize(390, 760)
+  turns = tab.bounding_boxes(css(".timeline li"))
+  var shown = List<Text>()
+  for index, box in tab.bounding_boxes(css(".timeline .time")) {
+    if box.width <= 1.0 { continue }
+    shown.push(tab.texts(css(".timeline .time"))[index])
+    expect turns[index].x < box.x + box.width / 2.0 < turns[index].x + turns[index].width
+  }
+
+  expect shown == ["2:00", "3:00", "4:00", "5:00"]
+}
+
+test "on a phone the picture and the chosen move stay in view all through a line" {
+  set_time_limit(5m)
+  (width, height) = each((390, 760), (360, 600), (844, 390))
+  tab = open_given_up(5, "Teenager", ["Wait"])
+  tab.resize(width, height)
+  tab.click("Show why")
+  tab.click("Later")
+  later = tab.bounding_box("Later")
+  for _ in 1..27 {
+    tab.click("Later")
+    for selector in [".stage", "[aria-current=step]"] { expect_in_view(tab, selector, height) }
+    expect not tab.bounding_box(css(".stage"))
+      .overlaps(tab.bounding_box(css("[aria-current=step]")))
+    expect tab.bounding_box("Later") == later
+  }
+
+  expect not tab.overflows_horizontally(css("html"))
+}
+
+test "a double click on Give up or Show why does just that" {
+  set_time_limit(120s)
+  tab = open_played(5, "Teenager", ["Wait"])
+  tab.resize(each(1280, 390), 800)
+  tab.double_click("Give up")
+  wait(1s)
+  tab.click(css(".moment:nth-of-type(1)"))
+  tab.double_click(css("#why-selected"))
+  expect tab.texts(css("[aria-current=step]")) == ["Start, from the real game at 1:15"]
+}
