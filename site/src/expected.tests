@@ -16,6 +16,7 @@ pub data Attempt {
   shown: Int = 0,
   has_hints: Bool,
   was_helped: Bool,
+  gave_up: Bool = false,
 }
 
 pub fn Attempt.new(number: Int, cast: Cast, has_hints: Bool) -> Attempt {
@@ -27,13 +28,20 @@ pub fn Attempt.new(number: Int, cast: Cast, has_hints: Bool) -> Attempt {
 
 pub fn Attempt.now(self) -> Plain { @moments[@moves.size] }
 
+pub fn Attempt.has_ended(self) -> Bool { @now().is_over() or @gave_up }
+
+pub fn Attempt.may_give_up(edit self) -> Bool {
+  now = @now()
+  not @has_ended() and @is_persons_turn(@moves.size) and @referee.teenager_wins(now) == now.is_parents_turn
+}
+
 pub fn Attempt.is_persons_turn(self, index: Int) -> Bool {
   @cast == :both
     or @cast == (if @moments[index].is_parents_turn { Cast.parent } else { Cast.teenager })
 }
 
 pub fn Attempt.is_under_way(self) -> Bool {
-  not @now().is_over() and @moves.any(move => @cast == :both or @cast.name == move.role.name)
+  not @has_ended() and @moves.any(move => @cast == :both or @cast.name == move.role.name)
 }
 
 pub fn Attempt.add(edit self, move: Move) {
@@ -47,6 +55,7 @@ pub fn Attempt.go_back_to(edit self, index: Int) {
   @moves.truncate(index)
   @shown = index
   @was_helped = true
+  @gave_up = false
 }
 
 pub fn Attempt.stars(self) -> Int {
@@ -77,7 +86,8 @@ pub fn Attempt.await_reply(edit self, tab: BrowserTab) {
   @add(replies[0].0)
 }
 
-pub fn Attempt.expect_shown(edit self, tab: BrowserTab) {
+// The picture, the timeline and the meter.
+fn Attempt.expect_moment(edit self, tab: BrowserTab) {
   shown = @moments[@shown]
   creaks = @referee.boards.creaks.map(creak => "{creak}")
   expect tab.texts(css(".board")) == creaks
@@ -86,8 +96,13 @@ pub fn Attempt.expect_shown(edit self, tab: BrowserTab) {
   @expect_timeline(tab, shown)
   @expect_meter(tab, shown)
   @expect_stair_reserves(tab, shown)
+}
+
+pub fn Attempt.expect_shown(edit self, tab: BrowserTab) {
+  @expect_moment(tab)
   @expect_moves(tab)
-  if @now().is_over() {
+  expect tab.is_visible("Give up") == @may_give_up() and tab.count(css(".why, .what-if")) == 0
+  if @has_ended() {
     @expect_summary(tab)
     @expect_marks(tab)
     @expect_chart(tab)
@@ -159,7 +174,7 @@ fn Attempt.expect_stair_reserves(edit self, tab: BrowserTab, shown: Plain) {
 
 fn Attempt.expect_moves(edit self, tab: BrowserTab) {
   now = @now()
-  legal = @referee.moves(now)
+  legal = @referee.moves(now).filter(_ => not @gave_up)
   offered = if @is_persons_turn(@moves.size) { legal.size } else { 0 }
   expect tab.count(css(".move:not([aria-disabled=true])")) == offered
   expect tab.count(css(".target")) == offered
@@ -198,7 +213,9 @@ fn need(now: Plain, reserve: Int) -> Text {
 }
 
 fn Attempt.expect_summary(edit self, tab: BrowserTab) {
-  headline = if @now().quiet < 0 {
+  headline = if @gave_up {
+    if @now().is_parents_turn { "The parent gave up" } else { "The teenager gave up" }
+  } else if @now().quiet < 0 {
     "The light"
   } else if @now().stair == 12 {
     "In bed"
@@ -211,6 +228,7 @@ fn Attempt.expect_summary(edit self, tab: BrowserTab) {
 
   explanation = text_of(tab, ".explanation")
   button = text_of(tab, ".summary .primary")
+  expect tab.count(css(".summary button", text: "Show why")) == min(@slips().size, 1)
   if @slips().last() is some(index) {
     expect button == "Try again from {clock(@moments[index].turns)}"
     expect @fair_explanations(index).has(explanation)
@@ -288,9 +306,10 @@ fn event(from: Plain, to: Plain) -> Text {
   }
 }
 
-fn Attempt.expect_marks(edit self, tab: BrowserTab) {
+// The picture blames each of the first so many moves that overspent.
+fn Attempt.expect_blames(edit self, tab: BrowserTab, move_count: Int) {
   slips = @slips()
-  blamed = slips.filter(index => not @moments[index].is_parents_turn)
+  blamed = slips.filter(index => index < move_count and not @moments[index].is_parents_turn)
   expect tab.count(css(".blame")) == blamed.size
   stairs = blamed.map(index => @moments[index + 1].stair)
   for place, stair in stairs {
@@ -300,11 +319,16 @@ fn Attempt.expect_marks(edit self, tab: BrowserTab) {
     expect text_of(tab, ".blame{at_stair(near[near.size - 1])} text")
       == (if near.size == 1 { "Overspent at {time}" } else { "Overspent {near.size} times" })
   }
+}
 
+fn Attempt.expect_marks(edit self, tab: BrowserTab) {
+  @expect_blames(tab, @moves.size)
+  slips = @slips()
+  expect tab.count(css("#why-selected")) == slips.count(index => index == @shown)
   expect tab.count(css(".chart .overspent, .chart .reopened")) == slips.size
   for index in slips {
     x = 20.0 + (F64(index) + 0.5) * (300.0 / F64(@moments.size))
-    kind = if blamed.has(index) { "overspent" } else { "reopened" }
+    kind = if @moments[index].is_parents_turn { "reopened" } else { "overspent" }
     expect tab.count(css(".chart .{kind}[d^='M{x.floor().to_fixed(0)}']")) == 1
   }
 }
@@ -344,4 +368,52 @@ fn Attempt.expect_caption(edit self, tab: BrowserTab) {
   }
 
   expect caption == "{clock(before.turns)}, before “{event(before, after)}”. {remark}"
+}
+
+// Reads the line that's open for the marked move at `start`, and returns it as a game of its own.
+// Each row has to tell rightly of a legal move, and only the marked move itself may be a slip.
+pub fn Attempt.read_line(self, tab: BrowserTab, start: Int, is_allowed: Bool) -> Attempt {
+  var line = self
+  line.go_back_to(start)
+  for row in tab.texts(css(".line-move")) {
+    from = line.now()
+    legal = line.referee.moves(from)
+    winning = legal.filter(((_, next)) => line.referee.teenager_wins(next) != from.is_parents_turn)
+    told = legal.filter(((move, next)) => {
+      row == row_for(from, next, is_only: winning.size == 1 and winning[0].0 == move)
+    })
+    expect told.size == 1
+    line.add(told[0].0)
+  }
+
+  expect line.now().is_over() and (line.moves[start] == @moves[start]) == is_allowed
+  expect line.slips().filter(index => index >= start) == (if is_allowed { [start] } else { [] })
+  teenager_won = line.now().stair == 12 and line.now().quiet >= 0
+  expect teenager_won == (@moments[start].is_parents_turn == is_allowed)
+  expect text_of(tab, ".outcome") == outcome(line.moments[line.moves.size - 1], line.now())
+  line.shown = start
+  line
+}
+
+fn row_for(from: Plain, to: Plain, is_only: Bool) -> Text {
+  told = "{clock(from.turns)} {event(from, to)}{if is_only { " only move" } else { "" }}"
+  if from.is_parents_turn { return told }
+  if to.quiet < 0 { "{told} heard" } else { "{told} {to.quiet} quiet" }
+}
+
+fn outcome(before: Plain, end: Plain) -> Text {
+  (stride, time) = (["wait", "step", "stretch"][end.stair - before.stair], clock(before.turns))
+  if end.quiet < 0 { return "It ends when the {stride} to stair {end.stair} at {time} wakes the house." }
+  if end.stair == 12 { return "It ends with the {stride} into bed at {time}, leaving {end.quiet}." }
+  place = if end.stair == 0 { "the hall" } else { "stair {end.stair}" }
+  "It ends at dawn, 5:00, with the teenager no further than {place}."
+}
+
+pub fn Attempt.expect_shown_as_line(edit self, tab: BrowserTab, start: Int) {
+  @expect_moment(tab)
+  @expect_blames(tab, @shown)
+  expect tab.count(css(".moments li:nth-child({@shown - start + 1}) [aria-current=step]")) == 1
+  expect text_of(tab, ".what-if").ends_with("not the real game")
+  expect tab.count(css(".summary, .move, .target, .give-up")) == 0
+  expect tab.is_disabled("Play on from here") == (@shown == @moves.size)
 }

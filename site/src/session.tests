@@ -49,7 +49,7 @@ fn Player.expect_played(edit self, was_under_way: Bool) {
 }
 
 fn Player.expect_helped(edit self) {
-  if @model.was_helped or @model.now().is_over() { return }
+  if @model.was_helped or @model.has_ended() { return }
   @model.was_helped = true
   if not @model.is_under_way() { return }
 
@@ -165,12 +165,14 @@ type Whim =
   | replay
   | play_on
   | accept_offer
+  | give_up
+  | ask_why
 
 fn Player.follow(edit self, whim: Whim) {
-  is_over = @model.now().is_over()
+  is_over = @model.has_ended()
   match whim {
     :move => if not is_over { @take_turn() }
-    :finish => while not @model.now().is_over() { @take_turn() }
+    :finish => while not @model.has_ended() { @take_turn() }
     :hints => @toggle_hints()
     :take_back => @take_back()
     :start_over => {
@@ -193,6 +195,8 @@ fn Player.follow(edit self, whim: Whim) {
     :replay => if is_over { @replay(@rng.below(@model.moments.size)) }
     :play_on => if is_over { @play_on() }
     :accept_offer => if is_over { @accept_offer() }
+    :give_up => @give_up()
+    :ask_why => if is_over { @ask_why() }
   }
 
   edit most = @best.get_or_insert((@model.number, @model.cast), 0)
@@ -233,10 +237,79 @@ fn Player.replay(edit self, index: Int) {
 
 fn Player.play_on(edit self) {
   @replay(@rng.below(@model.moves.size))
-  expect @tab.is_disabled("Play on from here") == (@model.shown == @model.moves.size)
-  if @model.shown == @model.moves.size { return }
+  is_at_ending = @model.shown == @model.moves.size and not @model.gave_up
+  expect @tab.is_disabled("Play on from here") == is_at_ending
+  if is_at_ending { return }
   @tab.click("Play on from here")
   @expect_back_at(@model.shown)
+}
+
+// Plays on, pressing the key before each move, until it's allowed or the night ends.
+fn Player.give_up(edit self) {
+  while not @model.has_ended() {
+    expect @tab.is_visible("Give up") == @model.may_give_up()
+    @tab.press("g")
+    if @model.may_give_up() {
+      @model.gave_up = true
+      @expect_dropped()
+    } else {
+      @take_turn()
+    }
+  }
+}
+
+// Reads one or both lines of a marked move, and then leaves them in one of the ways that there are.
+fn Player.ask_why(edit self) {
+  slips = @model.slips()
+  if slips.is_empty() { return }
+  start = slips[@rng.below(slips.size)]
+  if start == slips.last() and @rng.below(2) == 0 {
+    @tab.click(css("#why-last-word"))
+  } else {
+    @tab.click(css(".moment:nth-of-type({start + 1})"))
+    @model.shown = start
+    @tab.click(css("#why-selected"))
+  }
+
+  var imagined = @explore(start, is_allowed: true)
+  if @rng.below(3) > 0 {
+    @tab.click("What would have worked")
+    imagined = @explore(start, is_allowed: false)
+  }
+
+  match @rng.below(5) {
+    0 | 1 if imagined.shown < imagined.moves.size => {
+      @tab.click("Play on from here")
+      @model = imagined
+      @model.go_back_to(@model.shown)
+      @expect_played(false)
+    }
+    2 => @follow([Whim.take_back, Whim.start_over, Whim.reload, Whim.choose_night][@rng.below(4)])
+    else => @tab.click("Back to the review")
+  }
+}
+
+// Checks the open line, at its start and a few other moments, none of which may change storage.
+fn Player.explore(edit self, start: Int, is_allowed: Bool) -> Attempt {
+  stored = @storage()
+  if @rng.below(4) == 0 { @toggle_hints() }
+  var imagined = @model.read_line(@tab, start, is_allowed)
+  imagined.expect_shown_as_line(@tab, start)
+  for _ in 0..2 {
+    row = @rng.between(0, imagined.moves.size - start)
+    @tab.click(css(".moments li:nth-child({row + 1}) button"))
+    (key, distance) = [("left", -1), ("right", 1)][@rng.below(2)]
+    @tab.press(key)
+    imagined.shown = (start + row + distance).clamp(start, imagined.moves.size)
+    imagined.expect_shown_as_line(@tab, start)
+  }
+
+  expect @storage() == stored
+  imagined
+}
+
+fn Player.storage(self) -> List<(Text, Text?)> {
+  @tab.stored_keys(:local).map(key => (key, @tab.stored(:local, key)))
 }
 
 // The summary offers another try at the latest slip, or else the next night.
@@ -257,7 +330,7 @@ fn Player.choose_night(edit self, number: Int) {
   }
 
   @tab.click(css(".night:nth-child({number})"))
-  if number != @model.number or @model.now().is_over() { @expect_opened(number, @model.cast) }
+  if number != @model.number or @model.has_ended() { @expect_opened(number, @model.cast) }
 }
 
 // A win asks for the second star exactly when that night and role don't have it yet.
@@ -282,10 +355,27 @@ test "the house, its numbers, the review and the stars are right whatever is cli
   player.follow(:choose_night)
 }
 
+test "giving up, every line and each way out of one are right, in games that are full of slips" {
+  set_time_limit(10m)
+  seed = each(0..12)
+  var player = Player([1, 2, 3, 4, 5, 6, 500][seed % 7], Cast.all[seed % 3], seed)
+  for _ in 0..3 {
+    for whim in [
+      [Whim.give_up, Whim.finish][player.rng.below(2)],
+      Whim.ask_why,
+      Whim.ask_why,
+      Whim.reload,
+    ] {
+      player.follow(whim)
+      player.model.expect_shown(player.tab)
+    }
+  }
+}
+
 // Few games are finished here, so most are left while they're under way.
 const wanderings: List<Whim> = [
   :move, :move, :move, :move, :move, :move, :hints, :take_back, :take_back, :start_over, :recast,
-  :recast, :reload, :reload, :choose_night, :finish, :play_on,
+  :recast, :reload, :reload, :choose_night, :finish, :play_on, :give_up, :ask_why,
 ]
 
 test "two tabs each show their own climb, and come back to the game that was changed last" {
@@ -316,5 +406,5 @@ test "two tabs each show their own climb, and come back to the game that was cha
 
 // Time passes in every tab, so none can be left with a reply on its way.
 fn Player.let_the_page_finish(edit self) {
-  while not (@model.now().is_over() or @model.is_persons_turn(@model.moves.size)) { @follow(:move) }
+  while not (@model.has_ended() or @model.is_persons_turn(@model.moves.size)) { @follow(:move) }
 }
