@@ -21,6 +21,8 @@ pub fn explain(climb: Climb) -> Text {
 }
 
 fn explain_slip(climb: Climb, index: Int) -> Text {
+  claim result.starts_with("At ")
+
   (before, played) = (climb.standings[index], climb.played[index])
   better = best_choice(before) else panic("a move was made after the climb had ended")
   opening = "At {words.clock(before.position.turns_left)} the meter held {before.quiet else 0}."

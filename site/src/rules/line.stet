@@ -81,6 +81,7 @@ fn play_out(edit climb: Climb) {
     and (ending == :in_bed) == can_be_won(climb.house, (old climb).now())
 
   while best_choice(climb.now()) is some(choice) {
+    invariant can_be_won(climb.house, climb.now()) == can_be_won(climb.house, (old climb).now())
     decreases climb.now().position.moves_left()
 
     proof plays_perfectly(climb.house, climb.now())
