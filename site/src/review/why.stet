@@ -46,6 +46,7 @@ pub view Why(line: Line) {
     </div>
     <p class="outcome" role="status">{outcome(line.climb)}</p>
     <Moments line={line}/>
+    <p class="sr-only whereabouts" role="status">{whereabouts(line)}</p>
     <Stepper
       is_first={line.shown_index == line.start_index}
       is_last={line.shown_index == line.climb.played.size}
@@ -63,6 +64,13 @@ fn outcome(climb: Climb) -> Text {
       "It ends when the {last.move.name} to stair {last.to.stair} at {time} wakes the house."
     :dawn => "It ends at dawn, {words.clock(0)}, with the teenager no further than {words.place(last.to.stair)}."
   }
+}
+
+// The moment on show, for someone who can't see which row is lit.
+fn whereabouts(line: Line) -> Text {
+  if line.shown_index == line.start_index { return "At the start of the line." }
+  index = line.shown_index - 1
+  "After “{words.event(line.climb.played[index])}” at {time_of(line.climb, index)}."
 }
 
 fn time_of(climb: Climb, index: Int) -> Text {

@@ -74,6 +74,7 @@ test "a line opens at its start, and blames a move only once it's been made" {
   expect state_of(tab) == "Teenager 1:45 stair 1 8"
   for key in ["up", "up", "down"] { tab.press(key) }
   expect text_of(tab, "[aria-current=step]") == "1:30 Cat to stair 3"
+  expect text_of(tab, ".whereabouts") == "After “Cat to stair 3” at 1:30."
   tab.click(worked)
   expect state_of(tab) == "Teenager 1:15 the hall 8"
 }
@@ -179,4 +180,15 @@ test "playing on from a line keeps the real moves before the marked one, and dro
   expect (tab.stored(:local, "game/5/both") else "").contains(
     `"moves":["step","cat_up","stretch"],"has_had_help":true`
   )
+}
+
+test "a line can end at dawn" {
+  tab = open_played(1, "Teenager", [])
+  while not tab.is_visible("Give up") { play(tab, ["Wait"]) }
+  tab.click("Give up")
+  tab.click("Show why")
+  expect text_of(tab, ".outcome")
+    == "It ends at dawn, 5:00, with the teenager no further than stair 9."
+  select_move(tab, moves_of(tab).size)
+  expect state_of(tab).starts_with("Teenager 5:00 stair 9")
 }
