@@ -34,7 +34,7 @@ the teenager overspent is framed, and labels that would overlap are merged.
 There are six chosen nights, whose room for error shrinks from four points to none. Nights 7 to
 9999 are made up from their numbers, and `?night=500` in the address opens one. Against the page you
 always start on the side that can win, so the meter starts lower when you're the parent. A win earns
-a star, or two without hints or taking back. The browser keeps the stars and the sound setting.
+a star, or two without hints, taking back or playing on. The browser keeps the stars and the sound setting.
 **Nights** lists the six, and any other night on which you have a star.
 
 ## Giving up, and seeing why
@@ -108,6 +108,13 @@ position:
 - The review says "Every move kept the climb winnable", or "The climb was never winnable", exactly
   when that's true. Otherwise it picks the last move that changed who was ahead. That move was the
   loser's, and they can win by trying again from just before it.
+- The figures for an overspent move are true: its cost and what the meter held if it woke the house,
+  and otherwise what it left, with the exact reserve just after it or the fact that no meter would do.
+- Both of a marked move's lines are legal play from just before it to the end of the night. The
+  first begins with that move, and every other move in either is the page's pick. Whoever made the
+  marked move loses the first and wins the second.
+- A move is an only move exactly when its side can force a win after it, and after no other legal
+  move. A line blames just the overspent moves that come before the moment on show.
 - Whoever's turn it is has a legal move, and the move that the page picks never gives up a game that
   it could win.
 - A made-up night can be won in either role.
@@ -115,10 +122,17 @@ position:
 These are **proved** of the one value that holds the page's game, so they hold whatever is clicked:
 
 - The night is the one that its number names, and every reserve is for that night's house.
-- The moment on show exists, and until the climb ends it's the latest one.
+- The moment on show exists, and until the game ends it's the latest one.
+- A game can be given up exactly on the turn of a person who can't force a win, so nobody has given
+  up one that they could still force. That adds no move, is no win and leaves nothing to keep.
+- A line is open only after the game has ended, and is about one of that game's marked moves.
+  Opening it, stepping through it and closing it change nothing else, not even the selected moment.
+- Playing on from a line gives a game with help that has the real moves before the marked one, and
+  then the line's up to the moment on show.
 - An attempt keeps its night and its players, and is a win only if it's against the page and the
-  person's side wins. That's worth two stars, or one if the attempt had hints showing during play or
-  a move taken back. Nothing that's done in the review changes what it's worth.
+  person's side wins. That's worth two stars, or one if the attempt had hints showing during play, had
+  a move taken back or was played on after it had ended. Nothing that's done in the review changes
+  what a win is worth.
 - There's something to keep exactly while a game is under way. Opening a night and role with what
   was kept of a game brings back its moves, and its position and meter at every moment. It has had
   help exactly if it had before, or Hints are showing.
@@ -136,6 +150,10 @@ and views work as it says. These are **only tested**:
   compared with that after each move of 32 games, on eight nights, and after each of 640 random
   steps, such as finishing a game, taking back, replaying, changing the role or night, or reloading.
   The solver is compared with it too, on generated houses and for up to 15 turns.
+- That Give up and Show why appear just when they should, that a line's rows, ending and picture
+  tell of the proved line, and that looking at one writes nothing to storage. The second version
+  checks those in the same random steps, and in 144 more that are mostly about them. It also checks
+  the review's sentences, including whether a wait missed the hum.
 - That the page makes the move that it picks, that nobody else can move for it, and that the review
   suggests that same move.
 - That a win gets saved, even with two tabs playing. The compiler checks that every move goes
@@ -148,6 +166,8 @@ and views work as it says. These are **only tested**:
   a night. The tests try every one.
 - That the picker shows every saved star, no overspent label hides another, no reserve covers a
   stair's name or is covered by a label, and a double click makes one move.
+- That the tools and the line about Hints fit a 1280×800 window, on four nights and in both roles.
+  On a phone, that the timeline shows the whole hours and the picture stays in view through a line.
 - The rest of what the page draws and says, and its controls, keys and addresses, on a few games.
 
 One thing is **checked as it runs**: a made-up night draws houses until the solver accepts one, and
@@ -160,14 +180,17 @@ move takes. Passing the whole game to a function that saves has made it several 
 
 In `site/src`, `rules/` is the game, with no vars or views, and `session.stet` holds the game that's
 being played. `shelf.stet` stores the kept games, under keys such as `game/4/both`. `scene/` draws
-the house, `panels/` the controls and dialogs, and `review/` the end of a night. The second version
-of the rules is `rules/plain.tests`, and `expected.tests` works out from it what the page should
-show. Keep both, and the rulebook, apart from the code that they check.
+the house, `panels/` the controls and dialogs, and `review/` the end of a night and its lines,
+which `rules/line.stet` plays out. The second version of the rules is `rules/plain.tests`, and
+`expected.tests` works out from it what the page should show. Keep both, and the rulebook, apart
+from the code that they check.
 
 The page uses Stet's look, icons, dialog, shortcuts and tooltips. It leaves out:
 
-- widgets/tabs, since choosing a role opens another game and doesn't switch between panels.
+- widgets/tabs, since choosing a role opens another game and doesn't switch between panels. The two lines
+  are panels, but tabs would take the arrow keys, which have to step through a line.
 - extra/undo, since a climb keeps its own history, which the review's proofs are about.
-- extra/data_table, since the review is a chart with a replay, and there's no table.
+- extra/data_table, since the review is a chart with a replay, and a line is a list of moments to
+  step through in their one order, with nothing to sort or filter.
 - widgets/toasts, since news of a move, or of a game that was picked up or couldn't be saved, has to
   stay in view for as long as it's true.
