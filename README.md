@@ -34,8 +34,8 @@ the teenager overspent is framed, and labels that would overlap are merged.
 There are six chosen nights, whose room for error shrinks from four points to none. Nights 7 to
 9999 are made up from their numbers, and `?night=500` in the address opens one. Against the page you
 always start on the side that can win, so the meter starts lower when you're the parent. A win earns
-a star, or two without hints, taking back or playing on. The browser keeps the stars and the sound setting.
-**Nights** lists the six, and any other night on which you have a star.
+a star, or two without hints, taking back or playing on. The browser keeps the stars and the sound
+setting. **Nights** lists the six, and any other night on which you have a star.
 
 ## Giving up, and seeing why
 
@@ -187,8 +187,8 @@ from the code that they check.
 
 The page uses Stet's look, icons, dialog, shortcuts and tooltips. It leaves out:
 
-- widgets/tabs, since choosing a role opens another game and doesn't switch between panels. The two lines
-  are panels, but tabs would take the arrow keys, which have to step through a line.
+- widgets/tabs, since choosing a role opens another game and doesn't switch between panels. The two
+  lines are panels, but tabs would take the arrow keys, which have to step through a line.
 - extra/undo, since a climb keeps its own history, which the review's proofs are about.
 - extra/data_table, since the review is a chart with a replay, and a line is a list of moments to
   step through in their one order, with nothing to sort or filter.

@@ -32,7 +32,9 @@ pub fn Attempt.has_ended(self) -> Bool { @now().is_over() or @gave_up }
 
 pub fn Attempt.may_give_up(edit self) -> Bool {
   now = @now()
-  not @has_ended() and @is_persons_turn(@moves.size) and @referee.teenager_wins(now) == now.is_parents_turn
+  not @has_ended()
+    and @is_persons_turn(@moves.size)
+    and @referee.teenager_wins(now) == now.is_parents_turn
 }
 
 pub fn Attempt.is_persons_turn(self, index: Int) -> Bool {
@@ -382,6 +384,7 @@ pub fn Attempt.read_line(self, tab: BrowserTab, start: Int, is_allowed: Bool) ->
     told = legal.filter(((move, next)) => {
       row == row_for(from, next, is_only: winning.size == 1 and winning[0].0 == move)
     })
+
     expect told.size == 1
     line.add(told[0].0)
   }
@@ -403,8 +406,14 @@ fn row_for(from: Plain, to: Plain, is_only: Bool) -> Text {
 
 fn outcome(before: Plain, end: Plain) -> Text {
   (stride, time) = (["wait", "step", "stretch"][end.stair - before.stair], clock(before.turns))
-  if end.quiet < 0 { return "It ends when the {stride} to stair {end.stair} at {time} wakes the house." }
-  if end.stair == 12 { return "It ends with the {stride} into bed at {time}, leaving {end.quiet}." }
+  if end.quiet < 0 {
+    return "It ends when the {stride} to stair {end.stair} at {time} wakes the house."
+  }
+
+  if end.stair == 12 {
+    return "It ends with the {stride} into bed at {time}, leaving {end.quiet}."
+  }
+
   place = if end.stair == 0 { "the hall" } else { "stair {end.stair}" }
   "It ends at dawn, 5:00, with the teenager no further than {place}."
 }

@@ -84,8 +84,10 @@ fn play_out(edit climb: Climb) {
     invariant can_be_won(climb.house, climb.now()) == can_be_won(climb.house, (old climb).now())
     decreases climb.now().position.moves_left()
 
-    proof plays_perfectly(climb.house, climb.now())
+    spec before = climb.now()
+    proof plays_perfectly(climb.house, before)
     _ = climb.play(choice.move)
+    prove before.position.after(choice.move) == climb.now().position
   }
 }
 
