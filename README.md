@@ -37,6 +37,23 @@ always start on the side that can win, so the meter starts lower when you're the
 a star, or two without hints, taking back or playing on. The browser keeps the stars and the sound
 setting. **Nights** lists the six, and any other night on which you have a star.
 
+## Waiting for the hum
+
+A person who plays the teenager has a fourth button, **Wait for the hum**, on key 4. It waits on this
+turn and each one after it, until the next later turn on which the refrigerator hums. Then it's the
+teenager's move. It doesn't count as help.
+
+- The parent shifts after each wait as usual, and the next wait follows the shift at once. A line
+  over the picture says until when, up to the last shift.
+- The button gives that time and what the meter will gain, which stops at 12. With Hints it gives
+  the least quiet with which all of those waits can be made and the climb still won, whatever the
+  parent does. That can be more than Wait needs, since after one wait you could still change your mind.
+- If no later turn hums, it's greyed, says "No more hum tonight" and does nothing.
+- Take back stops the waiting and undoes the last wait. A reload, Start over, giving up, or going to
+  another night or role stops it too, and nothing resumes it. Hints and the dialogs don't stop it.
+- The review, the lines and a kept game hold ordinary waits, one for each turn.
+- The page never uses it, so Watch doesn't show it. It has no circle in the picture.
+
 ## Giving up, and seeing why
 
 **Give up**, or G, is offered on a person's turn exactly when their side can no longer force a win.
