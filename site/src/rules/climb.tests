@@ -1,3 +1,7 @@
+import ./house { Stair, Turns }
+import ./solver { hopeless }
+import ./standing { HumWait }
+
 const home = House { creaks: [0, 0, 0, 0, 0, 0, 0, 0, 0, 1, 2, 4], hums: [] }
 const near_top = Position { stair: 10, cat: 1, basket: 3, door: :kitchen, turns_left: 2 }
 
@@ -26,4 +30,23 @@ test "rewinding gives back the quiet that was spent" {
   var climb = played_out(6, [:step, :cat_up, :step])
   climb.rewind(2)
   expect climb.now().quiet == 4 and climb.now().position.stair == 11
+}
+
+fn hum_wait_of(hums: List<Turns>, stair: Stair) -> HumWait? {
+  start = Position { ..near_top, stair, turns_left: 4 }
+  Climb(House { ..home, hums }, start, 5).now().hum_wait
+}
+
+test "the hum to wait for is the next later one, in whatever order they're listed" {
+  expect hum_wait_of([1, 4, 2, 9], 10)?.until == 2
+  expect hum_wait_of([], 10) is none
+  expect hum_wait_of([0, 4, 5], 10) is none
+}
+
+test "waiting for the hum needs what's needed then, less what the waits give back" {
+  // The wait gives 1, and the stretch into bed costs 5, of which the hum covers 3.
+  expect hum_wait_of([3], 10) == HumWait { until: 3, reserve: 1 }
+
+  // The hum comes on the last turn, when bed is still three stairs away.
+  expect hum_wait_of([1], 9) == HumWait { until: 1, reserve: hopeless }
 }

@@ -23,6 +23,18 @@ pub fn House.creak(self, stair: Stair) -> Creak {
 
 pub fn House.is_humming(self, turns_left: Turns) -> Bool { @hums.has(turns_left) }
 
+// The first turn after this one on which the refrigerator hums. Dawn isn't a turn.
+pub fn House.next_hum(self, turns_left: Turns) -> Turns? {
+  claim if result is some(hum) { 0 < hum < turns_left and @hums.has(hum) }
+  claim every turn in (result else 0) + 1..turns_left { not @hums.has(turn) }
+
+  for turn in reverse 1..turns_left {
+    if @is_humming(turn) { return turn }
+  }
+
+  none
+}
+
 pub table Door | stair: Stair | label: Str {
   kitchen      | 2            | "kitchen"
   study        | 6            | "study"

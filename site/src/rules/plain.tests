@@ -118,6 +118,38 @@ pub fn Referee.reserve(edit self, now: Plain, first_move: Move? = none) -> Int {
   13
 }
 
+// The turn that Wait for the hum would wait for, if it can be pressed.
+pub fn Referee.hum_ahead(self, now: Plain) -> Int? {
+  if now.is_over() or now.is_parents_turn { return none }
+  @boards.hums.filter(turn => 0 < turn < now.turns).map(turn => Int(turn)).max()
+}
+
+// Every way that things could stand at the teenager's move on that turn, after nothing but waits.
+pub fn Referee.after_waiting(self, now: Plain, until: Int) -> List<Plain> {
+  var reached: List<Plain> = [now]
+  for _ in until..now.turns {
+    var next = Set<Plain>()
+    for from in reached {
+      waited = @after(from, :wait) else panic("the night is over")
+      for (_, shifted) in @moves(waited) { next.add(shifted) }
+    }
+
+    reached.clear()
+    for plain in next { reached.push(plain) }
+  }
+
+  reached
+}
+
+pub fn Referee.reserve_waiting(edit self, now: Plain, until: Int) -> Int {
+  for quiet in 0..=12 {
+    outcomes = @after_waiting(Plain { ..now, quiet }, until)
+    if outcomes.all(outcome => @teenager_wins(outcome)) { return quiet }
+  }
+
+  13
+}
+
 // Where the teenager is, and then wherever below the top they can land with this move.
 pub fn Referee.numbered_places(self, now: Plain) -> List<Plain> {
   var places: List<Plain> = [now]
@@ -142,6 +174,14 @@ fn expect_agreement(edit referee: Referee, now: Plain, standing: Standing) {
   expect standing.stair_reserves.keys() == places.map(place => place.stair)
   for place in places {
     expect standing.stair_reserves[place.stair] == referee.reserve(place)
+  }
+
+  expect standing.hum_wait?.until == referee.hum_ahead(now)
+  if standing.hum_wait is some(hum_wait) {
+    expect hum_wait.reserve == referee.reserve_waiting(now, hum_wait.until)
+    expect referee.after_waiting(now, hum_wait.until).all(outcome => {
+      outcome.quiet == now.quiet + standing.gain_by_waiting(hum_wait.until)
+    })
   }
 }
 

@@ -1,8 +1,8 @@
 // Finds the safe reserve of a position, which is the least quiet that makes it winnable.
-import ./house { House, Quiet, quiet_cap, top_stair }
+import ./house { House, Quiet, Turns, quiet_cap, top_stair }
 import ./noise { cost_of }
 import ./position { Move, Position }
-import ./winnable { is_winnable, is_winnable_after }
+import ./winnable { is_winnable, is_winnable_after, is_winnable_waiting }
 
 // This is one more than the meter can hold, so no amount of quiet reaches it.
 pub const hopeless = quiet_cap + 1
@@ -18,6 +18,18 @@ pub spec fn is_reserve(house: House, position: Position, reserve: Reserve) -> Bo
 pub spec fn is_reserve_for(house: House, position: Position, move: Move, reserve: Reserve) -> Bool {
   every quiet: Quiet {
     (quiet >= reserve) == is_winnable_after(house, position, move, quiet)
+  }
+}
+
+// The same, for someone who will wait until this many turns are left.
+pub spec fn is_reserve_waiting(
+  house: House,
+  position: Position,
+  until: Turns,
+  reserve: Reserve,
+) -> Bool {
+  every quiet: Quiet {
+    (quiet >= reserve) == is_winnable_waiting(house, position, until, quiet)
   }
 }
 
@@ -64,6 +76,26 @@ pub fn Solver.reserve_for(edit self, position: Position, move: Move) -> Reserve?
   later = @reserve(next)
   if later == hopeless { return hopeless }
   (later + cost_of(@house, position, move, next)).clamp(0, hopeless)
+}
+
+// No night has more than four turns from one hum to the next, so these answers aren't remembered.
+pub fn Solver.reserve_waiting(edit self, position: Position, until: Turns) -> Reserve {
+  claim is_reserve_waiting(@house, position, until, result)
+  claim identical(@house, old @house)
+  decreases position.moves_left()
+
+  if position.is_over() or position.turns_left <= until { return @reserve(position) }
+
+  var most: Reserve = 0
+  for move in Move.all {
+    if move is :step | :stretch { continue }
+    next = position.after(move) else continue
+    later = @reserve_waiting(next, until)
+    if later == hopeless { return hopeless }
+    most = max(most, later + cost_of(@house, position, move, next))
+  }
+
+  most
 }
 
 fn Solver.cheapest_move(edit self, position: Position) -> Reserve {

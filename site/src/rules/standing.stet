@@ -1,12 +1,15 @@
 // One moment of a climb, with every reserve that the page can show for it.
-import ./house { House, Quiet, Stair, Turns, top_stair }
-import ./noise { Noise, cost_of, noise_of }
+import ./house { House, Quiet, Stair, Turns, quiet_cap, top_stair }
+import ./noise { Noise, cost_of, noise_of, wait_recovery }
 import ./position { Move, Position }
-import ./solver { Reserve, Solver, is_reserve, is_reserve_for }
+import ./solver { Reserve, Solver, is_reserve, is_reserve_for, is_reserve_waiting }
 import ./winnable { is_winnable }
 
 // A legal move. Its reserve is the least quiet with which it can be made and the climb still won.
 pub data Choice { key move: Move, to: Position, noise: Noise, cost: Int, reserve: Reserve }
+
+// Waiting on every turn until the next hum. Its reserve is for making all of those waits.
+pub data HumWait { until: Turns, reserve: Reserve }
 
 pub data Standing {
   position: Position,
@@ -16,6 +19,8 @@ pub data Standing {
   choices: List<Choice>,
   // For the teenager's own stair and each that's within reach, the reserve once they're on it.
   stair_reserves: Map<Stair, Reserve>,
+  // This is none unless the teenager can wait, and a later turn hums.
+  hum_wait: HumWait?,
 }
 
 pub type Ending = in_bed | heard | dawn
@@ -46,6 +51,12 @@ pub fn Standing.choice(self, move: Move) -> Choice? {
   if @ending() is none { @choices.first_where(choice => choice.move == move) } else { none }
 }
 
+// What the meter will gain if the teenager waits until this many turns are left.
+pub fn Standing.gain_by_waiting(self, until: Turns) -> Int {
+  quiet = @quiet else return 0
+  min((@position.turns_left - until) * wait_recovery, quiet_cap - quiet)
+}
+
 pub spec fn can_be_won(house: House, standing: Standing) -> Bool {
   standing.quiet is some(quiet) and is_winnable(house, standing.position, quiet)
 }
@@ -55,6 +66,14 @@ pub spec fn is_accurate(house: House, standing: Standing) -> Bool {
   is_reserve(house, standing.position, standing.reserve)
     and are_the_choices(house, standing.position, standing.choices)
     and are_stair_reserves(house, standing.position, standing.stair_reserves)
+    and is_the_hum_wait(house, standing.position, standing.hum_wait)
+}
+
+spec fn is_the_hum_wait(house: House, position: Position, hum_wait: HumWait?) -> Bool {
+  hum = if position.after(:wait) is none { none } else { house.next_hum(position.turns_left) }
+  hum_wait?.until == hum and if hum_wait is some(found) {
+    is_reserve_waiting(house, position, found.until, found.reserve)
+  }
 }
 
 spec fn are_the_choices(house: House, position: Position, choices: [Choice]) -> Bool {
@@ -106,6 +125,7 @@ pub fn appraise(edit solver: Solver, position: Position, quiet: Quiet?) -> Stand
     reserve: solver.reserve(position),
     choices: list_choices(edit solver, position),
     stair_reserves: find_stair_reserves(edit solver, position),
+    hum_wait: find_hum_wait(edit solver, position),
   }
 }
 
@@ -135,4 +155,13 @@ fn find_stair_reserves(edit solver: Solver, position: Position) -> Map<Stair, Re
   }
 
   reserves
+}
+
+fn find_hum_wait(edit solver: Solver, position: Position) -> HumWait? {
+  claim is_the_hum_wait(solver.house, position, result)
+  claim identical(solver.house, old solver.house)
+
+  if position.after(:wait) is none { return none }
+  until = try solver.house.next_hum(position.turns_left)
+  HumWait { until, reserve: solver.reserve_waiting(position, until) }
 }

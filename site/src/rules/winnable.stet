@@ -1,6 +1,6 @@
 // What it means for a climb to be winnable. This is the definition that the solver and the review
 // are proved against. It never runs, so it simply tries every line of play.
-import ./house { House, Quiet }
+import ./house { House, Quiet, Turns }
 import ./noise { cost_of, spend }
 import ./position { Move, Position }
 
@@ -25,4 +25,19 @@ pub spec fn is_winnable_after(house: House, position: Position, move: Move, quie
   next = position.after(move) else return false
   left = spend(quiet, cost_of(house, position, move, next)) else return false
   is_winnable(house, next, left)
+}
+
+// The climb is winnable for a teenager who does nothing but wait until this many turns are left.
+pub spec fn is_winnable_waiting(house: House, position: Position, until: Turns, quiet: Quiet) -> Bool {
+  decreases position.moves_left()
+
+  if position.is_over() or position.turns_left <= until { return is_winnable(house, position, quiet) }
+
+  match position.mover {
+    :teenager => position.after(:wait) is some(next)
+      and is_winnable_waiting(house, next, until, min(quiet + 1, 12))
+    :parent => every move: Move {
+      if position.after(move) is some(next) { is_winnable_waiting(house, next, until, quiet) }
+    }
+  }
 }
