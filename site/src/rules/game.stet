@@ -1,12 +1,13 @@
 // A night as it's being played or replayed. The page keeps one of these, so whatever is clicked,
 // its claims hold.
 import ./climb { Climb }
+import ./house { Turns }
 import ./invent { NightNumber, night_numbered }
 import ./kept { KeptGame, is_retraced, is_under_way }
 import ./line { Branch, Line, begin_alike, is_marked }
 import ./nights { Cast, Night, nights }
 import ./position { Move }
-import ./standing { Standing, can_be_won, is_accurate }
+import ./standing { HumWait, Standing, can_be_won, is_accurate }
 import ./stars { Win }
 import ./winnable { is_winnable }
 
@@ -17,6 +18,8 @@ pub type Game {
   pub readonly climb: Climb,
   // Whether the person whose turn it is has ended the game there.
   pub readonly is_given_up: Bool = false,
+  // The turn of the hum that the teenager is waiting for, until it's their move again.
+  pub readonly waiting_until: Turns? = none,
   // The moment that's on show, as a count of moves.
   pub readonly shown_index: Int = 0,
   // While a line is open it's on show instead, and the review waits as it was left.
@@ -44,6 +47,23 @@ pub type Game {
     @climb.now().ending() is none
       and @cast.has(@climb.now().position.mover)
       and can_be_won(@night.house, @climb.now()) == (@climb.now().position.mover == :parent)
+  }
+
+  // The waiting is a person's. Its latest wait is the last move, so the parent is never kept
+  // waiting, and the hum is the first since that wait, so none has been missed.
+  claim if @waiting_until is some(until) {
+    @climb.now().ending() is none
+      and not @is_given_up
+      and @cast is :teenager | :both
+      and @climb.played.last()?.move == :wait
+      and @climb.now().position.mover == :parent
+      and @night.house.next_hum(@climb.standings[@climb.played.size - 1].position.turns_left)
+        == until
+  }
+
+  // Only the button starts the waiting, so once it has stopped, nothing resumes it.
+  claim every method except [wait_for_hum] {
+    @waiting_until is none or @waiting_until == old @waiting_until
   }
 
   // The moment on show exists, and until the game ends it's the latest one.
@@ -75,6 +95,7 @@ pub type Game {
 // Picks up the first of these games that it can, and otherwise starts as the teenager.
 pub fn Game.new(night_number: NightNumber, latest_first: [(Cast, KeptGame)] = []) -> Game {
   claim result.night_number == night_number and result.win() is none
+  claim result.waiting_until is none
   claim if result.kept() is none {
     result.cast == :teenager and result.climb.played.is_empty() and not result.has_had_help
   } else {
@@ -139,6 +160,18 @@ pub fn Game.can_give_up(self) -> Bool {
   @is_playing() and @cast.has(mover) and @climb.now().is_safe() == (mover == :parent)
 }
 
+// Returns none unless it's the turn of a teenager who is a person, and a later turn hums.
+pub fn Game.offered_hum_wait(self) -> HumWait? {
+  spec now = @climb.now().position
+  claim (result is not none)
+    == (@is_playing()
+      and @cast is :teenager | :both
+      and now.mover == :teenager
+      and any turn in 1..now.turns_left { @night.house.hums.has(turn) })
+
+  if @is_playing() and @cast.has(:teenager) { @climb.now().hum_wait } else { none }
+}
+
 pub fn Game.shown(self) -> read Standing {
   // Its prices and reserves are those of the night's own house.
   claim is_accurate(@night.house, result)
@@ -171,7 +204,7 @@ pub fn Game.win(self) -> Win? {
 // Picks up the kept game if it can, and otherwise starts afresh.
 pub fn Game.begin(edit self, night_number: NightNumber, cast: Cast, kept: KeptGame? = none) {
   claim @night_number == night_number and @cast == cast
-  claim @shows_reserves == old @shows_reserves
+  claim @shows_reserves == old @shows_reserves and @waiting_until is none
   claim match @kept() {
     some(back) => back.moves == kept?.moves
     none => @climb.played.is_empty() and @has_had_help == @shows_reserves
@@ -192,6 +225,7 @@ pub fn Game.begin(edit self, night_number: NightNumber, cast: Cast, kept: KeptGa
   @night_number = night_number
   @cast = cast
   @is_given_up = false
+  @waiting_until = none
   @line = none
   if kept is some(found) and found.retrace(@night, cast) is some(climb) {
     @climb = climb
@@ -204,27 +238,49 @@ pub fn Game.begin(edit self, night_number: NightNumber, cast: Cast, kept: KeptGa
   @shown_index = @climb.played.size
 }
 
-// Does nothing if the move isn't legal, or the game has ended.
+// Does nothing if the move isn't legal, or the game has ended. If the teenager is waiting for a hum
+// that hasn't come, their next wait follows at once.
 pub fn Game.play(edit self, move: Move) {
-  claim if (old self).is_playing() and (old @climb).now().position.after(move) is not none {
+  spec before = (old @climb).now()
+  spec is_legal = (old self).is_playing() and before.position.after(move) is not none
+  spec waits_on = old @waiting_until is some(until) and until != before.position.turns_left
+  claim if not is_legal { identical(self, old self) }
+  claim if is_legal and not waits_on {
     @climb.standings == old @climb.standings + [@climb.now()]
       and @climb.played.last()?.move == move
       and @shown_index == @climb.played.size
-  } else {
-    identical(self, old self)
+      and @waiting_until is none
   }
 
-  if @is_given_up { return }
-  if @climb.play(move) { @shown_index = @climb.played.size }
+  if @is_given_up or not @climb.play(move) { return }
+  if @waiting_until == @climb.now().position.turns_left { @waiting_until = none }
+  if @waiting_until is not none { _ = @climb.play(:wait) }
+  @shown_index = @climb.played.size
+}
+
+// Makes the first wait. Does nothing unless waiting for the hum is offered.
+pub fn Game.wait_for_hum(edit self) {
+  hum_wait = @offered_hum_wait() else return
+  _ = @climb.play(:wait)
+  @waiting_until = hum_wait.until
+  @shown_index = @climb.played.size
 }
 
 // Does nothing unless it's the turn of a person who can't force a win.
 pub fn Game.give_up(edit self) {
-  claim identical(self, Game { ..old self, is_given_up: @is_given_up })
+  claim identical(self, Game {
+    ..old self,
+    is_given_up: @is_given_up,
+    waiting_until: @waiting_until,
+  })
+
   claim @is_given_up == (old @is_given_up or (old self).can_give_up())
+  claim @waiting_until == (if @is_given_up { none } else { old @waiting_until })
   claim if @is_given_up { @win() is none and @kept() is none }
 
-  if @can_give_up() { @is_given_up = true }
+  if not @can_give_up() { return }
+  @is_given_up = true
+  @waiting_until = none
 }
 
 // Hints in the review of a finished climb come too late to help.
@@ -237,7 +293,10 @@ pub fn Game.toggle_reserves(edit self) {
 pub fn Game.go_back_to(edit self, move_count: Int) {
   spec end = old @climb.played.size
   claim if 0 <= move_count < end or (move_count == end and old @is_given_up) {
-    @is_playing() and @climb.now() == (old @climb.standings)[move_count] and @has_had_help
+    @is_playing()
+      and @climb.now() == (old @climb.standings)[move_count]
+      and @has_had_help
+      and @waiting_until is none
   } else {
     identical(self, old self)
   }
@@ -246,6 +305,7 @@ pub fn Game.go_back_to(edit self, move_count: Int) {
   if move_count == @climb.played.size and not @is_given_up { return }
   @climb.rewind(move_count)
   @is_given_up = false
+  @waiting_until = none
   @line = none
   @shown_index = move_count
   @has_had_help = true

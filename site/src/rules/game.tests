@@ -82,3 +82,47 @@ test "nobody gives up for the page" {
   game.give_up()
   expect game.is_playing()
 }
+
+test "waiting for the hum leaves the game that single waits would, from any turn of a night" {
+  set_time_limit(120s)
+  (number, cast) = (each(1, 4, 5, 6, 500), each(Cast.teenager, Cast.both))
+  var rng = random.new(number), game = played(number, cast, [])
+  while game.offered_hum_wait() is some(hum_wait) {
+    var pressed = copy game, by_hand = copy game
+    pressed.wait_for_hum()
+    for _ in hum_wait.until..game.climb.now().position.turns_left {
+      by_hand.play(:wait)
+      expect pressed.waiting_until == hum_wait.until
+        and pressed.climb.played == by_hand.climb.played
+      shift = any_move(by_hand, edit rng)
+      by_hand.play(shift)
+      pressed.play(shift)
+    }
+
+    expect pressed.waiting_until is none and pressed.kept() == by_hand.kept()
+    expect pressed.climb.standings == by_hand.climb.standings
+    game.play(:wait)
+    game.play(any_move(game, edit rng))
+  }
+
+  expect game.climb.now().position.turns_left == game.night.house.hums.min()
+}
+
+fn any_move(game: Game, edit rng: random.Rng) -> Move {
+  choices = game.climb.now().choices
+  choices[rng.below(choices.size)].move
+}
+
+test "nobody waits for the hum for the page, or on the parent's turn" {
+  var game = each(played(3, :parent, []), played(3, :neither, []), played(3, :both, [:wait]))
+  move_count = game.climb.played.size
+  game.wait_for_hum()
+  expect game.climb.played.size == move_count and game.waiting_until is none
+}
+
+test "a move that's refused neither stops the waiting nor makes a wait" {
+  var game = played(3, :both, [])
+  game.wait_for_hum()
+  game.play(each(Move.wait, Move.step, Move.door_up))
+  expect game.climb.played.size == 1 and game.waiting_until == 12
+}
