@@ -15,7 +15,7 @@ import ./session
 import ./sound
 import ./words
 
-// Whatever is clicked, every move goes through the function that records its win.
+// Whatever is clicked, every move that could win goes through the function that records a win.
 claim never uses Game.play except [session.play]
 
 view Page() {

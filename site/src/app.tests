@@ -35,11 +35,11 @@ test "the timeline says when the refrigerator will hum, and then it does" {
 test "a button gives its price and the reasons, and the meter moves by that much" {
   tab = open_muted()
   tab.click("Two players")
-  expect text_of(tab, ".price") == "0 | −4 | +1"
+  expect text_of(tab, ".price") == "0 | −4 | +1 | +1"
   play(tab, ["Stretch", "Cat down", "Step", "Lower door", "Wait", "Cat down"])
   expect text_of(tab, ".level") == "8 of 12 quiet"
   expect text_of(tab, "#move-stretch small") == "Stair 5: creak 1 + stretch 1 + cat 3 + door 2"
-  expect text_of(tab, ".price") == "−1 | −7 | +1"
+  expect text_of(tab, ".price") == "−1 | −7 | +1 | +2"
   play(tab, ["Stretch"])
   expect text_of(tab, ".level") == "1 of 12 quiet"
   expect text_of(tab, ".news") == "The cat pads to stair 5. A stretch to stair 5 costs 7."
@@ -113,7 +113,7 @@ test "hints give the reserve for each move, and each stair within reach" {
   tab = open_muted()
   expect tab.count(css(".need, .stair-reserve")) == 0
   tab.click("Hints")
-  expect text_of(tab, ".need") == "Needs 7 quiet | Needs 9 quiet | Needs 7 quiet"
+  expect text_of(tab, ".need") == "Needs 7 quiet | Needs 9 quiet | Needs 7 quiet | Needs 7 quiet"
   expect text_of(tab, ".stair-reserve") == "7 | 7 | 5"
 }
 

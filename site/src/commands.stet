@@ -10,6 +10,7 @@ pub type Popup = nights | help
 
 pub type Action =
   | make(Move)
+  | wait_for_hum
   | give_up
   | earlier
   | later
@@ -26,7 +27,7 @@ var listener = shortcuts.Listener()
 pub live available: List<Command<Action>> = @for_now + for_any_time
 
 live for_now: List<Command<Action>> = if session.is_playing {
-  @for_moves + for_play
+  @for_moves + (if session.has_hum_button { for_hum } else { [] }) + for_play
 } else if session.line is none {
   for_replay
 } else {
@@ -38,6 +39,10 @@ live for_moves = List.filled_by(session.offered_moves.size, index => {
   move = session.offered_moves[index]
   Command { id: Action.make(move), label: words.label(move), keys: "{index + 1}" }
 })
+
+const for_hum: List<Command<Action>> = [
+  Command { id: Action.wait_for_hum, label: words.wait_for_hum, keys: "4" },
+]
 
 const for_play: List<Command<Action>> = [
   Command { id: Action.give_up, label: "Give up a lost game", keys: "g" },
@@ -69,6 +74,7 @@ pub fn press(key: KeyEvent) {
 
   match command {
     :make(move) => session.attempt(move)
+    :wait_for_hum => session.wait_for_hum()
     :give_up => session.give_up()
     :earlier => session.step_by(-1)
     :later => session.step_by(1)

@@ -53,7 +53,7 @@ test "holding H shows the hints, and doesn't hide them again" {
   tab.key_down("h")
   tab.key_repeat("h")
   tab.key_up("h")
-  expect tab.count(css(".need")) == 3
+  expect tab.count(css(".need")) == 4
 }
 
 test "a held key acts once, unless it steps through the night's moves" {

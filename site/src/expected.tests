@@ -37,6 +37,11 @@ pub fn Attempt.may_give_up(edit self) -> Bool {
     and @referee.teenager_wins(now) == now.is_parents_turn
 }
 
+pub fn Attempt.hum_to_wait_for(self) -> Int? {
+  if @has_ended() or not @is_persons_turn(@moves.size) { return none }
+  @referee.hum_ahead(@now())
+}
+
 pub fn Attempt.is_persons_turn(self, index: Int) -> Bool {
   @cast == :both
     or @cast == (if @moments[index].is_parents_turn { Cast.parent } else { Cast.teenager })
@@ -103,6 +108,7 @@ fn Attempt.expect_moment(edit self, tab: BrowserTab) {
 pub fn Attempt.expect_shown(edit self, tab: BrowserTab) {
   @expect_moment(tab)
   @expect_moves(tab)
+  @expect_hum_button(tab)
   expect tab.is_visible("Give up") == @may_give_up() and tab.count(css(".why, .what-if")) == 0
   if @has_ended() {
     @expect_summary(tab)
@@ -178,19 +184,21 @@ fn Attempt.expect_moves(edit self, tab: BrowserTab) {
   now = @now()
   legal = @referee.moves(now).filter(_ => not @gave_up)
   offered = if @is_persons_turn(@moves.size) { legal.size } else { 0 }
-  expect tab.count(css(".move:not([aria-disabled=true])")) == offered
+  hum_offers = if @hum_to_wait_for() is none { 0 } else { 1 }
+  expect tab.count(css(".move:not([aria-disabled=true])")) == offered + hum_offers
   expect tab.count(css(".target")) == offered
   expect tab.count(css(".price"))
-    == (if now.is_parents_turn or @cast == :parent { 0 } else { legal.size })
+    == (if now.is_parents_turn or @cast == :parent { 0 } else { legal.size + hum_offers })
 
   // The page's own moves have buttons only when it plays both roles.
   has_buttons = offered > 0 or @cast == :neither
-  expect tab.count(css(".need")) == (if @has_hints and has_buttons { legal.size } else { 0 })
+  expect tab.count(css(".need"))
+    == (if @has_hints and has_buttons { legal.size + hum_offers } else { 0 })
   if not has_buttons { return }
 
   for (move, next) in legal {
     if @has_hints {
-      expect_need(tab, now, move, @referee.reserve(now, first_move: move))
+      expect_need(tab, now, "#move-{move.name}", @referee.reserve(now, first_move: move))
     }
 
     if now.is_parents_turn { continue }
@@ -204,9 +212,28 @@ fn Attempt.expect_moves(edit self, tab: BrowserTab) {
   }
 }
 
-fn expect_need(tab: BrowserTab, now: Plain, move: Move, reserve: Int) {
+fn Attempt.expect_hum_button(edit self, tab: BrowserTab) {
+  (now, button) = (@now(), "#wait-for-hum")
+  is_shown =
+    not @has_ended() and (@cast == :teenager or (@cast == :both and not now.is_parents_turn))
+  expect tab.count(css(button)) == (if is_shown { 1 } else { 0 })
+  detail = text_of(tab, "{button} small:not(.need)")
+  until = @hum_to_wait_for() else {
+    expect detail == (if is_shown and not now.is_parents_turn { "No more hum tonight" } else { "" })
+    return
+  }
+
+  gain = @referee.after_waiting(now, until)[0].quiet - now.quiet
+  expect detail == "Until {clock(until)}" and not tab.is_disabled(css(button))
+  expect text_of(tab, "{button} .price") == (if gain > 0 { "+{gain}" } else { "0" })
+  if @has_hints {
+    expect_need(tab, now, button, @referee.reserve_waiting(now, until))
+  }
+}
+
+fn expect_need(tab: BrowserTab, now: Plain, button: Str, reserve: Int) {
   color = if now.quiet < reserve { ".short" } else { ":not(.short)" }
-  expect text_of(tab, "#move-{move.name} .need{color}") == need(now, reserve)
+  expect text_of(tab, "{button} .need{color}") == need(now, reserve)
 }
 
 fn need(now: Plain, reserve: Int) -> Text {

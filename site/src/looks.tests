@@ -23,8 +23,8 @@ test "at 1280 by 800 the tools and the line about Hints fit, in play, in the rev
   while not tab.is_visible("Give up") {
     expect_no_scrolling(tab)
     losing = if role == "Teenager" { ".need.short" } else { ".need:not(.short)" }
-    wanted = tab.texts(css(".move:has({losing}):not(:has(.ruinous)) .name"))
-    legal = tab.texts(css(".move:has(.need) .name"))
+    wanted = tab.texts(css("[id^=move-]:has({losing}):not(:has(.ruinous)) .name"))
+    legal = tab.texts(css("[id^=move-]:has(.need) .name"))
     play(tab, [wanted.last() else legal[legal.size - 1]])
   }
 

@@ -35,6 +35,8 @@ pub live now = @climb.now()
 pub live is_playing = @game.is_playing()
 pub live is_persons_turn = @is_playing and @cast.has(@now.position.mover)
 pub live can_give_up = @game.can_give_up()
+pub live hum_wait = @game.offered_hum_wait()
+pub live waiting_until = @game.waiting_until
 pub live shown_index = @game.shown_index
 pub live shown = @game.shown()
 pub live line = @game.line
@@ -49,6 +51,9 @@ pub live offered_role: Role = match @cast {
 }
 
 pub live offered_moves = Move.all.filter(move => move.role == @offered_role)
+
+// The page never waits for the hum, so only a person's teenager has that button.
+pub live has_hum_button = @offered_role == :teenager and @cast.has(:teenager)
 
 // The index of the latest move that a person made.
 pub live latest_own_move = @climb.played.find_last_where(choice => @cast.has(choice.move.role))
@@ -158,13 +163,30 @@ pub fn attempt(move: Move) {
   if @is_persons_turn { play(move) }
 }
 
+pub fn wait_for_hum() {
+  if @hum_wait is none { return }
+  move_count = @climb.played.size
+  @game.wait_for_hum()
+  @is_picked_up = false
+  save()
+  sound_moves_from(move_count)
+}
+
 fn play(move: Move) {
-  choice = @now.choice(move) else return
+  if @now.choice(move) is none { return }
+  move_count = @climb.played.size
   @game.play(move)
   if @cast.has(move.role) or not @is_playing { @is_picked_up = false }
   save()
   if @win is some(win) { progress.record(win) }
-  sound.play(score.tones_for(@night.house, choice, @now))
+  sound_moves_from(move_count)
+}
+
+// A shift may have been followed by a wait.
+fn sound_moves_from(first: Int) {
+  for index in first..@climb.played.size {
+    sound.play(score.tones_for(@night.house, @climb.played[index], @climb.standings[index + 1]))
+  }
 }
 
 task play_for_the_page {

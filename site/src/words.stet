@@ -4,7 +4,7 @@ import ./rules/house { House, Turns, quiet_cap, top_stair }
 import ./rules/nights { Cast }
 import ./rules/noise { Noise }
 import ./rules/position { Move, Position, Role }
-import ./rules/solver { hopeless }
+import ./rules/solver { Reserve, hopeless }
 import ./rules/standing { Choice, Standing }
 
 const dawn_minutes = 5 * 60
@@ -77,10 +77,16 @@ pub table label(move: Move) -> Str {
   :door_up     => "Higher door"
 }
 
+pub const wait_for_hum = "Wait for the hum"
+
 // What a choice does to the meter.
 pub fn price(standing: Standing, choice: Choice) -> Text {
   if choice.cost > 0 { return "−{choice.cost}" }
   if choice.cost == 0 or standing.quiet == quiet_cap { "0" } else { "+{-choice.cost}" }
+}
+
+pub fn gain(points: Int) -> Text {
+  if points == 0 { "0" } else { "+{points}" }
 }
 
 pub fn detail(choice: Choice) -> Text {
@@ -157,11 +163,7 @@ pub fn outburst(choice: Choice) -> Str {
   }
 }
 
-pub fn need(choice: Choice) -> Text {
-  if choice.reserve == hopeless { return "No reserve is safe" }
-  if choice.move.role == :teenager {
-    "Needs {choice.reserve} quiet"
-  } else {
-    "They’d need {choice.reserve}"
-  }
+pub fn need(mover: Role, reserve: Reserve) -> Text {
+  if reserve == hopeless { return "No reserve is safe" }
+  if mover == :teenager { "Needs {reserve} quiet" } else { "They’d need {reserve}" }
 }

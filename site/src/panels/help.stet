@@ -49,6 +49,7 @@ view TeenagersRules() {
         <b>"The refrigerator’s hum"</b>
         " covers up to {hum_cover} of a move’s noise. The timeline shows when."
       </li>
+      <li><b>"Wait for the hum"</b>" waits on each turn until the next one that hums."</li>
     </ul>
   </div>
 }

@@ -10,11 +10,12 @@ header { display: flex; align-items: baseline; justify-content: space-between; g
   grid-template-columns: 1fr auto;
   align-content: center;
   gap: 0;
-  min-height: 76px;
-  padding: 6px 14px;
+  min-height: 68px;
+  padding: 4px 14px;
   border: 1px solid var(--line);
   border-radius: var(--radius);
   background: var(--raised);
+  line-height: 1.3;
   text-align: left;
   transition: opacity 0.3s, border-color 0.15s;
 }
@@ -33,9 +34,11 @@ small { grid-column: 1; color: var(--dim); }
 .price.ruinous { color: var(--alarm); }
 
 @media (max-width: 860px) {
-  .for-teenager { grid-template-columns: repeat(3, 1fr); }
-  .for-teenager .move { min-height: 104px; align-content: start; }
-  .move { min-height: 56px; padding: 6px 8px; }
-  .price { grid-area: 1 / 2; font-size: 1.1rem; }
+  .moves { grid-template-columns: 1fr 1fr; gap: 6px; }
+  .for-teenager { grid-template-rows: minmax(76px, auto); }
+  .for-teenager .move { align-content: start; }
+  .move { min-height: 60px; padding: 4px 8px; line-height: 1.2; }
+  .name { font-size: 0.95rem; }
+  .price { grid-area: 1 / 2; font-size: 1rem; }
   small { grid-column: 1 / 3; }
 }

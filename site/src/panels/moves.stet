@@ -1,5 +1,6 @@
 // The buttons for a turn.
-import ../rules/position { Move }
+import ../rules/position { Move, Role }
+import ../rules/solver { Reserve }
 import ../rules/standing { Choice }
 import ../session
 import ../words
@@ -9,11 +10,20 @@ pub view Moves() {
 
   // Each move has a button of its own, or a double click would make the other player's move too.
   // So the focus has to be handed on to them.
-  fn press(move: Move) {
-    session.attempt(move)
-    if session.is_playing and session.offered_role != move.role {
+  fn hand_on_focus(from: Role) {
+    if session.is_playing and session.offered_role != from {
       Window.focus("move-{session.offered_moves[0].name}")
     }
+  }
+
+  fn press(move: Move) {
+    session.attempt(move)
+    hand_on_focus(move.role)
+  }
+
+  fn wait_for_hum() {
+    session.wait_for_hum()
+    hand_on_focus(:teenager)
   }
 
   <section class="panel">
@@ -25,6 +35,7 @@ pub view Moves() {
       for index, move in session.offered_moves key move {
         <MoveButton move={move} shortcut={index + 1} on.press={press(move)}/>
       }
+      if session.has_hum_button { <HumButton on.press={wait_for_hum()}/> }
     </div>
     <p class="bulletin" role="status">
       <span class="news">"{words.news(session.climb)} "</span>
@@ -49,16 +60,36 @@ view MoveButton(move: Move, shortcut: Int, on.press) {
     </span>
     if @choice is some(choice) {
       <small>{words.detail(choice)}</small>
-      if session.shows_reserves {
-        <small class="need" class.short={not session.now.can_afford(choice.reserve)}>
-          {words.need(choice)}
-        </small>
-      }
+      if session.shows_reserves { <Need mover={move.role} reserve={choice.reserve}/> }
       if move.role == :teenager { <Price choice={choice}/> }
     } else if move.role == session.now.position.mover {
       <small>{words.refusal(session.now.position, move)}</small>
     }
   </button>
+}
+
+view HumButton(on.press) {
+  <button
+    class="plain move"
+    id="wait-for-hum"
+    aria-disabled={session.hum_wait is none}
+    on.click={on.press()}
+  >
+    <span><kbd class="wide-only">"4"</kbd><span class="name">{words.wait_for_hum}</span></span>
+    if session.hum_wait is some(hum_wait) {
+      <small>"Until {words.clock(hum_wait.until)}"</small>
+      if session.shows_reserves { <Need mover={:teenager} reserve={hum_wait.reserve}/> }
+      <strong class="price free">{words.gain(session.now.gain_by_waiting(hum_wait.until))}</strong>
+    } else if session.is_persons_turn {
+      <small>"No more hum tonight"</small>
+    }
+  </button>
+}
+
+view Need(mover: Role, reserve: Reserve) {
+  <small class="need" class.short={not session.now.can_afford(reserve)}>
+    {words.need(mover, reserve)}
+  </small>
 }
 
 view Price(choice: Choice) {

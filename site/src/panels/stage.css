@@ -10,6 +10,7 @@
   color: var(--lamp);
 }
 
+.waiting { border-color: var(--hum); color: var(--hum); }
 .unsaved { border-color: var(--alarm); color: var(--alarm); }
 
 .imagined { outline: 3px dashed var(--hum); outline-offset: -2px; }

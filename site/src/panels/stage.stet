@@ -5,6 +5,7 @@ import ../rules/standing { Choice }
 import ../scene/overlays { Blames, Outburst, StairReserves, Targets }
 import ../scene/scene { Scene }
 import ../session
+import ../words
 import ./timeline { Timeline }
 
 pub view Stage() {
@@ -32,6 +33,9 @@ pub view Stage() {
     <div class="memos">
       <div role="status">
         if session.is_picked_up { <p class="memo">"Picked up where you left off."</p> }
+        if session.waiting_until is some(until) {
+          <p class="memo waiting">"Waiting for the hum, until {words.clock(until)}."</p>
+        }
         if session.line is some(line) {
           <p class="memo what-if">"{line.branch.label}: not the real game"</p>
         }

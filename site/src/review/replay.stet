@@ -24,11 +24,12 @@ pub view Replay() {
 fn caption(climb: Climb, index: Int) -> Text {
   choice = climb.played.get(index) else return "Pick a bar to see any moment of the night again."
   time = words.clock(climb.standings[index].position.turns_left)
+  need = words.need(choice.move.role, choice.reserve)
   remark = match verdict(climb, index) {
-    :still_safe => "{words.need(choice)}. The climb stayed winnable."
+    :still_safe => "{need}. The climb stayed winnable."
     :overspent => "This move overspent: it {what_it_did(climb, index)}."
-    :reopened => "{words.need(choice)}. This reopened the climb."
-    :still_lost => "{words.need(choice)}. The climb was already lost."
+    :reopened => "{need}. This reopened the climb."
+    :still_lost => "{need}. The climb was already lost."
   }
 
   "{time}, before “{words.event(choice)}”. {remark}"

@@ -71,9 +71,10 @@ pub spec fn is_accurate(house: House, standing: Standing) -> Bool {
 
 spec fn is_the_hum_wait(house: House, position: Position, hum_wait: HumWait?) -> Bool {
   hum = if position.after(:wait) is none { none } else { house.next_hum(position.turns_left) }
-  hum_wait?.until == hum and if hum_wait is some(found) {
-    is_reserve_waiting(house, position, found.until, found.reserve)
-  }
+  hum_wait?.until == hum
+    and if hum_wait is some(found) {
+      is_reserve_waiting(house, position, found.until, found.reserve)
+    }
 }
 
 spec fn are_the_choices(house: House, position: Position, choices: [Choice]) -> Bool {

@@ -28,10 +28,17 @@ pub spec fn is_winnable_after(house: House, position: Position, move: Move, quie
 }
 
 // The climb is winnable for a teenager who does nothing but wait until this many turns are left.
-pub spec fn is_winnable_waiting(house: House, position: Position, until: Turns, quiet: Quiet) -> Bool {
+pub spec fn is_winnable_waiting(
+  house: House,
+  position: Position,
+  until: Turns,
+  quiet: Quiet,
+) -> Bool {
   decreases position.moves_left()
 
-  if position.is_over() or position.turns_left <= until { return is_winnable(house, position, quiet) }
+  if position.is_over() or position.turns_left <= until {
+    return is_winnable(house, position, quiet)
+  }
 
   match position.mover {
     :teenager => position.after(:wait) is some(next)
