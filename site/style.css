@@ -87,15 +87,22 @@ dialog.roomy { width: min(740px, 100vw - 20px); max-width: none; }
 @media (max-width: 860px) {
   :root { --figure-size: 31px; --caption-size: 25px; }
   .page { padding: 0 10px 16px; }
-  .game { display: flex; flex-direction: column; align-items: stretch; }
+  .game { display: flex; flex-direction: column; align-items: stretch; gap: 6px; }
   .masthead h1 { font-size: 1.4rem; }
-  .masthead { gap: 4px; padding: 6px 0 10px; }
+  .masthead { gap: 0 4px; padding: 2px 0 6px; }
   .masthead .tools { gap: 0; }
   .masthead .segmented { order: 1; width: 100%; }
   .masthead .segmented button { flex: auto; }
-  .sidebar { display: contents; }
-  .toolbar .tools { gap: 0; }
+  .sidebar, .toolbar { display: contents; }
+  .toolbar .tools, .toolbar small { flex: none; gap: 0; }
+  .toolbar button { padding-inline: 6px; font-size: 0.875rem; }
   .panel { padding: 10px; }
+  .meter, .turn { gap: 6px; padding-block: 6px; }
+  :is(.meter, .turn) h2 { font-size: 1.1rem; }
+
+  /* During play the tools stop at the bottom of the window, so that Give up is always in view. */
+  :root:has(.turn) { scroll-padding-bottom: 48px; }
+  .game:has(.turn) .toolbar .tools { position: sticky; bottom: 0; background: var(--night); }
 }
 
 /* Where there's little room, the moves have to be in view together with the stairs. */

@@ -1,4 +1,4 @@
-import test_tabs { BrowserTab, css, wait }
+import test_tabs { BrowserTab, css, open_blank_tab, wait }
 import ./helpers { open_given_up, open_played, play }
 
 with test_tabs
@@ -32,6 +32,51 @@ test "at 1280 by 800 the tools and the line about Hints fit, in play, in the rev
     expect_no_scrolling(tab)
     tab.click(button)
   }
+}
+
+// A touch screen has larger text and buttons.
+fn open_phone(night: Int, has_touch: Bool) -> BrowserTab {
+  tab = open_blank_tab()
+  if has_touch { tab.add_touch_screen() }
+  tab.resize(390, 780)
+  tab.visit("/?night={night}")
+  tab.press("m")
+  tab
+}
+
+// Moves are made by key, since a click would scroll its button into view.
+test "on a phone Give up is in view whenever it's offered, to either side" {
+  set_time_limit(5m)
+  (role, night, keys) = each(("Teenager", 5, "3"), ("Parent", 6, "1"), ("Two players", 1, "1"))
+  tab = open_phone(night, has_touch: each(false, true))
+  tab.click(role)
+  wait(1100ms)
+  tab.press(keys)
+  wait(1100ms)
+  for _ in 0..2 {
+    expect_in_view(tab, ".give-up", 780)
+    expect_in_view(tab, ".masthead", 780)
+    tab.press("h")
+  }
+}
+
+// The last game ends with the longest sum that a stretch can have.
+test "the teenager's four buttons are in view with Hints on, and the tools don't cover them" {
+  set_time_limit(5m)
+  (width, height, has_touch) = each((390, 780, false), (390, 780, true), (1280, 800, false))
+  (night, keys) = each((1, ""), (5, "31"), (9999, "11"), (3, "2325"))
+  tab = open_phone(night, has_touch)
+  tab.resize(width, height)
+  tab.click("Two players")
+  tab.press("h")
+  for key in keys.chars { tab.press("{key}") }
+
+  expect tab.count(css(".move")) == 4 and not tab.overflows_horizontally(css("html"))
+  for selector in [".masthead", ".moves", ".toolbar .tools"] {
+    expect_in_view(tab, selector, height)
+  }
+
+  expect not tab.bounding_box(css(".moves")).overlaps(tab.bounding_box(css(".toolbar .tools")))
 }
 
 test "no shift's name wraps, or runs out of its button" {

@@ -21,5 +21,8 @@ header { display: flex; align-items: baseline; justify-content: space-between; g
 .outlook.short { color: var(--alarm); }
 
 @media (max-width: 860px) {
+  .level { line-height: 1; }
+  .level strong { font-size: 1.4rem; }
   .pip { height: 16px; }
+  .bracket { margin-block: -3px -4px; }
 }

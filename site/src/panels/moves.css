@@ -36,9 +36,9 @@ small { grid-column: 1; color: var(--dim); }
 @media (max-width: 860px) {
   .moves { grid-template-columns: 1fr 1fr; gap: 6px; }
   .for-teenager { grid-template-rows: minmax(76px, auto); }
-  .for-teenager .move { align-content: start; }
-  .move { min-height: 60px; padding: 4px 8px; line-height: 1.2; }
-  .name { font-size: 0.95rem; }
+  .for-teenager .move { min-height: 60px; align-content: start; }
+  .move { min-height: 48px; padding: 4px 8px; line-height: 1.2; }
+  .name { font-size: 0.9rem; }
   .price { grid-area: 1 / 2; font-size: 1rem; }
-  small { grid-column: 1 / 3; }
+  small { grid-column: 1 / 3; font-size: 0.8125rem; }
 }

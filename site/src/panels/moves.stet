@@ -26,7 +26,7 @@ pub view Moves() {
     hand_on_focus(:teenager)
   }
 
-  <section class="panel">
+  <section class="panel turn">
     <header>
       <h2 class="prompt">{words.prompt(@position.mover, session.is_persons_turn)}</h2>
       <p class="muted countdown">"{@position.turns_left.with_noun("turn", "turns")} to dawn"</p>
