@@ -85,12 +85,13 @@ pub view Blames(climb: Climb, blamed: [Int]) {
     stair = climb.played[index].to.stair
     group = blamed.filter(other => label_row(climb.played[other].to.stair) == label_row(stair))
     <g class="blame" transform="translate({x_of(stair)} {y_of(stair)})">
-      <path d="M-39-5h78v47h-78z"/>
+      // The hall has no creak to frame, and its reserve is just below.
+      <path class="frame" d="M-39-5h78v{if stair == 0 { 22 } else { 47 }}h-78z"/>
       if group.size == 1 {
         time = words.clock(climb.standings[index].position.turns_left)
-        <BlameLabel stair={stair} label="Overspent at {time}"/>
+        <BlameLabel stair={stair} detail="at {time}"/>
       } else if group.last() == index {
-        <BlameLabel stair={stair} label="Overspent {group.size} times"/>
+        <BlameLabel stair={stair} detail="{group.size} times"/>
       }
     </g>
   }
@@ -100,12 +101,19 @@ pub view Blames(climb: Climb, blamed: [Int]) {
 // highest.
 fn label_row(stair: Int) -> Int { stair.clamp(2, 10) }
 
-view BlameLabel(stair: Int, label: Str) {
+view BlameLabel(stair: Int, detail: Str) {
   // The label hangs under the staircase and its reserves, and stays inside the picture.
   live left = (x_of(stair) + 56).clamp(252, 778) - x_of(stair)
   live drop = min(704 - y_of(stair), 80 + max(56 - @left, 0) / 2)
 
-  <path d="M39 20L{max(@left + 14, 39)} {@drop}"/>
-  <rect x={@left} y={@drop - 17} width="212" height="34" rx="17"/>
-  <text x={@left + 106} y={@drop + 7}>{label}</text>
+  if stair == 0 {
+    // Stair 1's name and reserve bar the way from the hall, so its label goes over the front door.
+    <path class="pointer" d="M-39-5L-60-178"/>
+    <rect x="-78" y="-236" width="128" height="58" rx="17"/>
+    <text x="-14" y="-212">"Overspent "<tspan x="-14" dy="23">{detail}</tspan></text>
+  } else {
+    <path class="pointer" d="M39 20L{max(@left + 14, 39)} {@drop}"/>
+    <rect x={@left} y={@drop - 17} width="212" height="34" rx="17"/>
+    <text x={@left + 106} y={@drop + 7}>"Overspent {detail}"</text>
+  }
 }

@@ -75,3 +75,19 @@ test "the label for overspending in the hall doesn't hide a reserve in the repla
   expect text_of(tab, ".blame") == "Overspent at 2:00"
   expect_clear_reserves(tab)
 }
+
+test "the hall's frame, pointer and label are clear of every number and name, on a phone too" {
+  set_time_limit(120s)
+  tab = open_with_hints(6)
+  tab.resize(each(1280, 390), 800)
+  play(tab, ["Wait", "Lower door"])
+  tab.click("Give up")
+  tab.click(css(".moment:nth-of-type(1)"))
+  for _ in 0..3 {
+    marks = tab.bounding_boxes(css(".blame .frame, .blame .pointer, .blame rect"))
+    words = tab.bounding_boxes(css(".stair-reserve, .stair-number, .board text, .doorway text"))
+    expect marks.size == 3 and tab.count(css(".stair-reserve")) > 0
+    expect not marks.any(mark => words.any(word => word.overlaps(mark)))
+    tab.press("right")
+  }
+}
