@@ -17,6 +17,8 @@ pub data Attempt {
   has_hints: Bool,
   was_helped: Bool,
   gave_up: Bool = false,
+  // The turn of the hum that's being waited for.
+  awaited: Int? = none,
 }
 
 pub fn Attempt.new(number: Int, cast: Cast, has_hints: Bool) -> Attempt {
@@ -55,6 +57,8 @@ pub fn Attempt.add(edit self, move: Move) {
   @moments.push(@referee.after(@now(), move) else panic("that move isn't legal"))
   @moves.push(move)
   @shown = @moves.size
+  if @awaited is none or @now().is_parents_turn { return }
+  if @referee.boards.hums.has(@now().turns) { @awaited = none } else { @add(:wait) }
 }
 
 pub fn Attempt.go_back_to(edit self, index: Int) {
@@ -63,6 +67,7 @@ pub fn Attempt.go_back_to(edit self, index: Int) {
   @shown = index
   @was_helped = true
   @gave_up = false
+  @awaited = none
 }
 
 pub fn Attempt.stars(self) -> Int {
@@ -109,6 +114,8 @@ pub fn Attempt.expect_shown(edit self, tab: BrowserTab) {
   @expect_moment(tab)
   @expect_moves(tab)
   @expect_hum_button(tab)
+  expect text_of(tab, ".waiting")
+    == (if @awaited is some(turn) { "Waiting for the hum, until {clock(turn)}." } else { "" })
   expect tab.is_visible("Give up") == @may_give_up() and tab.count(css(".why, .what-if")) == 0
   if @has_ended() {
     @expect_summary(tab)

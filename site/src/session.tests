@@ -76,6 +76,23 @@ fn Player.make_move(edit self) {
   @model.add(move)
 }
 
+// On the parent's turn, the key is one of theirs.
+fn Player.wait_for_hum(edit self) {
+  if @model.has_ended() or @model.now().is_parents_turn { return }
+  was_under_way = @model.is_under_way()
+  until = @model.hum_to_wait_for()
+  if until is not none and @rng.below(2) == 0 {
+    @tab.click(css("#wait-for-hum"))
+  } else {
+    @tab.press("4")
+  }
+
+  if until is none { return }
+  @model.awaited = until
+  @model.add(:wait)
+  @expect_played(was_under_way)
+}
+
 fn Player.toggle_hints(edit self) {
   @tab.click("Hints")
   @model.has_hints = not @model.has_hints
@@ -155,6 +172,7 @@ test "a double click makes one move, on any button or circle, all night long" {
 
 type Whim =
   | move
+  | wait_for_hum
   | finish
   | hints
   | take_back
@@ -172,6 +190,7 @@ fn Player.follow(edit self, whim: Whim) {
   is_over = @model.has_ended()
   match whim {
     :move => if not is_over { @take_turn() }
+    :wait_for_hum => @wait_for_hum()
     :finish => while not @model.has_ended() { @take_turn() }
     :hints => @toggle_hints()
     :take_back => @take_back()
@@ -251,6 +270,7 @@ fn Player.give_up(edit self) {
     @tab.press("g")
     if @model.may_give_up() {
       @model.gave_up = true
+      @model.awaited = none
       @expect_dropped()
     } else {
       @take_turn()
@@ -372,10 +392,40 @@ test "giving up, every line and each way out of one are right, in games that are
   }
 }
 
+const interruptions: List<Whim> = [
+  :move, :move, :move, :move, :move, :move, :hints, :take_back, :take_back, :start_over, :recast,
+  :reload, :choose_night, :give_up,
+]
+
+test "waiting for the hum makes just its own waits, whatever is clicked in the middle of it" {
+  set_time_limit(10m)
+  seed = each(0..8)
+  role = [Cast.teenager, Cast.both][seed % 2]
+  var player = Player([1, 2, 3, 4, 5, 6, 500, 9999][seed], role, seed), steps_in_waiting = 0
+  for _ in 0..30 {
+    if player.model.awaited is not none { steps_in_waiting += 1 }
+    if player.model.cast != role {
+      player.tab.click(role.label)
+      player.expect_opened(player.model.number, role)
+    } else if player.model.has_ended() {
+      player.follow(:play_on)
+    } else if player.model.hum_to_wait_for() is not none and player.rng.below(4) > 0 {
+      player.follow(:wait_for_hum)
+    } else {
+      player.follow(interruptions[player.rng.below(interruptions.size)])
+    }
+
+    player.model.expect_shown(player.tab)
+  }
+
+  expect steps_in_waiting >= 5
+}
+
 // Few games are finished here, so most are left while they're under way.
 const wanderings: List<Whim> = [
   :move, :move, :move, :move, :move, :move, :hints, :take_back, :take_back, :start_over, :recast,
-  :recast, :reload, :reload, :choose_night, :finish, :play_on, :give_up, :ask_why,
+  :recast, :reload, :reload, :choose_night, :finish, :play_on, :give_up, :ask_why, :wait_for_hum,
+  :wait_for_hum,
 ]
 
 test "two tabs each show their own climb, and come back to the game that was changed last" {
