@@ -71,6 +71,12 @@ pub fn Climb.play(edit self, move: Move) -> Bool {
     @standings == old @standings + [@now()] and @played.last()?.move == move
   }
 
+  // Only a step or a stretch can wake the house.
+  claim if result {
+    before.position.after(move) == @now().position
+      and (move is :step | :stretch or @now().quiet is not none)
+  }
+
   // Whoever was told that they had enough still has enough, whatever the parent does.
   claim if before.is_safe() and move.role == :parent { @now().is_safe() }
 

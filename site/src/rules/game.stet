@@ -49,8 +49,8 @@ pub type Game {
       and can_be_won(@night.house, @climb.now()) == (@climb.now().position.mover == :parent)
   }
 
-  // The waiting is a person's. Its latest wait is the last move, so the parent is never kept
-  // waiting, and the hum is the first since that wait, so none has been missed.
+  // Only a person waits for the hum. It's always the parent's turn, just after a wait, and the hum
+  // is the first one after that wait.
   claim if @waiting_until is some(until) {
     @climb.now().ending() is none
       and not @is_given_up
@@ -64,6 +64,11 @@ pub type Game {
   // Only the button starts the waiting, so once it has stopped, nothing resumes it.
   claim every method except [wait_for_hum] {
     @waiting_until is none or @waiting_until == old @waiting_until
+  }
+
+  // Nothing else that's clicked makes a move.
+  claim every method except [begin, play, wait_for_hum, play_on_from_line] {
+    @climb.played.size <= old @climb.played.size
   }
 
   // The moment on show exists, and until the game ends it's the latest one.
@@ -252,6 +257,28 @@ pub fn Game.play(edit self, move: Move) {
       and @waiting_until is none
   }
 
+  spec count = old @climb.played.size
+  claim if is_legal and waits_on {
+    begin_alike(old @climb, @climb, count)
+      and @climb.played.size == count + 2
+      and @climb.played[count].move == move
+      and @climb.played[count + 1].move == :wait
+      and @waiting_until == old @waiting_until
+  }
+
+  // A move that nobody asked for is never made once the waiting has stopped, or during a hum.
+  claim every i in count + 1..@climb.played.size {
+    old @waiting_until is not none
+      and not @night.house.hums.has(@climb.standings[i].position.turns_left)
+  }
+
+  // When the waiting ends by itself, it's the teenager's move and the refrigerator is humming.
+  claim if old @waiting_until is not none and @waiting_until is none {
+    @is_playing()
+      and @climb.now().position.mover == :teenager
+      and @night.house.hums.has(@climb.now().position.turns_left)
+  }
+
   if @is_given_up or not @climb.play(move) { return }
   if @waiting_until == @climb.now().position.turns_left { @waiting_until = none }
   if @waiting_until is not none { _ = @climb.play(:wait) }
@@ -260,6 +287,15 @@ pub fn Game.play(edit self, move: Move) {
 
 // Makes the first wait. Does nothing unless waiting for the hum is offered.
 pub fn Game.wait_for_hum(edit self) {
+  claim if (old self).offered_hum_wait() is some(offer) {
+    @climb.standings == old @climb.standings + [@climb.now()]
+      and @climb.played.last()?.move == :wait
+      and @waiting_until == offer.until
+      and @has_had_help == old @has_had_help
+  } else {
+    identical(self, old self)
+  }
+
   hum_wait = @offered_hum_wait() else return
   _ = @climb.play(:wait)
   @waiting_until = hum_wait.until
@@ -364,4 +400,35 @@ pub fn Game.play_on_from_line(edit self) {
   @is_given_up = false
   @shown_index = line.shown_index
   @has_had_help = true
+}
+
+// The button leaves the game that pressing Wait would have, apart from knowing when to stop.
+pub proof fn the_button_presses_wait(game: Game) {
+  require game.offered_hum_wait() is not none
+  claim if after_button(game) is some(pressed) and after_move(game, :wait) is some(by_hand) {
+    identical(Game { ..pressed, waiting_until: none }, by_hand)
+  }
+}
+
+// So does each shift after it, given the same shift.
+pub proof fn the_waiting_presses_wait(game: Game, shift: Move) {
+  require game.waiting_until is not none and game.climb.now().position.after(shift) is not none
+
+  spec is_humming = game.night.house.hums.has(game.climb.now().position.turns_left)
+  claim if after_move(game, shift) is some(pressed)
+      and after_move(Game { ..game, waiting_until: none }, shift) is some(shifted)
+      and after_move(shifted, :wait) is some(waited) {
+    identical(Game { ..pressed, waiting_until: none }, if is_humming { shifted } else { waited })
+  }
+}
+
+// These are just for the claims above, which can only name an edit's outcome as an optional.
+fn after_button(take game: Game) -> Game? {
+  game.wait_for_hum()
+  game
+}
+
+fn after_move(take game: Game, move: Move) -> Game? {
+  game.play(move)
+  game
 }

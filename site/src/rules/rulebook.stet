@@ -1,7 +1,7 @@
 // The rules as README.md gives them, proved of the code that applies them. The numbers are
 // written out, and none of that code's helpers is used, so that a slip there can't change both.
 import ./climb { Climb }
-import ./house { House, Quiet, Stair }
+import ./house { House, Quiet, Stair, Turns }
 import ./noise { cost_of, noise_of, spend }
 import ./position { Move, Obstacle, Position }
 import ./solver { is_reserve }
@@ -161,4 +161,20 @@ spec fn is_shifted_by(climb: Climb, index: Int, thing: Obstacle) -> Bool {
   require 0 <= index < climb.played.size
 
   has_moved(thing, climb.standings[index].position, climb.standings[index + 1].position)
+}
+
+// The button's gain is what's on the meter at the hum, less what's there now. Each wait earns its
+// part of that, a shift changes nothing, and at the hum none is left to earn.
+pub proof fn the_gain_by_waiting(climb: Climb, index: Int, until: Turns) {
+  require 0 <= index < climb.played.size and climb.played[index].move is not :step | :stretch
+
+  spec before = climb.standings[index]
+  spec after = climb.standings[index + 1]
+  claim if after.position.turns_left >= until {
+    before.quiet is some(had)
+      and after.quiet is some(has)
+      and had + before.gain_by_waiting(until) == has + after.gain_by_waiting(until)
+  }
+
+  claim if after.position.turns_left == until { after.gain_by_waiting(until) == 0 }
 }

@@ -48,3 +48,22 @@ pub spec fn is_winnable_waiting(
     }
   }
 }
+
+// Whoever can win by waiting can win, so the button is never green in a climb that's lost.
+pub proof fn waiting_is_a_way_to_win(house: House, position: Position, until: Turns, quiet: Quiet) {
+  require is_winnable_waiting(house, position, until, quiet)
+  claim is_winnable(house, position, quiet)
+  decreases position.moves_left()
+
+  if position.is_over() or position.turns_left <= until { return }
+  if position.after(:wait) is some(next) {
+    waiting_is_a_way_to_win(house, next, until, min(quiet + 1, 12))
+    prove is_winnable_after(house, position, :wait, quiet)
+  } else {
+    prove every move: Move {
+      position.after(move) is none or is_winnable_after(house, position, move, quiet)
+    } by {
+      if position.after(move) is some(next) { waiting_is_a_way_to_win(house, next, until, quiet) }
+    }
+  }
+}
