@@ -58,7 +58,6 @@ pub proof fn waiting_is_a_way_to_win(house: House, position: Position, until: Tu
   if position.is_over() or position.turns_left <= until { return }
   if position.after(:wait) is some(next) {
     waiting_is_a_way_to_win(house, next, until, min(quiet + 1, 12))
-    prove is_winnable_after(house, position, :wait, quiet)
   } else {
     prove every move: Move {
       position.after(move) is none or is_winnable_after(house, position, move, quiet)
