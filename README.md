@@ -39,15 +39,15 @@ setting. **Nights** lists the six, and any other night on which you have a star.
 
 ## Waiting for the hum
 
-A person who plays the teenager has a fourth button, **Wait for the hum**, on key 4. It waits on this
-turn and each one after it, until the next later turn on which the refrigerator hums. Then it's the
-teenager's move. It doesn't count as help.
+A person who plays the teenager has a fourth button, **Wait for the hum**, on key 4. It waits on
+this turn and each one after it, until the next later turn on which the refrigerator hums. Then it's
+the teenager's move. It doesn't count as help.
 
 - The parent shifts after each wait as usual, and the next wait follows the shift at once. A line
   over the picture says until when, up to the last shift.
 - The button gives that time and what the meter will gain, which stops at 12. With Hints it gives
   the least quiet with which all of those waits can be made and the climb still won, whatever the
-  parent does. That can be more than Wait needs, since after one wait you could still change your mind.
+  parent does. That can be more than Wait needs, since one wait leaves you free to move after it.
 - If no later turn hums, it's greyed, says "No more hum tonight" and does nothing.
 - Take back stops the waiting and undoes the last wait. A reload, Start over, giving up, or going to
   another night or role stops it too, and nothing resumes it. Hints and the dialogs don't stop it.
@@ -59,7 +59,7 @@ teenager's move. It doesn't count as help.
 **Give up**, or G, is offered on a person's turn exactly when their side can no longer force a win.
 It ends the game where it stands and opens the review. It isn't a move and earns no star. Take back
 then undoes the person's last move, and Play on from here works at the last moment too. Both count
-as help.
+as help. On a phone the tools, and so Give up, stay in view at the bottom of the window during play.
 
 The review explains an overspent move by what it did. If it woke the house, that's its cost and what
 the meter held. Otherwise it's what it left and the safe reserve just after it, if any meter would
@@ -113,6 +113,8 @@ position:
 - Noise and recovery are whole points, and the meter stays from 0 to its cap. Only waiting raises it.
 - The safe reserve of a position or a move is enough against every legal reply, and any less isn't.
   Where none is safe, a full meter isn't enough.
+- Wait for the hum names the first later turn that hums. What it needs is exact for making all of
+  those waits against every legal reply, and what it gains is just what they add to the meter.
 - The stairs that have numbers are just the teenager's own and those below the top that this move
   can land on. Each number is exact for being there.
 - A teenager who steps or stretches to a stair needs exactly the reserve that was under it, and can
@@ -142,6 +144,12 @@ These are **proved** of the one value that holds the page's game, so they hold w
 - The moment on show exists, and until the game ends it's the latest one.
 - A game can be given up exactly on the turn of a person who can't force a win, so nobody has given
   up one that they could still force. That adds no move, is no win and leaves nothing to keep.
+- Wait for the hum is offered exactly on the move of a teenager who is a person, when a later turn
+  hums. Pressing it, and each shift while it lasts, leaves just the game that pressing Wait would
+  have, with the same help.
+- The waiting goes on until that hum, never waits during it, and ends on the teenager's move. Going
+  back to an earlier move, giving up or opening a game stops it, and only the button starts it.
+  While there's no waiting, a move is never followed by one that nobody asked for.
 - A line is open only after the game has ended, and is about one of that game's marked moves.
   Opening it, stepping through it and closing it change nothing else, not even the selected moment.
 - Playing on from a line gives a game with help that has the real moves before the marked one, and
@@ -171,10 +179,14 @@ and views work as it says. These are **only tested**:
   tell of the proved line, and that looking at one writes nothing to storage. The second version
   checks those in the same random steps, and in 144 more that are mostly about them. It also checks
   the review's sentences, including whether a wait missed the hum.
+- That Wait for the hum shows the proved figures, that the page says when it's waiting, and that
+  Take back, a reload and the rest do stop it. The second version checks those in the same random
+  steps, and in 240 more that are mostly about the waiting.
 - That the page makes the move that it picks, that nobody else can move for it, and that the review
   suggests that same move.
-- That a win gets saved, even with two tabs playing. The compiler checks that every move goes
-  through the function that saves it. If storage is full, the page says that it couldn't save.
+- That a win gets saved, even with two tabs playing. The compiler checks that every move that could
+  win goes through the function that saves it. If storage is full, the page says that it couldn't
+  save.
 - That each change to a game is stored under its own night and role and read back, that the right
   games are dropped, and that loading finds the one that was played in last. Two tabs are compared
   with the second version after each of 300 more random steps. Damaged games and a full storage are
@@ -182,9 +194,12 @@ and views work as it says. These are **only tested**:
 - That the six chosen nights can be won in either role, and that every number from 7 to 9999 finds
   a night. The tests try every one.
 - That the picker shows every saved star, no overspent label hides another, no reserve covers a
-  stair's name or is covered by a label, and a double click makes one move.
+  stair's name or is covered by a label, and a double click makes one move. The hall's frame and
+  pointer are clear of every number and name.
 - That the tools and the line about Hints fit a 1280×800 window, on four nights and in both roles.
   On a phone, that the timeline shows the whole hours and the picture stays in view through a line.
+  That the teenager's four buttons are in view at 1280×800 and 390×780, and Give up at 390×780, with
+  and without a touch screen, at a few moments of a few games.
 - The rest of what the page draws and says, and its controls, keys and addresses, on a few games.
 
 One thing is **checked as it runs**: a made-up night draws houses until the solver accepts one, and
