@@ -103,72 +103,72 @@ it has had help.
 ## The rules that it keeps
 
 A climb is *winnable* if the teenager can get to bed against every legal reply. That's defined in
-`site/src/rules/winnable.stet`, apart from the solver. These are **proved**, for every house and
-position:
+`site/src/rules/winnable.stet`, apart from the solver.
 
-- The legal moves and their prices are just the ones above, which `rules/rulebook.stet` restates. A
-  shift moves exactly one thing, to the nearest place that it can go, and no climb shifts the same
-  one twice running.
-- A night ends in bed, in a noise or at dawn just as it says above.
+The proofs cover the rules, and the game that the page holds in memory. They don't cover what the
+page draws or says, which rule a button calls, or the browser's storage and history. They also
+assume that the code runs to its end, and that Stet's pages work as it says. Two bugs are known in
+that gap: the browser's Back button can bring back an old copy of a game, which then overwrites the
+kept one and its help, and it can resume waiting for the hum. REVIEWS.md has both.
+
+These are **proved** of the rules, for every house and position:
+
+- The legal moves, their prices and the ways a night ends are just those in "How to play", which
+  `rules/rulebook.stet` restates. A shift moves exactly one thing, to the nearest place that it can
+  go, and never the same one twice running.
 - Noise and recovery are whole points, and the meter stays from 0 to its cap. Only waiting raises it.
 - The safe reserve of a position or a move is enough against every legal reply, and any less isn't.
   Where none is safe, a full meter isn't enough.
-- Wait for the hum names the first later turn that hums. What it needs is exact for making all of
-  those waits against every legal reply, and what it gains is just what they add to the meter.
-- The stairs that have numbers are just the teenager's own and those below the top that this move
-  can land on. Each number is exact for being there.
-- A teenager who steps or stretches to a stair needs exactly the reserve that was under it, and can
-  still win from there exactly when it was green.
+- Wait for the hum names the first later turn that hums. It needs the least quiet that wins after
+  all of those waits, whatever the parent does, and gains just what they add to the meter.
+- Hints number just the stairs below the top where the teenager is, or can land with this move.
+  Each number is the exact reserve for being there. A teenager who lands there can still win exactly
+  when the hint said so.
 - A teenager who holds the reserve always has a move that keeps it, can't lose it to a shift, and
-  can only finish in bed.
+  gets to bed by keeping it.
+- Whoever's turn it is has a legal move, and the move that the page picks never throws away a win.
 - The review blames a move if, and only if, it turned a winnable climb into a lost one. That move is
   always the teenager's, and the one that the page would have made was safe. A shift that turned a
   lost climb into a winnable one gets a different mark, "reopened".
 - The review says "Every move kept the climb winnable", or "The climb was never winnable", exactly
   when that's true. Otherwise it picks the last move that changed who was ahead. That move was the
   loser's, and they can win by trying again from just before it.
-- The figures for an overspent move are true: its cost and what the meter held if it woke the house,
-  and otherwise what it left, with the exact reserve just after it or the fact that no meter would do.
+- The figures for an overspent move are true. If it woke the house, they're its cost and what the
+  meter held. Otherwise they're what it left and what was needed, if any meter would have done.
 - Both of a marked move's lines are legal play from just before it to the end of the night. The
   first begins with that move, and every other move in either is the page's pick. Whoever made the
   marked move loses the first and wins the second.
 - A move is an only move exactly when its side can force a win after it, and after no other legal
   move. A line blames just the overspent moves that come before the moment on show.
-- Whoever's turn it is has a legal move, and the move that the page picks never gives up a game that
-  it could win.
-- A made-up night can be won in either role.
 
-These are **proved** of the one value that holds the page's game, so they hold whatever is clicked:
+These are **proved** of the game in memory, whatever is done to it and in whatever order:
 
-- The night is the one that its number names, and every reserve is for that night's house.
-- The moment on show exists, and until the game ends it's the latest one.
-- A game can be given up exactly on the turn of a person who can't force a win, so nobody has given
-  up one that they could still force. That adds no move, is no win and leaves nothing to keep.
-- Wait for the hum is offered exactly on the move of a teenager who is a person, when a later turn
-  hums. Pressing it, and each shift while it lasts, leaves just the game that pressing Wait would
-  have, with the same help.
-- The waiting goes on until that hum, never waits during it, and ends on the teenager's move. Going
-  back to an earlier move, giving up or opening a game stops it, and only the button starts it.
-  While there's no waiting, a move is never followed by one that nobody asked for.
+- A game keeps its night and its players, and every reserve is for that night's house.
+- Until the game ends, the moment on show is the latest. After that it's one of the game's moments,
+  or of an open line's.
+- A game can be given up exactly on the turn of a person who can't force a win. That adds no move,
+  earns no star and leaves nothing to keep.
+- Wait for the hum is offered exactly when it's a person's move as the teenager, and a later turn
+  hums. It leaves just the game that pressing Wait each time would have, given the same shifts, and
+  isn't help.
+- The waiting ends at that hum, on the teenager's move. Going back to an earlier move, giving up or
+  opening a game stops it sooner. Then no more waits are added, and only the button starts it again.
 - A line is open only after the game has ended, and is about one of that game's marked moves.
   Opening it, stepping through it and closing it change nothing else, not even the selected moment.
-- Playing on from a line gives a game with help that has the real moves before the marked one, and
-  then the line's up to the moment on show.
-- An attempt keeps its night and its players, and is a win only if it's against the page and the
-  person's side wins. That's worth two stars, or one if the attempt had hints showing during play, had
-  a move taken back or was played on after it had ended. Nothing that's done in the review changes
-  what a win is worth.
-- There's something to keep exactly while a game is under way. Opening a night and role with what
-  was kept of a game brings back its moves, and its position and meter at every moment. It has had
-  help exactly if it had before, or Hints are showing.
-- Whatever is handed over as a kept game, what opens is a legal climb of that night: either one
-  that's under way and has just those moves, or a fresh one.
-- Adding a win to the saved list leaves that night and role with the better of its stars and those
-  that it had, and changes no other. So a later win with help announces one star, and two are kept.
+- Playing on from a line keeps the real moves before the marked one, and adds the line's up to the
+  moment on show. That counts as help.
+- Only beating the page earns stars. A win is worth two, or one if that game had help: hints during
+  play, a move taken back, or playing on after its end. Looking at the review doesn't change that.
+  Hints that were seen in another role, another tab or before Start over don't count.
+- There's something to keep exactly while a game is under way. Opening what was kept brings back the
+  game's moves, and its position and meter at every moment. It has had help exactly if it had
+  before, or Hints are showing.
+- Even a damaged kept game opens as a legal climb of that night: either one that's under way and has
+  just the kept moves, or a fresh one.
+- Adding a win to the list of stars keeps the best result for that night and role, and changes no
+  other. So a later win with help announces one star, and an earlier two are kept.
 
-The proofs stop at values. They don't cover what a view draws, which value it's handed, what a
-button calls or the browser's storage. They're about calls that return, and assume that Stet's vars
-and views work as it says. These are **only tested**:
+These are **only tested**:
 
 - That the page shows the proved numbers in the right places. A second version of the rules, which
   shares no code, works out the prices, reserves, marks, chart, explanation and stars. The page is
@@ -192,7 +192,7 @@ and views work as it says. These are **only tested**:
   with the second version after each of 300 more random steps. Damaged games and a full storage are
   tried on a few examples.
 - That the six chosen nights can be won in either role, and that every number from 7 to 9999 finds
-  a night. The tests try every one.
+  a night. The tests try every one. That a number always gives the same night is tried on a few.
 - That the picker shows every saved star, no overspent label hides another, no reserve covers a
   stair's name or is covered by a label, and a double click makes one move. The hall's frame and
   pointer are clear of every number and name.
@@ -202,8 +202,9 @@ and views work as it says. These are **only tested**:
   and without a touch screen, at a few moments of a few games.
 - The rest of what the page draws and says, and its controls, keys and addresses, on a few games.
 
-One thing is **checked as it runs**: a made-up night draws houses until the solver accepts one, and
-would panic if six weren't enough.
+One thing is **checked as it runs**, each time a made-up night is opened: that it can be won in
+either role. The page draws houses until the proved solver accepts one, and would panic if six
+weren't enough.
 
 The sounds are played and muted in tests, but nobody has listened to them. No test guards how long a
 move takes. Passing the whole game to a function that saves has made it several times slower.
