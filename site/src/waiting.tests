@@ -198,3 +198,56 @@ test "a double click on the button, or on a shift during the waiting, counts onc
 
   expect_teenagers_move(tab, "Two players 2:00 the hall 11")
 }
+
+// The teenager has 7, which would be plenty if two more waits weren't coming.
+fn open_waiting_short() -> BrowserTab {
+  tab = open_played(6, "Two players", [])
+  tab.click("Hints")
+  play(tab, ["Stretch", "Cat down", "Wait for the hum"])
+  expect state_of(tab) == "Two players 2:30 stair 2 7"
+  tab
+}
+
+test "during the waiting every reserve, its color and Give up count the waits that are to come" {
+  tab = open_waiting_short()
+  expect text_of(tab, ".outlook.short") == "Safe reserve 9 · 2 short"
+  expect tab.count(css(".pip.needed")) == 9 and text_of(tab, ".stair-reserve.short") == "9"
+  expect text_of(tab, "#move-basket_up .need.short") == "They’d need 9"
+  expect text_of(tab, "#move-door_down .need.short") == "They’d need 8"
+  expect text_of(tab, "#move-door_up .need:not(.short)") == "They’d need 7"
+  tab.press("g")
+  expect not tab.is_visible("Give up") and text_of(tab, ".prompt") == "Your move, parent"
+
+  play(tab, ["Higher door"])
+  expect state_of(tab) == "Two players 2:45 stair 2 8"
+  expect text_of(tab, ".outlook:not(.short)") == "Safe reserve 8 · 0 to spare"
+  expect text_of(tab, ".prompt") == "Your move, parent" and tab.is_visible("Give up")
+}
+
+test "once a reload has stopped the waiting, the reserve is the ordinary one" {
+  tab = open_waiting_short()
+  tab.reload()
+  expect text_of(tab, ".outlook") == "Safe reserve 3 · 4 to spare" and tab.is_visible("Give up")
+}
+
+test "the review of a game that was given up during the waiting has the ordinary reserves" {
+  tab = open_waiting_short()
+  play(tab, ["Higher door"])
+  tab.click("Give up")
+  for _ in 0..2 { tab.press("left") }
+  expect text_of(tab, ".outlook") == "Safe reserve 3 · 4 to spare"
+  expect tab.count(css(".chart .overspent, .chart .reopened")) == 0
+}
+
+test "waiting that no meter could survive says so, and the parent can't give up" {
+  tab = open_played(2, "Two players", ["Wait for the hum"])
+  expect text_of(tab, ".level strong") == "12" and not tab.is_visible("Give up")
+  expect text_of(tab, ".outlook") == "No reserve is safe from here."
+}
+
+test "the page keeps a win that the waiting gives it" {
+  tab = open_played(1, "Teenager", ["Stretch", "Stretch"])
+  sit_tight(tab)
+  expect_teenagers_move(tab, "Teenager 3:15 stair 4 10")
+  expect tab.count(css(".outlook.short")) == 1 and tab.is_visible("Give up")
+}
