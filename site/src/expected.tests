@@ -30,10 +30,14 @@ pub fn Attempt.new(number: Int, cast: Cast, has_hints: Bool) -> Attempt {
 
 pub fn Attempt.now(self) -> Plain { @moments[@moves.size] }
 
+// What lies ahead includes any waits that are still to come. The moments are the review's, and
+// don't.
+fn Attempt.facing(self, index: Int) -> Plain { Plain { ..@moments[index], awaited: @awaited } }
+
 pub fn Attempt.has_ended(self) -> Bool { @now().is_over() or @gave_up }
 
 pub fn Attempt.may_give_up(edit self) -> Bool {
-  now = @now()
+  now = @facing(@moves.size)
   not @has_ended()
     and @is_persons_turn(@moves.size)
     and @referee.teenager_wins(now) == now.is_parents_turn
@@ -88,19 +92,24 @@ pub fn Attempt.slips(edit self) -> List<Int> {
 
 fn Attempt.was_winnable(edit self, index: Int) -> Bool { @referee.teenager_wins(@moments[index]) }
 
-// Waits for the page's move, and reads it from the picture. It has to be legal, and no slip.
+// Waits for the page's move, and reads it from the picture. It has to be legal, and no slip,
+// with or without the waits that are to come.
 pub fn Attempt.await_reply(edit self, tab: BrowserTab) {
   wait(1s)
   picture = picture_of(tab)
   replies = @referee.moves(@now()).filter(((_, next)) => picture.starts_with(describe(next)))
   expect replies.size == 1
-  expect @referee.teenager_wins(replies[0].1) == @referee.teenager_wins(@now())
+  for from in [@now(), @facing(@moves.size)] {
+    next = @referee.after(from, replies[0].0) else panic("that move isn't legal")
+    expect @referee.teenager_wins(next) == @referee.teenager_wins(from)
+  }
+
   @add(replies[0].0)
 }
 
 // The picture, the timeline and the meter.
 fn Attempt.expect_moment(edit self, tab: BrowserTab) {
-  shown = @moments[@shown]
+  shown = @facing(@shown)
   creaks = @referee.boards.creaks.map(creak => "{creak}")
   expect tab.texts(css(".board")) == creaks
   expect picture_of(tab)
@@ -188,7 +197,7 @@ fn Attempt.expect_stair_reserves(edit self, tab: BrowserTab, shown: Plain) {
 }
 
 fn Attempt.expect_moves(edit self, tab: BrowserTab) {
-  now = @now()
+  now = @facing(@moves.size)
   legal = @referee.moves(now).filter(_ => not @gave_up)
   offered = if @is_persons_turn(@moves.size) { legal.size } else { 0 }
   hum_offers = if @hum_to_wait_for() is none { 0 } else { 1 }

@@ -6,7 +6,6 @@ import ./rules/invent { NightNumber }
 import ./rules/line { Branch }
 import ./rules/nights { Cast }
 import ./rules/position { Move, Role }
-import ./rules/strategy { best_choice }
 import ./score
 import ./shelf
 import ./sound
@@ -194,5 +193,5 @@ task play_for_the_page {
   restart on @now
 
   await sleep(thinking_time)
-  if best_choice(@now) is some(choice) { play(choice.move) }
+  if @game.best_move() is some(move) { play(move) }
 }

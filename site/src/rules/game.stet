@@ -9,6 +9,7 @@ import ./nights { Cast, Night, nights }
 import ./position { Move }
 import ./standing { HumWait, Standing, can_be_won, is_accurate }
 import ./stars { Win }
+import ./strategy { best_choice }
 import ./winnable { is_winnable }
 
 pub type Game {
@@ -177,6 +178,9 @@ pub fn Game.offered_hum_wait(self) -> HumWait? {
   if @is_playing() and @cast.has(:teenager) { @climb.now().hum_wait } else { none }
 }
 
+// What the page would play for whoever's turn it is. Returns none if the night has ended.
+pub fn Game.best_move(self) -> Move? { best_choice(@climb.now())?.move }
+
 pub fn Game.shown(self) -> read Standing {
   // Its prices and reserves are those of the night's own house.
   claim is_accurate(@night.house, result)
@@ -279,6 +283,15 @@ pub fn Game.play(edit self, move: Move) {
       and @night.house.hums.has(@climb.now().position.turns_left)
   }
 
+  // What was on show comes true, whatever the game adds to the move. No shift takes away a reserve
+  // that was held, and each move leaves the climb safe exactly when its own figure said so.
+  spec promised = (old self).shown()
+  claim if is_legal and move.role == :parent and promised.is_safe() { @shown().is_safe() }
+  claim if is_legal {
+    promised.choice(move) is some(choice)
+      and @shown().is_safe() == promised.can_afford(choice.reserve)
+  }
+
   if @is_given_up or not @climb.play(move) { return }
   if @waiting_until == @climb.now().position.turns_left { @waiting_until = none }
   if @waiting_until is not none { _ = @climb.play(:wait) }
@@ -292,6 +305,7 @@ pub fn Game.wait_for_hum(edit self) {
       and @climb.played.last()?.move == :wait
       and @waiting_until == offer.until
       and @has_had_help == old @has_had_help
+      and @shown().is_safe() == (old self).shown().can_afford(offer.reserve)
   } else {
     identical(self, old self)
   }
@@ -420,6 +434,17 @@ pub proof fn the_waiting_presses_wait(game: Game, shift: Move) {
       and after_move(shifted, :wait) is some(waited) {
     identical(Game { ..pressed, waiting_until: none }, if is_humming { shifted } else { waited })
   }
+}
+
+// The page always finds a move, and never lets a win go. Nor does the review, which knows only of
+// ordinary waits, ever mark that move.
+pub proof fn the_page_keeps_its_win(game: Game) {
+  require game.is_playing()
+  claim game.best_move() is some(move)
+    and game.climb.now().choice(move) is some(choice)
+    and game.climb.now().can_afford(choice.reserve) == game.climb.now().is_safe()
+    and after_move(game, move) is some(next)
+    and next.shown().is_safe() == game.shown().is_safe()
 }
 
 // These are just for the claims above, which can only name an edit's outcome as an optional.

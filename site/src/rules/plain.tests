@@ -16,6 +16,8 @@ pub data Plain {
   is_parents_turn: Bool,
   last: Obstacle?,
   quiet: Int,
+  // Until this turn comes, the teenager can only wait.
+  awaited: Int? = none,
 }
 
 pub fn plain_of(position: Position, quiet: Int) -> Plain {
@@ -52,6 +54,7 @@ fn strides(boards: House, now: Plain) -> List<(Move, Plain)> {
   for (move, stride) in [(Move.step, 1), (Move.stretch, 2), (Move.wait, 0)] {
     stair = now.stair + stride
     if stair > 12 or (stride > 0 and stair == now.basket) { continue }
+    if stride > 0 and now.awaited is not none { continue }
     var quiet = min(now.quiet + 1, 12)
     if stride > 0 {
       var loudness = boards.creaks[stair - 1] + stride - 1
@@ -68,7 +71,8 @@ fn strides(boards: House, now: Plain) -> List<(Move, Plain)> {
 }
 
 fn shifts(now: Plain) -> List<(Move, Plain)> {
-  next = Plain { ..now, is_parents_turn: false }
+  awaited = if now.awaited == now.turns { none } else { now.awaited }
+  next = Plain { ..now, is_parents_turn: false, awaited }
   var found = List<(Move, Plain)>()
   for (move, way) in [(Move.cat_down, -1), (Move.cat_up, 1)] {
     var cat = now.cat + way
