@@ -48,10 +48,14 @@ the teenager's move. It doesn't count as help.
 - The button gives that time and what the meter will gain, which stops at 12. With Hints it gives
   the least quiet with which all of those waits can be made and the climb still won, whatever the
   parent does. That can be more than Wait needs, since one wait leaves you free to move after it.
+- While the waiting lasts, the meter's reserve, the stair's number, each shift's figure, their colors
+  and Give up count the waits that are still to come. Each figure is the least that the meter has to
+  hold now. Once the waiting stops, they're the ordinary ones again.
+- The page makes its usual shift, unless that would let go of a win that the waiting gives it.
 - If no later turn hums, it's greyed, says "No more hum tonight" and does nothing.
 - Take back stops the waiting and undoes the last wait. A reload, Start over, giving up, or going to
   another night or role stops it too, and nothing resumes it. Hints and the dialogs don't stop it.
-- The review, the lines and a kept game hold ordinary waits, one for each turn.
+- The review, the lines and a kept game hold ordinary waits, one for each turn, with ordinary figures.
 - The page never uses it, so Watch doesn't show it. It has no circle in the picture.
 
 ## Giving up, and seeing why
@@ -144,10 +148,17 @@ These are **proved** of the rules, for every house and position:
 These are **proved** of the game in memory, whatever is done to it and in whatever order:
 
 - A game keeps its night and its players, and every reserve is for that night's house.
+- While the teenager waits for the hum, the reserve on show, the stair's and each shift's are enough
+  to make the remaining waits and win against every legal reply, and any less isn't. At any other
+  time they're the ordinary ones.
+- Waiting or not, no shift takes away a reserve that was shown as held, and a move leaves the climb
+  safe exactly when its own figure said so.
+- The page's move keeps a win that the waiting gives it, and also one that it has without the
+  waiting. So the review never marks it.
 - Until the game ends, the moment on show is the latest. After that it's one of the game's moments,
   or of an open line's.
-- A game can be given up exactly on the turn of a person who can't force a win. That adds no move,
-  earns no star and leaves nothing to keep.
+- A game can be given up exactly on the turn of a person who can't force a win, counting any waits
+  that are to come. That adds no move, earns no star and leaves nothing to keep.
 - Wait for the hum is offered exactly when it's a person's move as the teenager, and a later turn
   hums. It leaves just the game that pressing Wait each time would have, given the same shifts, and
   isn't help.
@@ -179,11 +190,11 @@ These are **only tested**:
   tell of the proved line, and that looking at one writes nothing to storage. The second version
   checks those in the same random steps, and in 144 more that are mostly about them. It also checks
   the review's sentences, including whether a wait missed the hum.
-- That Wait for the hum shows the proved figures, that the page says when it's waiting, and that
-  Take back, a reload and the rest do stop it. The second version checks those in the same random
-  steps, and in 240 more that are mostly about the waiting.
+- That the page shows the proved figures on Wait for the hum and during the waiting, that it says
+  when it's waiting, and that Take back, a reload and the rest do stop it. The second version checks
+  those in the same random steps, and in 240 more that are mostly about the waiting.
 - That the page makes the move that it picks, that nobody else can move for it, and that the review
-  suggests that same move.
+  suggests its usual move.
 - That a win gets saved, even with two tabs playing. The compiler checks that every move that could
   win goes through the function that saves it. If storage is full, the page says that it couldn't
   save.

@@ -30,12 +30,12 @@ pub live night_number = @game.night_number
 pub live night = @game.night
 pub live cast = @game.cast
 pub live climb = @game.climb
-pub live now = @climb.now()
+pub live now = @game.now()
 pub live is_playing = @game.is_playing()
 pub live is_persons_turn = @is_playing and @cast.has(@now.position.mover)
 pub live can_give_up = @game.can_give_up()
 pub live hum_wait = @game.offered_hum_wait()
-pub live waiting_until = @game.waiting_until
+pub live waiting_until = @game.waiting?.until
 pub live shown_index = @game.shown_index
 pub live shown = @game.shown()
 pub live line = @game.line

@@ -1,9 +1,10 @@
 // A whole game, from the front door to wherever it has got.
-import ./house { House, Quiet, top_stair }
+import ./house { House, Quiet, Turns, quiet_cap, top_stair }
 import ./noise { spend }
 import ./position { Move, Position }
 import ./solver { Solver }
 import ./standing { Choice, Standing, appraise, is_accurate, is_choice }
+import ./waiting { Waiting }
 import ./winnable { is_winnable }
 
 // The choice `played[i]` led from `standings[i]` to `standings[i + 1]`.
@@ -77,6 +78,12 @@ pub fn Climb.play(edit self, move: Move) -> Bool {
       and (move is :step | :stretch or @now().quiet is not none)
   }
 
+  // A shift leaves the meter alone, and a wait adds a point if there's room.
+  claim if result and move.role == :parent { @now().quiet == before.quiet }
+  claim if result and move == :wait and before.quiet is some(quiet) {
+    @now().quiet == min(quiet + 1, quiet_cap)
+  }
+
   // Whoever was told that they had enough still has enough, whatever the parent does.
   claim if before.is_safe() and move.role == :parent { @now().is_safe() }
 
@@ -92,6 +99,14 @@ pub fn Climb.play(edit self, move: Move) -> Bool {
   @standings.push(after)
   @played.push(choice)
   true
+}
+
+// How things stand now, if the teenager will only wait until this many turns are left.
+pub fn Climb.appraise_waiting(edit self, until: Turns) -> Waiting {
+  claim result.until == until and result.is_accurate(@house, @now())
+  claim identical(self, Climb { ..old self, solver: @solver })
+
+  Waiting(edit @solver, @standings[@played.size], until)
 }
 
 // Goes back to how things stood after this many moves.

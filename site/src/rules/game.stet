@@ -1,7 +1,6 @@
 // A night as it's being played or replayed. The page keeps one of these, so whatever is clicked,
 // its claims hold.
 import ./climb { Climb }
-import ./house { Turns }
 import ./invent { NightNumber, night_numbered }
 import ./kept { KeptGame, is_retraced, is_under_way }
 import ./line { Branch, Line, begin_alike, is_marked }
@@ -9,8 +8,9 @@ import ./nights { Cast, Night, nights }
 import ./position { Move }
 import ./standing { HumWait, Standing, can_be_won, is_accurate }
 import ./stars { Win }
-import ./strategy { best_choice }
-import ./winnable { is_winnable }
+import ./strategy { best_choice, plays_perfectly }
+import ./waiting { Waiting, best_shift_wins, can_be_won_waiting, shifts_foretell }
+import ./winnable { is_winnable, waiting_is_a_way_to_win }
 
 pub type Game {
   pub readonly night_number: NightNumber,
@@ -19,8 +19,8 @@ pub type Game {
   pub readonly climb: Climb,
   // Whether the person whose turn it is has ended the game there.
   pub readonly is_given_up: Bool = false,
-  // The turn of the hum that the teenager is waiting for, until it's their move again.
-  pub readonly waiting_until: Turns? = none,
+  // From when the teenager starts waiting for the hum, until it's their move again.
+  pub readonly waiting: Waiting? = none,
   // The moment that's on show, as a count of moves.
   pub readonly shown_index: Int = 0,
   // While a line is open it's on show instead, and the review waits as it was left.
@@ -52,19 +52,22 @@ pub type Game {
 
   // Only a person waits for the hum. It's always the parent's turn, just after a wait, and the hum
   // is the first one after that wait.
-  claim if @waiting_until is some(until) {
+  claim if @waiting is some(waiting) {
     @climb.now().ending() is none
       and not @is_given_up
       and @cast is :teenager | :both
       and @climb.played.last()?.move == :wait
       and @climb.now().position.mover == :parent
       and @night.house.next_hum(@climb.standings[@climb.played.size - 1].position.turns_left)
-        == until
+        == waiting.until
   }
+
+  // The waiting's reserves are for this very moment.
+  claim if @waiting is some(waiting) { waiting.is_accurate(@night.house, @climb.now()) }
 
   // Only the button starts the waiting, so once it has stopped, nothing resumes it.
   claim every method except [wait_for_hum] {
-    @waiting_until is none or @waiting_until == old @waiting_until
+    @waiting is none or @waiting?.until == (old @waiting)?.until
   }
 
   // Nothing else that's clicked makes a move.
@@ -101,7 +104,7 @@ pub type Game {
 // Picks up the first of these games that it can, and otherwise starts as the teenager.
 pub fn Game.new(night_number: NightNumber, latest_first: [(Cast, KeptGame)] = []) -> Game {
   claim result.night_number == night_number and result.win() is none
-  claim result.waiting_until is none
+  claim result.waiting is none
   claim if result.kept() is none {
     result.cast == :teenager and result.climb.played.is_empty() and not result.has_had_help
   } else {
@@ -154,16 +157,30 @@ spec fn Game.is_same_climb(self, other: Game) -> Bool {
 
 pub fn Game.is_playing(self) -> Bool { @climb.now().ending() is none and not @is_given_up }
 
+// The teenager can force a win, after making any waits that are still to come.
+spec fn Game.is_teenager_ahead(self) -> Bool {
+  match @waiting {
+    some(waiting) => can_be_won_waiting(@night.house, @climb.now(), waiting.until)
+    none => can_be_won(@night.house, @climb.now())
+  }
+}
+
+// The latest moment, with the reserves that hold for play.
+pub fn Game.now(self) -> read Standing {
+  claim result.is_safe() == @is_teenager_ahead()
+
+  if @waiting is some(waiting) { waiting.standing } else { @climb.now() }
+}
+
 pub fn Game.can_give_up(self) -> Bool {
-  spec now = @climb.now()
   claim result
-    == (@is_playing() and match now.position.mover {
-      :teenager => @cast is :teenager | :both and not can_be_won(@night.house, now)
-      :parent => @cast is :parent | :both and can_be_won(@night.house, now)
+    == (@is_playing() and match @climb.now().position.mover {
+      :teenager => @cast is :teenager | :both and not @is_teenager_ahead()
+      :parent => @cast is :parent | :both and @is_teenager_ahead()
     })
 
   mover = @climb.now().position.mover
-  @is_playing() and @cast.has(mover) and @climb.now().is_safe() == (mover == :parent)
+  @is_playing() and @cast.has(mover) and @now().is_safe() == (mover == :parent)
 }
 
 // Returns none unless it's the turn of a teenager who is a person, and a later turn hums.
@@ -179,15 +196,31 @@ pub fn Game.offered_hum_wait(self) -> HumWait? {
 }
 
 // What the page would play for whoever's turn it is. Returns none if the night has ended.
-pub fn Game.best_move(self) -> Move? { best_choice(@climb.now())?.move }
+pub fn Game.best_move(self) -> Move? {
+  usual = try best_choice(@climb.now())?.move
+
+  // The usual shift comes first, since it still wins if the waiting is stopped.
+  if @waiting is some(waiting) and waiting.is_let_go_by(usual) {
+    return best_choice(waiting.standing)?.move
+  }
+
+  usual
+}
 
 pub fn Game.shown(self) -> read Standing {
   // Its prices and reserves are those of the night's own house.
-  claim is_accurate(@night.house, result)
-  claim if @is_playing() { identical(result, @climb.now()) }
+  claim if @waiting is some(waiting) {
+    Waiting { until: waiting.until, standing: result }.is_accurate(@night.house, @climb.now())
+  } else {
+    is_accurate(@night.house, result)
+  }
+
+  claim if @is_playing() { identical(result, @now()) }
 
   if @line is some(line) {
     line.climb.standings[line.shown_index]
+  } else if @is_playing() {
+    @now()
   } else {
     @climb.standings[@shown_index]
   }
@@ -213,7 +246,7 @@ pub fn Game.win(self) -> Win? {
 // Picks up the kept game if it can, and otherwise starts afresh.
 pub fn Game.begin(edit self, night_number: NightNumber, cast: Cast, kept: KeptGame? = none) {
   claim @night_number == night_number and @cast == cast
-  claim @shows_reserves == old @shows_reserves and @waiting_until is none
+  claim @shows_reserves == old @shows_reserves and @waiting is none
   claim match @kept() {
     some(back) => back.moves == kept?.moves
     none => @climb.played.is_empty() and @has_had_help == @shows_reserves
@@ -234,7 +267,7 @@ pub fn Game.begin(edit self, night_number: NightNumber, cast: Cast, kept: KeptGa
   @night_number = night_number
   @cast = cast
   @is_given_up = false
-  @waiting_until = none
+  @waiting = none
   @line = none
   if kept is some(found) and found.retrace(@night, cast) is some(climb) {
     @climb = climb
@@ -252,13 +285,13 @@ pub fn Game.begin(edit self, night_number: NightNumber, cast: Cast, kept: KeptGa
 pub fn Game.play(edit self, move: Move) {
   spec before = (old @climb).now()
   spec is_legal = (old self).is_playing() and before.position.after(move) is not none
-  spec waits_on = old @waiting_until is some(until) and until != before.position.turns_left
+  spec waits_on = old @waiting is some(waiting) and waiting.until != before.position.turns_left
   claim if not is_legal { identical(self, old self) }
   claim if is_legal and not waits_on {
     @climb.standings == old @climb.standings + [@climb.now()]
       and @climb.played.last()?.move == move
       and @shown_index == @climb.played.size
-      and @waiting_until is none
+      and @waiting is none
   }
 
   spec count = old @climb.played.size
@@ -267,17 +300,16 @@ pub fn Game.play(edit self, move: Move) {
       and @climb.played.size == count + 2
       and @climb.played[count].move == move
       and @climb.played[count + 1].move == :wait
-      and @waiting_until == old @waiting_until
+      and @waiting?.until == (old @waiting)?.until
   }
 
   // A move that nobody asked for is never made once the waiting has stopped, or during a hum.
   claim every i in count + 1..@climb.played.size {
-    old @waiting_until is not none
-      and not @night.house.hums.has(@climb.standings[i].position.turns_left)
+    old @waiting is not none and not @night.house.hums.has(@climb.standings[i].position.turns_left)
   }
 
   // When the waiting ends by itself, it's the teenager's move and the refrigerator is humming.
-  claim if old @waiting_until is not none and @waiting_until is none {
+  claim if old @waiting is not none and @waiting is none {
     @is_playing()
       and @climb.now().position.mover == :teenager
       and @night.house.hums.has(@climb.now().position.turns_left)
@@ -292,9 +324,18 @@ pub fn Game.play(edit self, move: Move) {
       and @shown().is_safe() == promised.can_afford(choice.reserve)
   }
 
+  proof {
+    if is_legal and @waiting is some(waiting) {
+      shifts_foretell(@night.house, before, waiting, move)
+    }
+  }
+
   if @is_given_up or not @climb.play(move) { return }
-  if @waiting_until == @climb.now().position.turns_left { @waiting_until = none }
-  if @waiting_until is not none { _ = @climb.play(:wait) }
+  if @waiting.take()?.until is some(until) and until != @climb.now().position.turns_left {
+    _ = @climb.play(:wait)
+    @waiting = @climb.appraise_waiting(until)
+  }
+
   @shown_index = @climb.played.size
 }
 
@@ -303,7 +344,7 @@ pub fn Game.wait_for_hum(edit self) {
   claim if (old self).offered_hum_wait() is some(offer) {
     @climb.standings == old @climb.standings + [@climb.now()]
       and @climb.played.last()?.move == :wait
-      and @waiting_until == offer.until
+      and @waiting?.until == offer.until
       and @has_had_help == old @has_had_help
       and @shown().is_safe() == (old self).shown().can_afford(offer.reserve)
   } else {
@@ -311,26 +352,34 @@ pub fn Game.wait_for_hum(edit self) {
   }
 
   hum_wait = @offered_hum_wait() else return
+  spec before = @climb.now()
+  prove before.can_afford(hum_wait.reserve)
+    == can_be_won_waiting(@night.house, before, hum_wait.until)
   _ = @climb.play(:wait)
-  @waiting_until = hum_wait.until
+  prove can_be_won_waiting(@night.house, @climb.now(), hum_wait.until)
+    == can_be_won_waiting(@night.house, before, hum_wait.until)
+  @waiting = @climb.appraise_waiting(hum_wait.until)
   @shown_index = @climb.played.size
 }
 
 // Does nothing unless it's the turn of a person who can't force a win.
 pub fn Game.give_up(edit self) {
-  claim identical(self, Game {
-    ..old self,
-    is_given_up: @is_given_up,
-    waiting_until: @waiting_until,
-  })
+  claim identical(self, Game { ..old self, is_given_up: @is_given_up, waiting: @waiting })
 
   claim @is_given_up == (old @is_given_up or (old self).can_give_up())
-  claim @waiting_until == (if @is_given_up { none } else { old @waiting_until })
+  claim if @is_given_up { @waiting is none } else { identical(@waiting, old @waiting) }
   claim if @is_given_up { @win() is none and @kept() is none }
 
   if not @can_give_up() { return }
+
+  // A parent who can't win even with the waits to come can't win without them, as the review sees
+  // it.
+  if @waiting is some(waiting) and @climb.now().quiet is some(quiet) {
+    proof waiting_is_a_way_to_win(@night.house, @climb.now().position, waiting.until, quiet)
+  }
+
   @is_given_up = true
-  @waiting_until = none
+  @waiting = none
 }
 
 // Hints in the review of a finished climb come too late to help.
@@ -346,7 +395,7 @@ pub fn Game.go_back_to(edit self, move_count: Int) {
     @is_playing()
       and @climb.now() == (old @climb.standings)[move_count]
       and @has_had_help
-      and @waiting_until is none
+      and @waiting is none
   } else {
     identical(self, old self)
   }
@@ -355,7 +404,7 @@ pub fn Game.go_back_to(edit self, move_count: Int) {
   if move_count == @climb.played.size and not @is_given_up { return }
   @climb.rewind(move_count)
   @is_given_up = false
-  @waiting_until = none
+  @waiting = none
   @line = none
   @shown_index = move_count
   @has_had_help = true
@@ -420,20 +469,27 @@ pub fn Game.play_on_from_line(edit self) {
 pub proof fn the_button_presses_wait(game: Game) {
   require game.offered_hum_wait() is not none
   claim if after_button(game) is some(pressed) and after_move(game, :wait) is some(by_hand) {
-    identical(Game { ..pressed, waiting_until: none }, by_hand)
+    pressed.is_same_but_for_waiting(by_hand)
   }
 }
 
 // So does each shift after it, given the same shift.
 pub proof fn the_waiting_presses_wait(game: Game, shift: Move) {
-  require game.waiting_until is not none and game.climb.now().position.after(shift) is not none
+  require game.waiting is not none and game.climb.now().position.after(shift) is not none
 
   spec is_humming = game.night.house.hums.has(game.climb.now().position.turns_left)
   claim if after_move(game, shift) is some(pressed)
-      and after_move(Game { ..game, waiting_until: none }, shift) is some(shifted)
+      and after_move(Game { ..game, waiting: none }, shift) is some(shifted)
       and after_move(shifted, :wait) is some(waited) {
-    identical(Game { ..pressed, waiting_until: none }, if is_humming { shifted } else { waited })
+    pressed.is_same_but_for_waiting(if is_humming { shifted } else { waited })
   }
+}
+
+// Working out the waiting's reserves may also add to what the climb's solver remembers.
+spec fn Game.is_same_but_for_waiting(self, other: Game) -> Bool {
+  identical(Game { ..self, waiting: none, climb: other.climb }, other)
+    and identical(@climb.standings, other.climb.standings)
+    and identical(@climb.played, other.climb.played)
 }
 
 // The page always finds a move, and never lets a win go. Nor does the review, which knows only of
@@ -445,6 +501,18 @@ pub proof fn the_page_keeps_its_win(game: Game) {
     and game.climb.now().can_afford(choice.reserve) == game.climb.now().is_safe()
     and after_move(game, move) is some(next)
     and next.shown().is_safe() == game.shown().is_safe()
+
+  (house, now) = (game.night.house, game.climb.now())
+  plays_perfectly(house, now)
+  if game.waiting is some(waiting) and best_choice(now) is some(usual) {
+    shifts_foretell(house, now, waiting, usual.move)
+    if not waiting.standing.is_safe() {
+      best_shift_wins(house, now, waiting)
+      if best_choice(waiting.standing) is some(best) {
+        shifts_foretell(house, now, waiting, best.move)
+      }
+    }
+  }
 }
 
 // These are just for the claims above, which can only name an edit's outcome as an optional.

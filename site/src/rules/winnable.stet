@@ -49,6 +49,26 @@ pub spec fn is_winnable_waiting(
   }
 }
 
+// This holds of the last shift before the hum too, when no more waits are left.
+pub proof fn waiting_meets_every_shift(
+  house: House,
+  position: Position,
+  until: Turns,
+  quiet: Quiet,
+) {
+  require position.mover == :parent and not position.is_over()
+  claim is_winnable_waiting(house, position, until, quiet) == every move: Move {
+    if position.after(move) is some(next) { is_winnable_waiting(house, next, until, quiet) }
+  }
+
+  prove every move: Move {
+    if position.after(move) is some(next) {
+      next.turns_left == position.turns_left
+        and is_winnable_after(house, position, move, quiet) == is_winnable(house, next, quiet)
+    }
+  }
+}
+
 // Whoever can win by waiting can win, so the button is never green in a climb that's lost.
 pub proof fn waiting_is_a_way_to_win(house: House, position: Position, until: Turns, quiet: Quiet) {
   require is_winnable_waiting(house, position, until, quiet)
