@@ -22,6 +22,8 @@ pub fn KeptGame.retrace(self, night: Night, cast: Cast) -> Climb? {
   var climb = night.begin(cast)
   for index, move in @moves {
     invariant climb.played.size == index and opens(climb, night, cast)
+
+    // So far the climb has had just the kept moves.
     invariant every i in 0..index { climb.played[i].move == @moves[i] }
     invariant every left: Climb {
       if @tells_of(left, night, cast) { is_retraced(left, climb) }

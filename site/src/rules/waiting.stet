@@ -111,10 +111,4 @@ pub proof fn best_shift_wins(house: House, ordinary: Standing, waiting: Waiting)
     ordinary.position.after(move) is some(next)
       and not is_winnable_waiting(house, next, waiting.until, quiet)
   }
-
-  prove any i in 0..ordinary.choices.size {
-    not is_winnable_waiting(house, ordinary.choices[i].to, waiting.until, quiet)
-  }
-
-  prove any shift in waiting.standing.choices { shift.reserve > quiet }
 }
