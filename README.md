@@ -5,9 +5,9 @@ After each move, a parent shifts the cat, the laundry basket or the open door. T
 least quiet that gets through from every position. It plays either role, and afterward it marks the
 step where you overspent.
 
-    stet run --watch    # serves it at http://127.0.0.1:8080
-    stet prove          # proves the claims
-    stet test           # runs the tests, which take a few minutes and need Chromium
+    stet run --watch     # serves it at http://127.0.0.1:8080
+    stet prove           # proves the claims
+    stet test --scripts  # runs the tests, which take a few minutes and need Chromium
 
 It's written in Stet, whose pages are experimental. It has only been tried in Chromium.
 
@@ -53,8 +53,9 @@ the teenager's move. It doesn't count as help.
   hold now. Once the waiting stops, they're the ordinary ones again.
 - The page makes its usual shift, unless that would let go of a win that the waiting gives it.
 - If no later turn hums, it's greyed, says "No more hum tonight" and does nothing.
-- Take back stops the waiting and undoes the last wait. A reload, Start over, giving up, or going to
-  another night or role stops it too, and nothing resumes it. Hints and the dialogs don't stop it.
+- Take back stops the waiting and undoes the last wait. A reload, leaving the page, Back, Forward,
+  Start over, giving up, or going to another night or role stops it too, and nothing resumes it.
+  Hints and the dialogs don't stop it.
 - The review, the lines and a kept game hold ordinary waits, one for each turn, with ordinary figures.
 - The page never uses it, so Watch doesn't show it. It has no circle in the picture.
 
@@ -90,8 +91,11 @@ one for each night and each of Teenager, Parent and Two players, with all of its
 it has had help.
 
 - Choosing a role or a night goes back to the game that's kept for them, or else starts afresh. So
-  do Next night, Back and Forward. Choosing the role that's on show changes nothing, and nor does
-  choosing a night that you're playing. A line says that a game was picked up, until you play on.
+  does Next night. Choosing the role that's on show changes nothing, and nor does choosing a night
+  that you're playing. A line says that a game was picked up, until you play on.
+- Back and Forward do the same for the night and role that the page had, also from another site. So
+  they don't bring back a review, or anything else that isn't kept. Typing a new `#fragment` counts
+  as one of them. If the browser has let go of the page, they load it instead.
 - Loading the page opens the night's kept game that was played in last, or else starts as the
   teenager. A move, even the page's reply, or taking one back is playing. Looking at a game, or at
   its hints, isn't.
@@ -111,9 +115,7 @@ A climb is *winnable* if the teenager can get to bed against every legal reply. 
 
 The proofs cover the rules, and the game that the page holds in memory. They don't cover what the
 page draws or says, which rule a button calls, or the browser's storage and history. They also
-assume that the code runs to its end, and that Stet's pages work as it says. Two bugs are known in
-that gap: the browser's Back button can bring back an old copy of a game, which then overwrites the
-kept one and its help, and it can resume waiting for the hum. REVIEWS.md has both.
+assume that the code runs to its end, and that Stet's pages work as it says.
 
 These are **proved** of the rules, for every house and position:
 
@@ -202,6 +204,9 @@ These are **only tested**:
   games are dropped, and that loading finds the one that was played in last. Two tabs are compared
   with the second version after each of 300 more random steps. Damaged games and a full storage are
   tried on a few examples.
+- That Back and Forward show the kept game with its help, lose nothing that's kept, stop the waiting
+  and make no move for a person. The scripts in `test/` try that in Chromium with its back/forward
+  cache, on a few examples and after each of 150 random steps.
 - That the six chosen nights can be won in either role, and that every number from 7 to 9999 finds
   a night. The tests try every one. That a number always gives the same night is tried on a few.
 - That the picker shows every saved star, no overspent label hides another, no reserve covers a

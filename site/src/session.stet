@@ -26,6 +26,9 @@ tested claim @last_kept == @game.kept()
 pub var is_picked_up = @last_kept is not none
 pub var is_unsaved = false
 
+// Once the page has been left its game may be out of date, so it makes no more moves in it.
+var is_away = false
+
 pub live night_number = @game.night_number
 pub live night = @game.night
 pub live cast = @game.cast
@@ -98,12 +101,26 @@ pub fn open_night(number: NightNumber) {
   router.replace("?night={number}")
 }
 
-// Back and Forward can change the address without loading the page again.
-task follow_the_address {
-  restart on router.url
+// Back and Forward needn't load the page again, and the kept game may have changed since this page
+// was last on show. Opening it also stops any waiting.
+fn come_back() { open(night_in_address() else 1, @cast) }
 
-  number = night_in_address() else 1
-  if number != @night_number { open(number, @cast) }
+task follow_the_history {
+  loop {
+    await Window.wait_for(["popstate"])
+    come_back()
+  }
+}
+
+// A browser may freeze a page that's left, with its game and its timers, and thaw it later.
+task follow_leaving_and_returning {
+  loop {
+    await Window.wait_for(["pagehide"])
+    @is_away = true
+    await Window.wait_for(["pageshow"])
+    come_back()
+    @is_away = false
+  }
 }
 
 pub fn toggle_reserves() {
@@ -189,7 +206,7 @@ fn sound_moves_from(first: Int) {
 }
 
 task play_for_the_page {
-  run while @is_playing and not @is_persons_turn
+  run while @is_playing and not @is_persons_turn and not @is_away
   restart on @now
 
   await sleep(thinking_time)

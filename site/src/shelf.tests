@@ -109,6 +109,17 @@ test "going back through the history picks up that night's game" {
   expect state_of(tab) == three_steps_up
 }
 
+test "going back within one night shows what another tab has kept, and stops the waiting" {
+  first = open_muted(address: "/?night=3")
+  first.click("Two players")
+  first.visit("/?night=3#top")
+  play(first, ["Wait for the hum"])
+  play(open_tab("/?night=3"), ["Cat down"])
+  first.back()
+  expect state_of(first) == "Two players 1:45 the hall 10"
+  expect text_of(first, ".prompt, .waiting") == "Your move, teenager"
+}
+
 test "a game that's stored in today's form is picked up" {
   tab = open_muted()
   stored = `{"game":{"moves":["stretch"],"has_had_help":false},"recency":9223372036854775807}`

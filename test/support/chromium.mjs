@@ -11,7 +11,7 @@ import { setTimeout as sleep } from "node:timers/promises";
 const { SITE, CHROME, CHROME_PATH, STET_NO_BROWSER_SANDBOX } = process.env;
 const types = { ".html": "text/html", ".js": "text/javascript", ".css": "text/css", ".svg": "image/svg+xml" };
 
-// Runs each test in a tab of its own, with nothing saved, and fails the script if any fails.
+// Runs the tests side by side, each with its own tab and storage, and fails the script if any fails.
 export async function run(tests) {
   const server = createServer(serve).listen(0, "127.0.0.1");
   await once(server, "listening");
@@ -19,7 +19,7 @@ export async function run(tests) {
   const profile = mkdtempSync(join(tmpdir(), "history-"));
   const chromium = launch(profile);
   const send = connect(chromium);
-  for (const [title, test] of Object.entries(tests)) {
+  await Promise.all(Object.entries(tests).map(async ([title, test]) => {
     const { browserContextId } = await send("Target.createBrowserContext");
     const { targetId } = await send("Target.createTarget", { url: "about:blank", browserContextId });
     const { sessionId } = await send("Target.attachToTarget", { targetId, flatten: true });
@@ -31,7 +31,7 @@ export async function run(tests) {
       process.exitCode = 1;
     }
     await send("Target.disposeBrowserContext", { browserContextId });
-  }
+  }));
 
   await Promise.all([send("Browser.close"), once(chromium, "exit")]);
   server.close();
