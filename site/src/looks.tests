@@ -79,6 +79,40 @@ test "the teenager's four buttons are in view with Hints on, and the tools don't
   expect not tab.bounding_box(css(".moves")).overlaps(tab.bounding_box(css(".toolbar .tools")))
 }
 
+// The tools are stuck to the bottom of the window, and cover whatever is under them.
+fn expect_shifts_above_the_tools(tab: BrowserTab) {
+  (buttons, tools) = (tab.bounding_boxes(css(".move")), tab.bounding_box(css(".toolbar .tools")))
+  expect buttons.size == 6 and buttons.all(button => button.y + button.height <= tools.y)
+  for selector in [".masthead", ".toolbar .tools"] { expect_in_view(tab, selector, 780) }
+}
+
+fn expect_circles_apart(tab: BrowserTab) {
+  if not tab.is_visible(css(".target circle")) { return }
+  middles = tab.bounding_boxes(css(".target circle"))
+    .map(box => (box.x + box.width / 2.0, box.y + box.height / 2.0))
+  for (x, y) in middles {
+    expect middles.count(other => (other.0 - x).hypot(other.1 - y) < 24.0) == 1
+  }
+}
+
+fn open_parents_phone() -> BrowserTab {
+  tab = open_phone(1, has_touch: true)
+  tab.click("Parent")
+  tab.press("h")
+  wait(1100ms)
+  tab
+}
+
+test "on a phone the parent's six buttons are in view with Hints on" {
+  set_time_limit(120s)
+  expect_shifts_above_the_tools(open_parents_phone())
+}
+
+test "on a phone none of the parent's circles can be taken for another" {
+  set_time_limit(120s)
+  expect_circles_apart(open_parents_phone())
+}
+
 test "no shift's name wraps, or runs out of its button" {
   set_time_limit(120s)
   tab = open_played(1, "Parent", [])
