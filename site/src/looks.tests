@@ -1,3 +1,4 @@
+import random
 import test_tabs { BrowserTab, css, open_blank_tab, wait }
 import ./helpers { open_given_up, open_played, play }
 
@@ -111,6 +112,60 @@ test "on a phone the parent's six buttons are in view with Hints on" {
 test "on a phone none of the parent's circles can be taken for another" {
   set_time_limit(120s)
   expect_circles_apart(open_parents_phone())
+}
+
+// Presses number keys at random, and looks at each of the parent's turns.
+fn at_each_shift(tab: BrowserTab, seed: Int, look: fn()) {
+  var rng = random.new(seed), looks = 0
+  while not tab.is_visible(css(".summary")) {
+    if tab.is_visible("Your move, parent") {
+      look()
+      looks += 1
+    }
+
+    tab.press("{1 + rng.below(6)}")
+  }
+
+  expect looks > 0
+}
+
+test "on a phone the parent's six buttons are in view all night, whatever they have to say" {
+  set_time_limit(5m)
+  (night, has_touch) = each((2, true), (5, true), (9999, true), (6, false))
+  tab = open_phone(night, has_touch)
+  tab.click("Two players")
+  tab.press("h")
+  at_each_shift(tab, night, () => expect_shifts_above_the_tools(tab))
+}
+
+test "on a touch screen of any size, the parent's circles are a fingertip apart or not there" {
+  set_time_limit(5m)
+  night = each(1, 3, 4)
+  tab = open_phone(night, has_touch: true)
+  tab.click("Two players")
+  var rng = random.new(night)
+  at_each_shift(tab, night, () => {
+    tab.resize(rng.between(320, 1400), rng.between(390, 1200))
+    expect_circles_apart(tab)
+  })
+}
+
+// No circles are ever closer than these, of a cat that's one stair above the open door.
+test "only the parent's circles are left out, and only where a finger has no room" {
+  set_time_limit(5m)
+  has_touch = each(true, false)
+  tab = open_phone(1, has_touch)
+  tab.click("Two players")
+  expect tab.texts(css(".target text")).size == 3
+  for key in "3135333".chars { tab.press("{key}") }
+  for (width, height, has_room) in [
+    (390, 780, false), (780, 390, false), (768, 1024, false), (806, 1180, false),
+    (807, 1180, true), (1024, 768, false), (1280, 800, true),
+  ] {
+    tab.resize(width, height)
+    if has_touch { expect_circles_apart(tab) }
+    expect tab.is_visible(css(".target circle")) == (has_room or not has_touch)
+  }
 }
 
 test "no shift's name wraps, or runs out of its button" {

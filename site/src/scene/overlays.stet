@@ -41,6 +41,17 @@ fn target_point(from: Position, choice: Choice) -> (Int, Int) {
   }
 }
 
+// No two of the parent's circles are closer than this in the picture. overlays.css relies on it to
+// know when they're a fingertip apart.
+pub proof fn shifts_keep_their_distance(from: Position, one: Choice, other: Choice) {
+  require from.cat != from.basket
+  require one.move.role == :parent and other.move.role == :parent and one.move != other.move
+
+  spec (a, b) = (target_point(from, one), target_point(from, other))
+  spec (across, up) = ((a.0 - b.0).abs(), (a.1 - b.1).abs())
+  claim across >= 31 or up >= 31 or (across >= 30 and up >= 6)
+}
+
 fn cat_height(position: Position) -> Int {
   if position.cat == position.stair { 186 } else { 72 }
 }
