@@ -14,7 +14,8 @@ It's written in Stet, whose pages are experimental. It has only been tried in Ch
 ## How to play
 
 Be the teenager or the parent, share the screen with a friend, or watch the page play itself. Move
-with the buttons, the circles in the picture or the number keys.
+with the buttons, the circles in the picture or the number keys. On a touch screen the parent has
+circles only if the picture is at least 785 pixels wide, which keeps them all 24 pixels apart.
 
 - The teenager **steps** up one stair and pays its creak, **stretches** up two and pays the second
   one's creak plus 1, or **waits** and gets 1 back. Each move takes a quarter of an hour.
@@ -215,7 +216,9 @@ These are **only tested**:
 - That the tools and the line about Hints fit a 1280×800 window, on four nights and in both roles.
   On a phone, that the timeline shows the whole hours and the picture stays in view through a line.
   That the teenager's four buttons are in view at 1280×800 and 390×780, and Give up at 390×780, with
-  and without a touch screen, at a few moments of a few games.
+  and without a touch screen, at a few moments of a few games. That the parent's six are in view at
+  390×780 through four random games, and that on a touch screen their circles are 24 pixels apart or
+  left out. How close the circles can come within the picture is proved.
 - The rest of what the page draws and says, and its controls, keys and addresses, on a few games.
 
 One thing is **checked as it runs**, each time a made-up night is opened: that it can be won in

@@ -45,7 +45,7 @@
   outline: none;
 }
 
-.stage { position: relative; overflow: hidden; border: 1px solid var(--line); border-radius: 14px; background: var(--panel); }
+.stage { container: stage / inline-size; position: relative; overflow: hidden; border: 1px solid var(--line); border-radius: 14px; background: var(--panel); }
 .scene { display: block; width: 100%; height: auto; user-select: none; }
 
 .creak-0 { color: #9a93b5; }

@@ -87,13 +87,11 @@ fn expect_shifts_above_the_tools(tab: BrowserTab) {
   for selector in [".masthead", ".toolbar .tools"] { expect_in_view(tab, selector, 780) }
 }
 
-fn expect_circles_apart(tab: BrowserTab) {
-  if not tab.is_visible(css(".target circle")) { return }
+fn are_circles_apart(tab: BrowserTab) -> Bool {
+  if not tab.is_visible(css(".target circle")) { return true }
   middles = tab.bounding_boxes(css(".target circle"))
     .map(box => (box.x + box.width / 2.0, box.y + box.height / 2.0))
-  for (x, y) in middles {
-    expect middles.count(other => (other.0 - x).hypot(other.1 - y) < 24.0) == 1
-  }
+  middles.all(((x, y)) => middles.count(other => (other.0 - x).hypot(other.1 - y) < 24.0) == 1)
 }
 
 fn open_parents_phone() -> BrowserTab {
@@ -111,7 +109,7 @@ test "on a phone the parent's six buttons are in view with Hints on" {
 
 test "on a phone none of the parent's circles can be taken for another" {
   set_time_limit(120s)
-  expect_circles_apart(open_parents_phone())
+  expect are_circles_apart(open_parents_phone())
 }
 
 // Presses number keys at random, and looks at each of the parent's turns.
@@ -146,7 +144,7 @@ test "on a touch screen of any size, the parent's circles are a fingertip apart 
   var rng = random.new(night)
   at_each_shift(tab, night, () => {
     tab.resize(rng.between(320, 1400), rng.between(390, 1200))
-    expect_circles_apart(tab)
+    expect are_circles_apart(tab)
   })
 }
 
@@ -163,7 +161,7 @@ test "only the parent's circles are left out, and only where a finger has no roo
     (807, 1180, true), (1024, 768, false), (1280, 800, true),
   ] {
     tab.resize(width, height)
-    if has_touch { expect_circles_apart(tab) }
+    if has_touch { expect are_circles_apart(tab) }
     expect tab.is_visible(css(".target circle")) == (has_room or not has_touch)
   }
 }

@@ -42,3 +42,9 @@ small { grid-column: 1; color: var(--dim); }
   .price { grid-area: 1 / 2; font-size: 1rem; }
   small { grid-column: 1 / 3; font-size: 0.8125rem; }
 }
+
+/* With Hints on, the parent's three rows of three lines have to fit above a phone's tools. */
+@media (max-width: 860px) and (max-height: 820px) {
+  .for-parent { row-gap: 4px; }
+  .for-parent .move { padding-block: 2px; font-size: 0.9rem; line-height: 1.1; }
+}

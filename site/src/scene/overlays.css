@@ -8,6 +8,14 @@ text { font-weight: 700; text-anchor: middle; }
 .target path { fill: none; stroke: currentColor; stroke-width: 3; stroke-linecap: round; }
 .target-wait { color: var(--quiet); }
 
+/* The parent's circles can be 30.6 of the picture's 1000 units apart, and a finger needs 24px. */
+@media (any-pointer: coarse) {
+  @container stage (width < 785px) {
+    /* Chromium reports the shapes in an undisplayed group as visible, unless they're hidden too. */
+    .target.for-parent { display: none; visibility: hidden; }
+  }
+}
+
 .outburst {
   font-family: var(--font-heading);
   font-style: italic;

@@ -13,6 +13,7 @@ pub view Targets(standing: Standing, on.choose: Move) {
     <g
       class="target target-{choice.move.name}"
       role="presentation"
+      class.for-parent={choice.move.role == :parent}
       class.ruinous={not standing.can_afford(choice.cost)}
       transform="translate({x} {y})"
       on.click={on.choose(choice.move)}
