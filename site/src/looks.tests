@@ -1,6 +1,6 @@
 import random
 import test_tabs { BrowserTab, css, open_blank_tab, wait }
-import ./helpers { open_given_up, open_played, play }
+import ./helpers { open_given_up, open_played, play, text_of }
 
 with test_tabs
 
@@ -220,4 +220,30 @@ test "a double click on Give up or Show why does just that" {
   tab.click(css(".moment:nth-of-type(1)"))
   tab.double_click(css("#why-selected"))
   expect tab.texts(css("[aria-current=step]")) == ["Start, from the real game at 1:15"]
+}
+
+// Clicks four times on the point where the middle of the button is at first.
+fn click_on_the_spot(tab: BrowserTab, button: Str) {
+  tab.hover(button)
+  for _ in 0..4 {
+    tab.pointer_down()
+    tab.pointer_up()
+    wait(1s)
+  }
+}
+
+test "Earlier and Later can be clicked again and again without moving the pointer" {
+  set_time_limit(5m)
+  (width, height, has_touch) = each((1280, 800, false), (390, 780, false), (390, 780, true))
+  tab = open_phone(1, has_touch)
+  tab.resize(width, height)
+  for key in "1111121242".chars {
+    tab.press("{key}")
+    wait(1100ms)
+  }
+
+  click_on_the_spot(tab, "Earlier")
+  expect text_of(tab, ".caption").starts_with("4:00, before “Cat to stair 11”")
+  click_on_the_spot(tab, "Later")
+  expect text_of(tab, ".caption").starts_with("Pick a bar")
 }
