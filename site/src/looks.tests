@@ -247,3 +247,36 @@ test "Earlier and Later can be clicked again and again without moving the pointe
   click_on_the_spot(tab, "Later")
   expect text_of(tab, ".caption").starts_with("Pick a bar")
 }
+
+// It starts at the foot of the page, where anything that got shorter would scroll the rest.
+fn expect_arrows_to_stay_put(tab: BrowserTab, button: Str, key: Str) {
+  tab.scroll_by(button, 0.0, 5000.0)
+  wait(1s)
+  tab.hover(button)
+  places = ["Earlier", "Later", css(".page")].map(target => tab.bounding_box(target))
+  while not tab.is_disabled(button) {
+    tab.press(key)
+    expect ["Earlier", "Later", css(".page")].map(target => tab.bounding_box(target)) == places
+  }
+}
+
+// Missing the first hum of night 5 is a slip that has one of the longest captions.
+test "Earlier and Later stay put at every moment of a replay or a line, in any window" {
+  set_time_limit(10m)
+  (width, height, has_touch) =
+    each((1280, 800, false), (900, 500, false), (390, 780, true), (320, 640, true))
+  (night, opening, has_hints) = each((5, "31", true), (2, "1", false), (6, "", true))
+  tab = open_phone(night, has_touch)
+  tab.resize(width, height)
+  tab.click("Two players")
+  if has_hints { tab.press("h") }
+  for key in opening.chars { tab.press("{key}") }
+  at_each_shift(tab, width + night, () => {})
+
+  expect_arrows_to_stay_put(tab, "Earlier", "left")
+  expect_arrows_to_stay_put(tab, "Later", "right")
+  if not tab.is_visible(css("#why-last-word")) { return }
+  tab.click(css("#why-last-word"))
+  expect_arrows_to_stay_put(tab, "Later", "right")
+  expect_arrows_to_stay_put(tab, "Earlier", "left")
+}
