@@ -219,6 +219,8 @@ These are **only tested**:
   and without a touch screen, at a few moments of a few games. That the parent's six are in view at
   390×780 through four random games, and that on a touch screen their circles are 24 pixels apart or
   left out. How close the circles can come within the picture is proved.
+- That Earlier and Later stay put at every moment of a replay or a line, in twelve random games and
+  four sizes of window.
 - The rest of what the page draws and says, and its controls, keys and addresses, on a few games.
 
 One thing is **checked as it runs**, each time a made-up night is opened: that it can be won in

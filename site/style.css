@@ -75,8 +75,10 @@
 .tools { display: flex; flex-wrap: wrap; align-items: center; justify-content: space-between; gap: 4px; }
 .tools [aria-pressed="true"], .give-up { color: var(--lamp); }
 
-/* The meter keeps its height at a line's ending, so that the arrows stay put. */
-.meter:has(+ .why) { grid-template-rows: auto auto 0 1lh; }
+/* Nothing changes size from one moment of a replay or a line to the next, so the arrows stay put.
+   That goes for what's below them too, since a page that gets shorter scrolls. */
+.meter { grid-template-rows: auto auto 0 1lh; }
+.keeps-room { visibility: hidden; }
 
 .tonight { gap: 4px; }
 .tonight h2 { font: 600 1.2rem var(--font-heading); color: var(--lamp); }

@@ -111,8 +111,8 @@ view Tools() {
       </button>
     }
   </div>
-  if session.shows_reserves and session.shown.ending() is none {
-    <small class="muted">
+  if session.shows_reserves {
+    <small class="muted" class.keeps-room={session.shown.ending() is not none}>
       "Under the teenager’s stair, and each within reach, is the safe reserve to have left there. Green suits the teenager, and red the parent."
     </small>
   }

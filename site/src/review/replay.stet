@@ -1,7 +1,7 @@
 // Steps through a finished climb. The picture and the meter follow the moment that's chosen here.
 import ../rules/climb { Climb }
 import ../rules/line { is_marked }
-import ../rules/review { verdict }
+import ../rules/review { last_word, verdict }
 import ../session
 import ../words
 import ./chart { Chart }
@@ -14,10 +14,19 @@ pub view Replay() {
 
   <section class="panel" aria-label="Replay">
     <Chart climb={session.climb} selected={@index} on.select={session.show(value)}/>
-    <p class="caption" role="status">{caption(session.climb, @index)}</p>
+    <div class="captions">
+      <p class="caption" role="status">{caption(session.climb, @index)}</p>
+      // These lie unseen under it, and make room for the longest.
+      for moment in 0..=session.climb.played.size {
+        <p class="keeps-room" data-caption={caption(session.climb, moment)}></p>
+      }
+    </div>
     <Stepper is_first={@index == 0} is_last={@index == session.climb.played.size}/>
-    // This comes last, so that the arrows stay put when it comes or goes.
-    if is_marked(session.climb, @index) { <ShowWhy index={@index} id="why-selected"/> }
+    if is_marked(session.climb, @index) {
+      <ShowWhy index={@index} id="why-selected"/>
+    } else if last_word(session.climb) is :slip(_) {
+      <span class="button keeps-room"></span>
+    }
   </section>
 }
 
