@@ -49,15 +49,15 @@ the teenager's move. It doesn't count as help.
 - The button gives that time and what the meter will gain, which stops at 12. With Hints it gives
   the least quiet with which all of those waits can be made and the climb still won, whatever the
   parent does. That can be more than Wait needs, since one wait leaves you free to move after it.
-- While the waiting lasts, the meter's reserve, the stair's number, each shift's figure, their colors
-  and Give up count the waits that are still to come. Each figure is the least that the meter has to
-  hold now. Once the waiting stops, they're the ordinary ones again.
+- While the waiting lasts, the meter's reserve, the stair's number, each shift's figure, their
+  colors and Give up count the waits that are still to come. Each figure is the least that the meter
+  has to hold now. Once the waiting stops, they're the ordinary ones again.
 - The page makes its usual shift, unless that would let go of a win that the waiting gives it.
 - If no later turn hums, it's greyed, says "No more hum tonight" and does nothing.
 - Take back stops the waiting and undoes the last wait. A reload, leaving the page, Back, Forward,
   Start over, giving up, or going to another night or role stops it too, and nothing resumes it.
   Hints and the dialogs don't stop it.
-- The review, the lines and a kept game hold ordinary waits, one for each turn, with ordinary figures.
+- The review, the lines and a kept game hold ordinary waits, one for each turn, and their figures.
 - The page never uses it, so Watch doesn't show it. It has no circle in the picture.
 
 ## Giving up, and seeing why
@@ -95,8 +95,9 @@ it has had help.
   does Next night. Choosing the role that's on show changes nothing, and nor does choosing a night
   that you're playing. A line says that a game was picked up, until you play on.
 - Back and Forward do the same for the night and role that the page had, also from another site. So
-  they don't bring back a review, or anything else that isn't kept. Typing a new `#fragment` counts
-  as one of them. If the browser has let go of the page, they load it instead.
+  they don't bring back a review, or anything else that isn't kept, such as Hints that were seen
+  before the first move. Typing a new `#fragment` counts as one of them. If the browser has let go
+  of the page, they load it instead.
 - Loading the page opens the night's kept game that was played in last, or else starts as the
   teenager. A move, even the page's reply, or taking one back is playing. Looking at a game, or at
   its hints, isn't.
@@ -237,7 +238,8 @@ being played. `shelf.stet` stores the kept games, under keys such as `game/4/bot
 the house, `panels/` the controls and dialogs, and `review/` the end of a night and its lines,
 which `rules/line.stet` plays out. The second version of the rules is `rules/plain.tests`, and
 `expected.tests` works out from it what the page should show. Keep both, and the rulebook, apart
-from the code that they check.
+from the code that they check. The page tests' browsers load a page again on Back, so the scripts in
+`test/` drive a real Chromium, by node, for what the back/forward cache does.
 
 The page uses Stet's look, icons, dialog, shortcuts and tooltips. It leaves out:
 
