@@ -1,10 +1,10 @@
 import test_tabs { css, open_tab, wait }
-import ./helpers { open_muted, play, text_of }
+import ./helpers { open_game, play, text_of }
 
 with test_tabs
 
 test "the staircase shows each board's creak, and where everything is" {
-  tab = open_muted()
+  tab = open_game()
   expect tab.texts(css(".board")).join(" ") == "0 3 1 1 1 0 2 2 1 0 0 3"
   expect tab.texts(css(".doorway")) == ["kitchen", "study", "bathroom +2"]
   expect tab.attribute(css(".figure.teenager"), "style") == "translate: 88px 676px;"
@@ -13,7 +13,7 @@ test "the staircase shows each board's creak, and where everything is" {
 }
 
 test "the meter shows the quiet and the safe reserve" {
-  tab = open_muted()
+  tab = open_game()
   expect text_of(tab, ".level") == "11 of 12 quiet"
   expect text_of(tab, ".outlook") == "Safe reserve 7 · 4 to spare"
   expect tab.count(css(".pip.full")) == 11 and tab.count(css(".pip.needed")) == 7
@@ -22,7 +22,7 @@ test "the meter shows the quiet and the safe reserve" {
 }
 
 test "the timeline says when the refrigerator will hum, and then it does" {
-  tab = open_muted()
+  tab = open_game()
   expect text_of(tab, ".hum .time") == "2:15 | 2:30 | 3:15 | 3:30 | 4:15 | 4:30"
   expect text_of(tab, "[aria-current=time] .time") == "2:00"
   expect tab.count(css(".fridge.humming")) == 0
@@ -33,8 +33,7 @@ test "the timeline says when the refrigerator will hum, and then it does" {
 }
 
 test "a button gives its price and the reasons, and the meter moves by that much" {
-  tab = open_muted()
-  tab.click("Two players")
+  tab = open_game(role: "Two players")
   expect text_of(tab, ".price") == "0 | −4 | +1 | +1"
   play(tab, ["Stretch", "Cat down", "Step", "Lower door", "Wait", "Cat down"])
   expect text_of(tab, ".level") == "8 of 12 quiet"
@@ -46,7 +45,7 @@ test "a button gives its price and the reasons, and the meter moves by that much
 }
 
 test "waiting on a full meter gains nothing, and says so" {
-  tab = open_muted()
+  tab = open_game()
   play(tab, ["Wait"])
   expect text_of(tab, "#move-wait .price") == "0"
   play(tab, ["Wait"])
@@ -54,8 +53,7 @@ test "waiting on a full meter gains nothing, and says so" {
 }
 
 test "a move that isn't legal says why" {
-  tab = open_muted()
-  tab.click("Two players")
+  tab = open_game(role: "Two players")
   play(tab, ["Step", "Basket down", "Stretch"])
   expect tab.texts(css(".move small")) == [
     "To stair 7", "To stair 9", "Shifted last turn", "Shifted last turn", "Open the study",
@@ -67,7 +65,7 @@ test "a move that isn't legal says why" {
 }
 
 test "the page replies once, and not at all to a move from before starting over" {
-  tab = open_muted()
+  tab = open_game()
   tab.click(css("#move-stretch"))
   expect text_of(tab, ".prompt") == "Something’s shifting…" and tab.is_disabled(css("#move-step"))
   wait(5s)
@@ -81,7 +79,7 @@ test "the page replies once, and not at all to a move from before starting over"
 }
 
 test "choosing the role that you already have keeps your game" {
-  tab = open_muted()
+  tab = open_game()
   play(tab, ["Stretch"])
   tab.click("Teenager")
   expect text_of(tab, ".level") == "7 of 12 quiet"
@@ -96,7 +94,7 @@ test "left to itself, the page gets the teenager to bed, with the sound on" {
 }
 
 test "both roles can move by clicking in the picture, but only on their turn" {
-  tab = open_muted()
+  tab = open_game()
   expect text_of(tab, ".target text") == "0 | −4 | +1"
   tab.click(css(".target-stretch"))
   expect text_of(tab, ".level") == "7 of 12 quiet" and text_of(tab, ".outburst") == "CREEEAK"
@@ -110,7 +108,7 @@ test "both roles can move by clicking in the picture, but only on their turn" {
 // The moves' figures came from the separate program that chose the nights. The step is free and the
 // stretch costs 4, which leaves 7 for the first stair and 5 for the second.
 test "hints give the reserve for each move, and each stair within reach" {
-  tab = open_muted()
+  tab = open_game()
   expect tab.count(css(".need, .stair-reserve")) == 0
   tab.click("Hints")
   expect text_of(tab, ".need") == "Needs 7 quiet | Needs 9 quiet | Needs 7 quiet | Needs 7 quiet"
@@ -118,7 +116,7 @@ test "hints give the reserve for each move, and each stair within reach" {
 }
 
 test "taking back undoes a person's move together with the page's reply" {
-  tab = open_muted()
+  tab = open_game()
   expect tab.is_disabled("Take back")
   play(tab, ["Stretch"])
   before = tab.screen()
@@ -141,7 +139,7 @@ test "the sound stays off after a reload" {
 }
 
 test "on a phone, the stairs and the moves are in view together" {
-  tab = open_muted()
+  tab = open_game()
   tab.resize(390, 760)
   expect not tab.overflows_horizontally(css("html"))
   box = tab.bounding_box(css(".moves"))
@@ -150,12 +148,11 @@ test "on a phone, the stairs and the moves are in view together" {
 
 test "the page survives clicks at random" {
   set_time_limit(120s)
-  open_muted().run_random_steps(80)
+  open_game().run_random_steps(80)
 }
 
 test "the wall clock tells the time, and the bracket spans the reserve" {
-  tab = open_muted()
-  tab.click("Two players")
+  tab = open_game(role: "Two players")
   play(tab, ["Stretch", "Cat down", "Step"])
   expect tab.attribute(css(".hand.hour"), "style") == "rotate: 75deg;"
   expect tab.attribute(css(".hand.minute"), "style") == "rotate: 900deg;"
@@ -164,8 +161,7 @@ test "the wall clock tells the time, and the bracket spans the reserve" {
 }
 
 test "a price turns red only if it would wake the house" {
-  tab = open_muted()
-  tab.click("Two players")
+  tab = open_game(role: "Two players")
   play(tab, ["Stretch", "Cat down", "Step", "Lower door", "Wait", "Cat down"])
   expect text_of(tab, ".price.ruinous") == ""
   play(tab, ["Stretch", "Basket up"])
@@ -173,7 +169,7 @@ test "a price turns red only if it would wake the house" {
 }
 
 test "a stair isn't shown as safe when stepping onto it loses the climb" {
-  tab = open_muted(address: "/?night=4")
+  tab = open_game(night: 4)
   tab.click("Hints")
   first_stair = ".stair-reserve[transform^='translate(152 ']"
   shown = (text_of(tab, first_stair), tab.count(css("{first_stair}.short")))
@@ -184,8 +180,7 @@ test "a stair isn't shown as safe when stepping onto it loses the climb" {
 }
 
 test "a double click on the teenager's move doesn't make the parent's too" {
-  tab = open_muted()
-  tab.click("Two players")
+  tab = open_game(role: "Two players")
   tab.point_at(css("#move-step"), 30.0, 30.0)
   tab.double_click(css("#move-step"))
   expect text_of(tab, ".news") == "A silent step to stair 1."

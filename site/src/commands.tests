@@ -1,11 +1,10 @@
 import test_tabs { css, open_tab, wait }
-import ./helpers { open_lost_climb, open_muted, text_of }
+import ./helpers { open_game, open_lost_climb, text_of }
 
 with test_tabs
 
 test "the number keys make the moves of whoever's turn it is" {
-  tab = open_muted()
-  tab.click("Two players")
+  tab = open_game(role: "Two players")
   tab.press("2")
   tab.press("3")
   expect text_of(tab, ".news") == "A stretch to stair 2 costs 4. The basket turns up on stair 5."
@@ -15,7 +14,7 @@ test "the number keys make the moves of whoever's turn it is" {
 }
 
 test "keys can't move for the page, or from behind a dialog" {
-  tab = open_muted()
+  tab = open_game()
   for _ in 0..3 { tab.press("1") }
   wait(2s)
   tab.press("?")
@@ -39,8 +38,7 @@ test "the arrow keys step through the replay, and stop at its ends" {
 }
 
 test "two players can take turns with Enter, without losing the focus" {
-  tab = open_muted()
-  tab.click("Two players")
+  tab = open_game(role: "Two players")
   tab.focus(css("#move-step"))
   for next in ["#move-cat_down", "#move-step", "#move-cat_down"] {
     tab.press("enter")
@@ -49,7 +47,7 @@ test "two players can take turns with Enter, without losing the focus" {
 }
 
 test "holding H shows the hints, and doesn't hide them again" {
-  tab = open_muted()
+  tab = open_game()
   tab.key_down("h")
   tab.key_repeat("h")
   tab.key_up("h")

@@ -1,14 +1,14 @@
 import test_tabs { css, wait }
-import ./helpers { open_given_up, open_played, play, state_of, text_of }
+import ./helpers { let_the_page_reply, open_game, open_given_up, play, state_of, text_of }
 
 with test_tabs
 
 test "a teenager can give up on their own turn once the climb is lost, and earns nothing" {
-  tab = open_played(5, "Teenager", [])
+  tab = open_game(night: 5)
   expect not tab.is_visible("Give up")
   tab.click(css("#move-wait"))
   expect not tab.is_visible("Give up")
-  wait(1100ms)
+  let_the_page_reply()
   expect text_of(tab, ".news").ends_with("The cat pads to stair 3.")
   tab.click("Give up")
   wait(5s)
@@ -22,7 +22,7 @@ test "a teenager can give up on their own turn once the climb is lost, and earns
 }
 
 test "a parent can give up once they've reopened the climb, and nobody gets to bed" {
-  tab = open_played(6, "Parent", [])
+  tab = open_game(night: 6, role: "Parent")
   expect text_of(tab, ".prompt") == "Your move, parent" and not tab.is_visible("Give up")
   play(tab, ["Cat down"])
   tab.click("Give up")
@@ -34,7 +34,7 @@ test "a parent can give up once they've reopened the climb, and nobody gets to b
 }
 
 test "of two players, just the one who is behind can give up, by the key too" {
-  tab = open_played(4, "Two players", ["Step"])
+  tab = open_game(night: 4, role: "Two players", moves: ["Step"])
   tab.press("g")
   expect not tab.is_visible("Give up") and text_of(tab, ".prompt") == "Your move, parent"
   play(tab, ["Lower door"])
@@ -66,7 +66,7 @@ test "taking back after giving up undoes the person's last move" {
 
 test "a game that was picked up stops saying so when it's given up, and not for a stray key" {
   (move, is_lost) = each(("Wait", true), ("Stretch", false))
-  tab = open_played(5, "Teenager", [move])
+  tab = open_game(night: 5, moves: [move])
   tab.reload()
   tab.press("g")
   expect tab.is_visible("Picked up where you left off.") != is_lost

@@ -1,17 +1,63 @@
-import test_tabs { BrowserTab, css, open_tab, wait }
+// What the page tests share: opening a game, playing it, and reading the page.
+import test_tabs { BrowserTab, css, open_blank_tab, wait }
 
-// Sound would move a test from the simulated browser to Chromium, which is much slower.
-pub fn open_muted(address: Str = "/") -> BrowserTab {
-  tab = open_tab(address)
+// A touch screen has larger text and buttons.
+pub data Screen { width: Int, height: Int, has_touch: Bool = false }
+
+pub fn laptop() -> Screen { Screen { width: 1280, height: 800 } }
+pub fn phone(has_touch: Bool) -> Screen { Screen { width: 390, height: 780, has_touch } }
+
+// Opens the page with the sound off, chooses the role, and makes these moves once the page has made
+// any of its own. Sound would move a test from the simulated browser to Chromium, which is much
+// slower.
+pub fn open_game(
+  night: Int? = none,
+  role: Str? = none,
+  has_hints: Bool = false,
+  moves: [Str] = [],
+  screen: Screen? = none,
+) -> BrowserTab {
+  tab = open_blank_tab()
+  if screen is some(size) {
+    if size.has_touch { tab.add_touch_screen() }
+    tab.resize(size.width, size.height)
+  }
+
+  tab.visit(if night is some(number) { "/?night={number}" } else { "/" })
   tab.press("m")
+  if role is some(label) {
+    tab.click(label)
+    let_the_page_reply()
+  }
+
+  if has_hints { tab.press("h") }
+  play(tab, moves)
   tab
 }
+
+pub fn open_given_up(night: Int, role: Str, moves: [Str]) -> BrowserTab {
+  tab = open_game(night: night, role: role, moves: moves)
+  tab.click("Give up")
+  tab
+}
+
+// On the first night, two players bring the teenager onto the cat at 2:45 with 8 on the meter. That
+// leaves 1, and the next step wakes the house.
+pub fn open_lost_climb() -> BrowserTab {
+  tab = open_game(role: "Two players")
+  play(tab, ["Stretch", "Cat down", "Step", "Lower door", "Wait", "Cat down"])
+  play(tab, ["Stretch", "Basket up", "Step"])
+  tab
+}
+
+// This just outlasts the page's `thinking_time` of one second, so it makes one move and no more.
+pub fn let_the_page_reply() { wait(1100ms) }
 
 // Presses each button in turn, and lets the page reply.
 pub fn play(tab: BrowserTab, labels: [Str]) {
   for label in labels {
     tab.click(css(".move .name", text: label))
-    wait(1100ms)
+    let_the_page_reply()
   }
 }
 
@@ -28,37 +74,12 @@ pub fn state_of(tab: BrowserTab) -> Text {
   ].join(" ")
 }
 
-// Opens a night in a role, and makes these moves once the page has made any of its own.
-pub fn open_played(night: Int, role: Str, labels: [Str]) -> BrowserTab {
-  tab = open_muted(address: "/?night={night}")
-  tab.click(role)
-  wait(1100ms)
-  play(tab, labels)
-  tab
-}
-
-pub fn open_given_up(night: Int, role: Str, labels: [Str]) -> BrowserTab {
-  tab = open_played(night, role, labels)
-  tab.click("Give up")
-  tab
-}
-
-// On the first night, two players bring the teenager onto the cat at 2:45 with 8 on the meter. That
-// leaves 1, and the next step wakes the house.
-pub fn open_lost_climb() -> BrowserTab {
-  tab = open_muted()
-  tab.click("Two players")
-  play(tab, ["Stretch", "Cat down", "Step", "Lower door", "Wait", "Cat down"])
-  play(tab, ["Stretch", "Basket up", "Step"])
-  tab
-}
-
 // Follows the hints to the end of the game, choosing a move that matches this selector wherever one
 // does. Returns the moves that it made.
 pub fn follow_hints(tab: BrowserTab, wanted: Str) -> ignorable List<Text> {
   var moves = List<Text>()
   tab.click("Hints")
-  wait(1100ms)
+  let_the_page_reply()
   while tab.count(css(".summary")) == 0 {
     preferred = tab.texts(css(".move:has({wanted}) .name"))
     legal = tab.texts(css(".move:has(.need) .name"))

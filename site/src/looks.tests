@@ -1,6 +1,8 @@
 import random
-import test_tabs { BrowserTab, css, open_blank_tab, wait }
-import ./helpers { open_given_up, open_played, play, text_of }
+import test_tabs { BrowserTab, css, wait }
+import ./helpers {
+  Screen, laptop, let_the_page_reply, open_game, open_given_up, phone, play, text_of,
+}
 
 with test_tabs
 
@@ -18,9 +20,7 @@ fn expect_no_scrolling(tab: BrowserTab) {
 test "at 1280 by 800 the tools and the line about Hints fit, in play, in the review and in a line" {
   set_time_limit(5m)
   (night, role) = (each(1, 5, 6, 9999), each("Teenager", "Parent"))
-  tab = open_played(night, role, [])
-  tab.resize(1280, 800)
-  tab.click("Hints")
+  tab = open_game(night: night, role: role, has_hints: true, screen: laptop())
   while not tab.is_visible("Give up") {
     expect_no_scrolling(tab)
     losing = if role == "Teenager" { ".need.short" } else { ".need:not(.short)" }
@@ -35,25 +35,13 @@ test "at 1280 by 800 the tools and the line about Hints fit, in play, in the rev
   }
 }
 
-// A touch screen has larger text and buttons.
-fn open_phone(night: Int, has_touch: Bool) -> BrowserTab {
-  tab = open_blank_tab()
-  if has_touch { tab.add_touch_screen() }
-  tab.resize(390, 780)
-  tab.visit("/?night={night}")
-  tab.press("m")
-  tab
-}
-
 // Moves are made by key, since a click would scroll its button into view.
 test "on a phone Give up is in view whenever it's offered, to either side" {
   set_time_limit(5m)
   (role, night, keys) = each(("Teenager", 5, "3"), ("Parent", 6, "1"), ("Two players", 1, "1"))
-  tab = open_phone(night, has_touch: each(false, true))
-  tab.click(role)
-  wait(1100ms)
+  tab = open_game(night: night, role: role, screen: phone(each(false, true)))
   tab.press(keys)
-  wait(1100ms)
+  let_the_page_reply()
   for _ in 0..2 {
     expect_in_view(tab, ".give-up", 780)
     expect_in_view(tab, ".masthead", 780)
@@ -64,17 +52,14 @@ test "on a phone Give up is in view whenever it's offered, to either side" {
 // The last game ends with the longest sum that a stretch can have.
 test "the teenager's four buttons are in view with Hints on, and the tools don't cover them" {
   set_time_limit(5m)
-  (width, height, has_touch) = each((390, 780, false), (390, 780, true), (1280, 800, false))
+  screen = each(phone(has_touch: false), phone(has_touch: true), laptop())
   (night, keys) = each((1, ""), (5, "31"), (9999, "11"), (3, "2325"))
-  tab = open_phone(night, has_touch)
-  tab.resize(width, height)
-  tab.click("Two players")
-  tab.press("h")
+  tab = open_game(night: night, role: "Two players", has_hints: true, screen: screen)
   for key in keys.chars { tab.press("{key}") }
 
   expect tab.count(css(".move")) == 4 and not tab.overflows_horizontally(css("html"))
   for selector in [".masthead", ".moves", ".toolbar .tools"] {
-    expect_in_view(tab, selector, height)
+    expect_in_view(tab, selector, screen.height)
   }
 
   expect not tab.bounding_box(css(".moves")).overlaps(tab.bounding_box(css(".toolbar .tools")))
@@ -94,22 +79,16 @@ fn are_circles_apart(tab: BrowserTab) -> Bool {
   middles.all(((x, y)) => middles.count(other => (other.0 - x).hypot(other.1 - y) < 24.0) == 1)
 }
 
-fn open_parents_phone() -> BrowserTab {
-  tab = open_phone(1, has_touch: true)
-  tab.click("Parent")
-  tab.press("h")
-  wait(1100ms)
-  tab
-}
-
 test "on a phone the parent's six buttons are in view with Hints on" {
   set_time_limit(120s)
-  expect_shifts_above_the_tools(open_parents_phone())
+  tab = open_game(night: 1, role: "Parent", has_hints: true, screen: phone(has_touch: true))
+  expect_shifts_above_the_tools(tab)
 }
 
 test "on a phone none of the parent's circles can be taken for another" {
   set_time_limit(120s)
-  expect are_circles_apart(open_parents_phone())
+  tab = open_game(night: 1, role: "Parent", has_hints: true, screen: phone(has_touch: true))
+  expect are_circles_apart(tab)
 }
 
 // Presses number keys at random, and looks at each of the parent's turns.
@@ -130,17 +109,14 @@ fn at_each_shift(tab: BrowserTab, seed: Int, look: fn()) {
 test "on a phone the parent's six buttons are in view all night, whatever they have to say" {
   set_time_limit(5m)
   (night, has_touch) = each((2, true), (5, true), (9999, true), (6, false))
-  tab = open_phone(night, has_touch)
-  tab.click("Two players")
-  tab.press("h")
+  tab = open_game(night: night, role: "Two players", has_hints: true, screen: phone(has_touch))
   at_each_shift(tab, night, () => expect_shifts_above_the_tools(tab))
 }
 
 test "on a touch screen of any size, the parent's circles are a fingertip apart or not there" {
   set_time_limit(5m)
   night = each(1, 3, 4)
-  tab = open_phone(night, has_touch: true)
-  tab.click("Two players")
+  tab = open_game(night: night, role: "Two players", screen: phone(has_touch: true))
   var rng = random.new(night)
   at_each_shift(tab, night, () => {
     tab.resize(rng.between(320, 1400), rng.between(390, 1200))
@@ -152,8 +128,7 @@ test "on a touch screen of any size, the parent's circles are a fingertip apart 
 test "only the parent's circles are left out, and only where a finger has no room" {
   set_time_limit(5m)
   has_touch = each(true, false)
-  tab = open_phone(1, has_touch)
-  tab.click("Two players")
+  tab = open_game(night: 1, role: "Two players", screen: phone(has_touch))
   expect tab.texts(css(".target text")).size == 3
   for key in "3135333".chars { tab.press("{key}") }
   for (width, height, has_room) in [
@@ -168,7 +143,7 @@ test "only the parent's circles are left out, and only where a finger has no roo
 
 test "no shift's name wraps, or runs out of its button" {
   set_time_limit(120s)
-  tab = open_played(1, "Parent", [])
+  tab = open_game(night: 1, role: "Parent")
   tab.click("Hints")
   tab.resize(each(1280, 1024, 360), 800)
   (name, button) =
@@ -179,7 +154,7 @@ test "no shift's name wraps, or runs out of its button" {
 
 test "on a phone the timeline shows the whole hours, each over its own turn" {
   set_time_limit(120s)
-  tab = open_played(5, "Teenager", [])
+  tab = open_game(night: 5)
   tab.resize(390, 760)
   turns = tab.bounding_boxes(css(".timeline li"))
   var shown = List<Text>()
@@ -213,7 +188,7 @@ test "on a phone the picture and the chosen move stay in view all through a line
 
 test "a double click on Give up or Show why does just that" {
   set_time_limit(120s)
-  tab = open_played(5, "Teenager", ["Wait"])
+  tab = open_game(night: 5, moves: ["Wait"])
   tab.resize(each(1280, 390), 800)
   tab.double_click("Give up")
   wait(1s)
@@ -234,12 +209,11 @@ fn click_on_the_spot(tab: BrowserTab, button: Str) {
 
 test "Earlier and Later can be clicked again and again without moving the pointer" {
   set_time_limit(5m)
-  (width, height, has_touch) = each((1280, 800, false), (390, 780, false), (390, 780, true))
-  tab = open_phone(1, has_touch)
-  tab.resize(width, height)
+  screen = each(laptop(), phone(has_touch: false), phone(has_touch: true))
+  tab = open_game(night: 1, screen: screen)
   for key in "1111121242".chars {
     tab.press("{key}")
-    wait(1100ms)
+    let_the_page_reply()
   }
 
   click_on_the_spot(tab, "Earlier")
@@ -263,15 +237,16 @@ fn expect_arrows_to_stay_put(tab: BrowserTab, button: Str, key: Str) {
 // Missing the first hum of night 5 is a slip that has one of the longest captions.
 test "Earlier and Later stay put at every moment of a replay or a line, in any window" {
   set_time_limit(10m)
-  (width, height, has_touch) =
-    each((1280, 800, false), (900, 500, false), (390, 780, true), (320, 640, true))
+  screen = each(laptop(), Screen { width: 900, height: 500 }, phone(has_touch: true), Screen {
+    width: 320,
+    height: 640,
+    has_touch: true,
+  })
+
   (night, opening, has_hints) = each((5, "31", true), (2, "1", false), (6, "", true))
-  tab = open_phone(night, has_touch)
-  tab.resize(width, height)
-  tab.click("Two players")
-  if has_hints { tab.press("h") }
+  tab = open_game(night: night, role: "Two players", has_hints: has_hints, screen: screen)
   for key in opening.chars { tab.press("{key}") }
-  at_each_shift(tab, width + night, () => {})
+  at_each_shift(tab, screen.width + night, () => {})
 
   expect_arrows_to_stay_put(tab, "Earlier", "left")
   expect_arrows_to_stay_put(tab, "Later", "right")

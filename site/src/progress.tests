@@ -1,5 +1,5 @@
-import test_tabs { BrowserTab, css, open_tab, role, wait }
-import ./helpers { first_stars, open_muted, play, text_of }
+import test_tabs { BrowserTab, css, open_tab, role }
+import ./helpers { first_stars, open_game, play, text_of }
 
 with test_tabs
 
@@ -14,7 +14,7 @@ fn win_the_night(tab: BrowserTab) {
 }
 
 test "reviewing a win with hints doesn't change the stars that it announces" {
-  tab = open_muted()
+  tab = open_game()
   win_the_night(tab)
   for button in ["Hints", "Earlier", "Hints"] {
     tab.click(button)
@@ -25,7 +25,7 @@ test "reviewing a win with hints doesn't change the stars that it announces" {
 }
 
 test "a later win with help announces its one star, and the two are kept" {
-  tab = open_muted()
+  tab = open_game()
   win_the_night(tab)
   tab.click("Take back")
   play(tab, ["Stretch"])
@@ -34,7 +34,7 @@ test "a later win with help announces its one star, and the two are kept" {
 }
 
 test "two tabs that play at the same time both keep their stars" {
-  teenager = open_muted()
+  teenager = open_game()
   parent = open_tab("/")
   parent.click("Parent")
   parent.click("Hints")
@@ -48,14 +48,14 @@ test "two tabs that play at the same time both keep their stars" {
 }
 
 test "if the stars can't be saved, the page says so" {
-  tab = open_muted()
+  tab = open_game()
   tab.set_storage_full(true)
   win_the_night(tab)
   expect tab.has_text(role(:alert), "couldn't be saved")
 }
 
 test "stars that an earlier version saved are still there" {
-  tab = open_muted()
+  tab = open_game()
   tab.store(:local, "progress", `{"wins":[{"night":1,"as_parent":true,"is_unaided":true}]}`)
   tab.reload()
   expect first_stars(tab) == "☆☆ | ★★"

@@ -3,7 +3,7 @@ import random
 import test_tabs { BrowserTab, css, open_tab, wait }
 import ./expected { Attempt }
 import ./rules/position { Move }
-import ./helpers { expect_clear_reserves, open_muted, text_of }
+import ./helpers { expect_clear_reserves, open_game, text_of }
 
 with test_tabs
 
@@ -20,7 +20,7 @@ type Player {
 }
 
 fn Player.new(number: Int, role: Cast, seed: Int) -> Player {
-  tab = open_muted(address: "/?night={number}")
+  tab = open_game(night: number)
   tab.click(role.label)
   Player { tab, rng: random.new(seed), model: Attempt(number, role, has_hints: false) }
 }

@@ -1,5 +1,5 @@
 import test_tabs { BrowserTab, css, open_tab, role, wait }
-import ./helpers { first_stars, open_muted, play, state_of, text_of }
+import ./helpers { first_stars, let_the_page_reply, open_game, play, state_of, text_of }
 
 with test_tabs
 
@@ -7,7 +7,7 @@ const fresh = "Teenager 2:00 the hall 11"
 const three_steps_up = "Teenager 2:45 stair 3 11"
 
 fn open_three_steps_up() -> BrowserTab {
-  tab = open_muted()
+  tab = open_game()
   play(tab, ["Step", "Step", "Step"])
   tab
 }
@@ -77,7 +77,7 @@ test "looking at a game or its hints doesn't make it the one that was played in 
 }
 
 test "a page that hadn't replied before the reload makes just one shift" {
-  tab = open_muted()
+  tab = open_game()
   tab.click(css("#move-step"))
   tab.reload()
   expect text_of(tab, ".prompt") == "Something’s shifting…"
@@ -88,7 +88,7 @@ test "a page that hadn't replied before the reload makes just one shift" {
 }
 
 test "the review has the moves from before a reload, and the ending drops the game" {
-  tab = open_muted(address: "/?night=5")
+  tab = open_game(night: 5)
   play(tab, ["Wait"])
   tab.reload()
   for _ in 0..14 { play(tab, ["Wait"]) }
@@ -110,7 +110,7 @@ test "going back through the history picks up that night's game" {
 }
 
 test "going back within one night shows what another tab has kept, and stops the waiting" {
-  first = open_muted(address: "/?night=3")
+  first = open_game(night: 3)
   first.click("Two players")
   first.visit("/?night=3#top")
   play(first, ["Wait for the hum"])
@@ -121,7 +121,7 @@ test "going back within one night shows what another tab has kept, and stops the
 }
 
 test "a game that's stored in today's form is picked up" {
-  tab = open_muted()
+  tab = open_game()
   stored = `{"game":{"moves":["stretch"],"has_had_help":false},"recency":9223372036854775807}`
   tab.store(:local, "game/1/both", stored)
   tab.reload()
@@ -132,7 +132,7 @@ test "a game that's stored in today's form is picked up" {
 }
 
 test "a damaged game gives way to a fresh one, and leaves the stars and the sound alone" {
-  tab = open_muted()
+  tab = open_game()
   tab.store(:local, "progress", `{"wins":[{"night":1,"as_parent":false,"is_unaided":true}]}`)
   damaged = each(
     `{"game":{"moves":["cat_up","step"],"has_had_help":false},"recency":0}`,
@@ -151,7 +151,7 @@ test "a damaged game gives way to a fresh one, and leaves the stars and the soun
 
 test "a line says that the game was picked up, until its player plays on" {
   picked_up = "Picked up where you left off."
-  tab = open_muted()
+  tab = open_game()
   tab.click(css("#move-step"))
   expect not tab.is_visible(picked_up)
   tab.reload()
@@ -162,7 +162,7 @@ test "a line says that the game was picked up, until its player plays on" {
 }
 
 test "if storage is full, play goes on, and the page says so until a save works" {
-  tab = open_muted()
+  tab = open_game()
   tab.set_storage_full(true)
   play(tab, ["Step", "Step"])
   expect tab.texts(role(:alert)) == ["This game couldn’t be saved."]
@@ -183,13 +183,13 @@ test "a game that couldn't be saved doesn't come back without its last move or i
 }
 
 test "two tabs whose pages reply at the same moment keep both games" {
-  (first, second) = (open_muted(), open_tab("/"))
+  (first, second) = (open_game(), open_tab("/"))
   second.click("Parent")
   first.click(css("#move-stretch"))
-  wait(1100ms)
+  let_the_page_reply()
   first.click(css("#move-wait"))
   second.click(css("#move-cat_up"))
-  wait(1100ms)
+  let_the_page_reply()
 
   third = open_tab("/")
   for (tab, button) in [(first, "Teenager"), (second, "Parent")] {
@@ -213,7 +213,7 @@ test "of two tabs in one game, the later change is kept, and neither's climb cha
 }
 
 test "a tab in which nobody has moved doesn't drop another's game" {
-  idle = open_muted()
+  idle = open_game()
   busy = open_tab("/")
   play(busy, ["Step", "Step", "Step"])
   idle.click("Hints")

@@ -1,5 +1,5 @@
 import test_tabs { BrowserTab, css, wait }
-import ./helpers { open_played, play, state_of, text_of }
+import ./helpers { let_the_page_reply, open_game, play, state_of, text_of }
 
 with test_tabs
 
@@ -20,7 +20,7 @@ fn expect_teenagers_move(tab: BrowserTab, state: Str) {
 }
 
 test "with hints the button says what it needs, and a hum on the next turn takes one wait" {
-  tab = open_played(1, "Teenager", [])
+  tab = open_game(night: 1)
   tab.click("Hints")
   expect offer_of(tab) == "Until 2:15 | Needs 7 quiet | +1"
   expect tab.count(css("{button} .need:not(.short)")) == 1
@@ -31,7 +31,7 @@ test "with hints the button says what it needs, and a hum on the next turn takes
 }
 
 test "the button can be red while a single wait is green" {
-  tab = open_played(1, "Teenager", ["Step", "Step"])
+  tab = open_game(night: 1, moves: ["Step", "Step"])
   tab.click("Hints")
   expect text_of(tab, "#move-wait .need:not(.short)") == "Needs 10 quiet"
   expect offer_of(tab) == "Until 3:15 | No reserve is safe | +1"
@@ -39,11 +39,11 @@ test "the button can be red while a single wait is green" {
 }
 
 test "key 4 waits until the hum, and taking back undoes just the last wait" {
-  tab = open_played(3, "Teenager", [])
+  tab = open_game(night: 3)
   expect offer_of(tab) == "Until 2:00 | +2"
   tab.press("4")
   expect tab.is_visible("Waiting for the hum, until 2:00.") and offer_of(tab) == ""
-  wait(1100ms)
+  let_the_page_reply()
   expect text_of(tab, ".news") == "The cat pads to stair 5. The teenager holds still."
   expect tab.is_visible("Waiting for the hum, until 2:00.")
   wait(5s)
@@ -56,7 +56,7 @@ test "key 4 waits until the hum, and taking back undoes just the last wait" {
 }
 
 test "a person's shift is followed at once by the next wait" {
-  tab = open_played(3, "Two players", ["Wait for the hum"])
+  tab = open_game(night: 3, role: "Two players", moves: ["Wait for the hum"])
   tab.click(css("#move-cat_down"))
   expect state_of(tab) == "Two players 2:00 the hall 11"
   expect text_of(tab, ".prompt") == "Your move, parent"
@@ -66,7 +66,7 @@ test "a person's shift is followed at once by the next wait" {
 }
 
 test "a reload keeps the wait that was made, and stops the waiting" {
-  tab = open_played(3, "Two players", ["Wait for the hum"])
+  tab = open_game(night: 3, role: "Two players", moves: ["Wait for the hum"])
   tab.reload()
   expect state_of(tab) == "Two players 1:45 the hall 10"
   expect text_of(tab, ".prompt") == "Your move, parent"
@@ -75,7 +75,7 @@ test "a reload keeps the wait that was made, and stops the waiting" {
 }
 
 test "during a hum it waits for the next, and the review has ordinary waits" {
-  tab = open_played(5, "Teenager", [])
+  tab = open_game(night: 5)
   expect tab.count(css(".fridge.humming")) == 1 and offer_of(tab) == "Until 2:00 | +3"
   sit_tight(tab)
   expect_teenagers_move(tab, "Teenager 2:00 the hall 11")
@@ -88,7 +88,7 @@ test "during a hum it waits for the next, and the review has ordinary waits" {
 }
 
 test "after the night's last hum the button is greyed, and does nothing" {
-  tab = open_played(6, "Teenager", [])
+  tab = open_game(night: 6)
   for (time, quiet) in [("2:15", 7), ("3:00", 10), ("3:15", 11), ("4:00", 12), ("4:15", 12)] {
     sit_tight(tab)
     expect_teenagers_move(tab, "Teenager {time} the hall {quiet}")
@@ -102,7 +102,7 @@ test "after the night's last hum the button is greyed, and does nothing" {
 }
 
 test "waiting for the hum isn't help" {
-  tab = open_played(1, "Teenager", ["Step", "Step", "Step", "Step", "Step"])
+  tab = open_game(night: 1, moves: ["Step", "Step", "Step", "Step", "Step"])
   play(tab, ["Stretch", "Step", "Stretch"])
   sit_tight(tab)
   play(tab, ["Stretch"])
@@ -110,7 +110,7 @@ test "waiting for the hum isn't help" {
 }
 
 test "a parent has no such button, and 4 still moves the basket up" {
-  tab = open_played(6, "Parent", [])
+  tab = open_game(night: 6, role: "Parent")
   expect tab.count(css(button)) == 0 and text_of(tab, ".news").contains("stretch")
   tab.press("4")
   expect text_of(tab, ".news").ends_with("The basket turns up on stair 5.")
@@ -118,7 +118,7 @@ test "a parent has no such button, and 4 still moves the basket up" {
 
 test "taking back in the middle undoes the last wait, and no more are made" {
   role = each("Teenager", "Two players")
-  tab = open_played(5, role, ["Wait for the hum"])
+  tab = open_game(night: 5, role: role, moves: ["Wait for the hum"])
   if role == "Two players" { play(tab, ["Cat down"]) }
   expect tab.is_visible("Waiting for the hum, until 2:00.")
   tab.click("Take back")
@@ -131,7 +131,7 @@ test "taking back in the middle undoes the last wait, and no more are made" {
 type Detour = reload | other_role | other_night | start_over
 
 test "a game that's left in the middle of the waiting doesn't go on with it" {
-  tab = open_played(5, "Teenager", [])
+  tab = open_game(night: 5)
   tab.click(css(button))
   match each(Detour.all) {
     :reload => tab.reload()
@@ -151,7 +151,7 @@ test "a game that's left in the middle of the waiting doesn't go on with it" {
 }
 
 test "a parent who gives up stops the waiting, and playing on doesn't resume it" {
-  tab = open_played(3, "Two players", ["Wait for the hum"])
+  tab = open_game(night: 3, role: "Two players", moves: ["Wait for the hum"])
   tab.click("Give up")
   expect text_of(tab, ".summary h2") == "The parent gave up." and tab.count(css(".waiting")) == 0
   tab.click("Play on from here")
@@ -160,7 +160,7 @@ test "a parent who gives up stops the waiting, and playing on doesn't resume it"
 }
 
 test "hints, a dialog, the role on show and keys that do nothing leave the waiting alone" {
-  tab = open_played(5, "Teenager", [])
+  tab = open_game(night: 5)
   tab.click(css(button))
   tab.click("Teenager")
   for key in ["4", "1", "g", "h", "?"] { tab.press(key) }
@@ -170,7 +170,7 @@ test "hints, a dialog, the role on show and keys that do nothing leave the waiti
 }
 
 test "two players keep the focus through the waiting" {
-  tab = open_played(3, "Two players", [])
+  tab = open_game(night: 3, role: "Two players")
   tab.focus(css(button))
   tab.press("enter")
   expect tab.is_focused(css("#move-cat_down"))
@@ -182,7 +182,7 @@ test "two players keep the focus through the waiting" {
 
 test "a double click on the button, or on a shift during the waiting, counts once" {
   set_time_limit(120s)
-  tab = open_played(5, "Two players", [])
+  tab = open_game(night: 5, role: "Two players")
   tab.resize(each(1280, 390), 800)
   shifts = each("#move-", ".target-")
   for (target, state) in [
@@ -201,7 +201,7 @@ test "a double click on the button, or on a shift during the waiting, counts onc
 
 // The teenager has 7, which would be plenty if two more waits weren't coming.
 fn open_waiting_short() -> BrowserTab {
-  tab = open_played(6, "Two players", [])
+  tab = open_game(night: 6, role: "Two players")
   tab.click("Hints")
   play(tab, ["Stretch", "Cat down", "Wait for the hum"])
   expect state_of(tab) == "Two players 2:30 stair 2 7"
@@ -240,13 +240,13 @@ test "the review of a game that was given up during the waiting has the ordinary
 }
 
 test "waiting that no meter could survive says so, and the parent can't give up" {
-  tab = open_played(2, "Two players", ["Wait for the hum"])
+  tab = open_game(night: 2, role: "Two players", moves: ["Wait for the hum"])
   expect text_of(tab, ".level strong") == "12" and not tab.is_visible("Give up")
   expect text_of(tab, ".outlook") == "No reserve is safe from here."
 }
 
 test "the page keeps a win that the waiting gives it" {
-  tab = open_played(1, "Teenager", ["Stretch", "Stretch"])
+  tab = open_game(night: 1, moves: ["Stretch", "Stretch"])
   sit_tight(tab)
   expect_teenagers_move(tab, "Teenager 3:15 stair 4 10")
   expect tab.count(css(".outlook.short")) == 1 and tab.is_visible("Give up")

@@ -1,13 +1,13 @@
 import json
 import random
 import test_tabs { css, open_tab, wait }
-import ../helpers { first_stars, follow_hints, open_muted, play, text_of }
+import ../helpers { first_stars, follow_hints, open_game, play, text_of }
 import ../rules/stars { Progress, Win }
 
 with test_tabs
 
 test "choosing a night starts it, and the address leads back to it" {
-  tab = open_muted()
+  tab = open_game()
   tab.click("Nights")
   tab.click(css(".night strong", text: "3. The last bus"))
   expect tab.count(css("dialog")) == 0 and tab.address() == "/?night=3"
@@ -17,7 +17,7 @@ test "choosing a night starts it, and the address leads back to it" {
 }
 
 test "choosing the night that's under way keeps the game" {
-  tab = open_muted()
+  tab = open_game()
   play(tab, ["Stretch"])
   tab.click("Nights")
   tab.click(css(".night:first-child"))
@@ -39,7 +39,7 @@ test "an address that names no night opens the first" {
 
 test "a win with hints earns one star, and the same moves without them earn two" {
   set_time_limit(120s)
-  tab = open_muted()
+  tab = open_game()
   moves = follow_hints(tab, ".need:not(.short)")
   expect first_stars(tab) == "★☆ | ☆☆"
 
@@ -60,7 +60,7 @@ test "a win with hints earns one star, and the same moves without them earn two"
 
 test "watching and losing earn nothing, and the parent has stars of their own" {
   set_time_limit(120s)
-  tab = open_muted()
+  tab = open_game()
   tab.click("Watch")
   wait(30s)
   tab.click("Parent")
@@ -73,7 +73,7 @@ test "watching and losing earn nothing, and the parent has stars of their own" {
 
 test "the star for a made-up night can be seen again, and leads back to it" {
   set_time_limit(120s)
-  tab = open_muted(address: "/?night=500")
+  tab = open_game(night: 500)
   follow_hints(tab, ".need:not(.short)")
   tab.visit("/")
   tab.click("Nights")
@@ -87,7 +87,7 @@ test "the picker shows the best of whatever wins are saved, in order and once fo
 ) {
   set_time_limit(10m)
   wins = saved.map(((night, as_parent, is_unaided)) => Win { night, as_parent, is_unaided })
-  tab = open_muted()
+  tab = open_game()
   tab.store(:local, "progress", json.encode(Progress { wins }))
   tab.click("Nights")
 
@@ -108,7 +108,7 @@ test "the picker shows the best of whatever wins are saved, in order and once fo
 }
 
 test "going back to an earlier address opens the night that it names" {
-  tab = open_muted(address: "/?night=3")
+  tab = open_game(night: 3)
   tab.visit("/?night=3#top")
   tab.click("Nights")
   tab.click(css(".night:nth-child(2)"))
@@ -120,7 +120,7 @@ test "going back to an earlier address opens the night that it names" {
 test "the address names the night on show, however one moves through the history" {
   set_time_limit(120s)
   var rng = random.new(each(0..4))
-  tab = open_muted()
+  tab = open_game()
   var place = 0, entries = 1
   for count in 0..16 {
     match rng.below(4) {

@@ -1,5 +1,5 @@
 import test_tabs { css }
-import ../helpers { open_given_up, open_played, text_of }
+import ../helpers { open_game, open_given_up, text_of }
 
 with test_tabs
 
@@ -21,7 +21,9 @@ test "a wait on the turn before a hum didn't miss it" {
 }
 
 test "a move that woke the house has its cost, and an earlier one has what it left" {
-  tab = open_played(5, "Two players", ["Step", "Cat up", "Stretch", "Lower door", "Stretch"])
+  tab = open_game(night: 5, role: "Two players", moves: [
+    "Step", "Cat up", "Stretch", "Lower door", "Stretch",
+  ])
   expect text_of(tab, ".explanation")
     == "At 1:45 the meter held 6. “Stretch to stair 5” overspent: it cost 8, with 6 on the meter, and woke the house. “Wait” needed only 6."
   tab.click(css(".moment:nth-of-type(1)"))

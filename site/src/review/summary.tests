@@ -1,5 +1,5 @@
 import test_tabs { css }
-import ../helpers { follow_hints, open_lost_climb, open_muted, play, text_of }
+import ../helpers { follow_hints, open_game, open_lost_climb, play, text_of }
 
 with test_tabs
 
@@ -24,7 +24,7 @@ test "the climb can be won from just before the step that's blamed" {
 }
 
 test "waiting all night ends at dawn, and one of the waits is blamed" {
-  tab = open_muted()
+  tab = open_game()
   for _ in 0..12 { play(tab, ["Wait"]) }
   expect text_of(tab, ".summary h2") == "Dawn, and still not in bed."
   expect text_of(tab, ".explanation")
@@ -34,7 +34,7 @@ test "waiting all night ends at dawn, and one of the waits is blamed" {
 }
 
 test "a parent who never slips wins, and no step is blamed" {
-  tab = open_muted()
+  tab = open_game()
   tab.click("Parent")
   follow_hints(tab, ".need.short")
   expect text_of(tab, ".explanation") == "The climb was never winnable, so no step is to blame."
@@ -42,7 +42,7 @@ test "a parent who never slips wins, and no step is blamed" {
 }
 
 test "a parent who slips is shown where, and the page gets to bed" {
-  tab = open_muted()
+  tab = open_game()
   tab.click("Parent")
   follow_hints(tab, ".need:not(.short)")
   expect text_of(tab, ".summary h2") == "In bed, and nobody knows."
@@ -67,8 +67,7 @@ test "of two steps that overspent, both are marked and the later is explained" {
 
 test "of two moves that overspent on one stair, neither's label hides the other's" {
   set_time_limit(120s)
-  tab = open_muted(address: "/?night=6")
-  tab.click("Two players")
+  tab = open_game(night: 6, role: "Two players")
   play(tab, ["Step", "Basket down", "Wait", "Cat down", "Stretch", "Basket up", "Stretch"])
   expect tab.count(css(".blame")) == 2 and text_of(tab, ".blame text") == "Overspent 2 times"
   labels = tab.bounding_boxes(css(".blame rect"))

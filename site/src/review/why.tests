@@ -1,5 +1,5 @@
 import test_tabs { BrowserTab, css, wait }
-import ../helpers { open_given_up, open_played, play, state_of, text_of }
+import ../helpers { open_game, open_given_up, play, state_of, text_of }
 
 with test_tabs
 
@@ -20,7 +20,9 @@ fn open_why_wait_lost() -> BrowserTab {
 }
 
 fn open_three_slips() -> BrowserTab {
-  open_played(5, "Two players", ["Step", "Cat up", "Stretch", "Lower door", "Stretch"])
+  open_game(night: 5, role: "Two players", moves: [
+    "Step", "Cat up", "Stretch", "Lower door", "Stretch",
+  ])
 }
 
 test "what a wait allowed is a climb that wakes the house" {
@@ -183,7 +185,7 @@ test "playing on from a line keeps the real moves before the marked one, and dro
 }
 
 test "a line can end at dawn" {
-  tab = open_played(1, "Teenager", [])
+  tab = open_game(night: 1)
   while not tab.is_visible("Give up") { play(tab, ["Wait"]) }
   tab.click("Give up")
   tab.click("Show why")

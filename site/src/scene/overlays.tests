@@ -1,5 +1,5 @@
 import test_tabs { BrowserTab, css }
-import ../helpers { expect_clear_reserves, open_muted, play, text_of }
+import ../helpers { expect_clear_reserves, open_game, play, text_of }
 
 with test_tabs
 
@@ -15,15 +15,8 @@ fn stair_numbers(tab: BrowserTab) -> List<Text> {
   found
 }
 
-fn open_with_hints(night: Int) -> BrowserTab {
-  tab = open_muted(address: "/?night={night}")
-  tab.click("Two players")
-  tab.click("Hints")
-  tab
-}
-
 test "a stair has no number until it's within reach, and then the number comes true" {
-  tab = open_with_hints(4)
+  tab = open_game(night: 4, role: "Two players", has_hints: true)
   expect stair_numbers(tab) == ["0: green 10", "1: red ×", "2: green 10"]
   play(tab, ["Stretch"])
   expect stair_numbers(tab) == ["2: green 10"]
@@ -34,14 +27,14 @@ test "a stair has no number until it's within reach, and then the number comes t
 }
 
 test "a stair that has the basket has no number" {
-  tab = open_with_hints(6)
+  tab = open_game(night: 6, role: "Two players", has_hints: true)
   play(tab, ["Stretch", "Cat up"])
   expect stair_numbers(tab) == ["2: green 5", "4: green 5"]
 }
 
 test "the names of the stairs that have numbers can be read" {
   set_time_limit(120s)
-  tab = open_with_hints(4)
+  tab = open_game(night: 4, role: "Two players", has_hints: true)
   play(tab, ["Stretch", "Cat down"])
   badges = tab.bounding_boxes(css(".stair-reserve rect"))
   for stair in 2..=4 {
@@ -52,7 +45,7 @@ test "the names of the stairs that have numbers can be read" {
 
 test "a reserve covers nothing, under any stair and on a phone too" {
   set_time_limit(120s)
-  tab = open_with_hints(1)
+  tab = open_game(night: 1, role: "Two players", has_hints: true)
   tab.resize(each(1280, 390), 800)
   var stairs_seen = Set<Text>()
   for turn in [
@@ -69,7 +62,7 @@ test "a reserve covers nothing, under any stair and on a phone too" {
 
 test "the label for overspending in the hall doesn't hide a reserve in the replay" {
   set_time_limit(120s)
-  tab = open_with_hints(6)
+  tab = open_game(night: 6, role: "Two players", has_hints: true)
   play(tab, ["Wait", "Cat down", "Step", "Lower door", "Step", "Cat up", "Stretch"])
   tab.click(css(".moment:nth-of-type(1)"))
   expect text_of(tab, ".blame") == "Overspent at 2:00"
@@ -78,7 +71,7 @@ test "the label for overspending in the hall doesn't hide a reserve in the repla
 
 test "the hall's frame, pointer and label are clear of every number and name, on a phone too" {
   set_time_limit(120s)
-  tab = open_with_hints(6)
+  tab = open_game(night: 6, role: "Two players", has_hints: true)
   tab.resize(each(1280, 390), 800)
   play(tab, ["Wait", "Lower door"])
   tab.click("Give up")
