@@ -1,5 +1,5 @@
 import test_tabs { css, open_tab, wait }
-import ./helpers { open_game, play, text_of }
+import ./helpers { at_stair, open_game, play, text_of }
 
 with test_tabs
 
@@ -171,7 +171,7 @@ test "a price turns red only if it would wake the house" {
 test "a stair isn't shown as safe when stepping onto it loses the climb" {
   tab = open_game(night: 4)
   tab.click("Hints")
-  first_stair = ".stair-reserve[transform^='translate(152 ']"
+  first_stair = ".stair-reserve{at_stair(1)}"
   shown = (text_of(tab, first_stair), tab.count(css("{first_stair}.short")))
   tab.click(css("#move-step"))
   expect text_of(tab, ".level") == "12 of 12 quiet"

@@ -1,6 +1,6 @@
 // What the page ought to show, worked out from the second telling of the rules.
 import test_tabs { BrowserTab, css, wait }
-import ./helpers { text_of }
+import ./helpers { at_stair, bar, line_row, picture_of, text_of }
 import ./rules/invent { night_numbered }
 import ./rules/nights { Cast }
 import ./rules/plain { Plain, Referee, plain_of }
@@ -135,8 +135,6 @@ pub fn Attempt.expect_shown(edit self, tab: BrowserTab) {
     expect tab.count(css(".summary, .chart, .blame")) == 0
   }
 }
-
-fn picture_of(tab: BrowserTab) -> Text { tab.attribute(css(".scene"), "aria-label") else "" }
 
 fn describe(now: Plain) -> Text {
   place = if now.stair == 0 { "the hall" } else { "stair {now.stair}" }
@@ -378,14 +376,12 @@ fn Attempt.expect_marks(edit self, tab: BrowserTab) {
   }
 }
 
-fn at_stair(stair: Int) -> Text { "[transform^='translate({88 + 64 * stair} ']" }
-
 // Each selector matches one shape, if that's drawn rightly.
 fn Attempt.expect_chart(edit self, tab: BrowserTab) {
   var shapes = List<Text>()
   for index, moment in @moments {
     color = if @referee.teenager_wins(moment) { ":not(.short)" } else { ".short" }
-    column = ".moment:nth-of-type({index + 1}){color}"
+    column = "{bar(index)}{color}"
     shapes.push("{column} .bar[height='{8 * max(moment.quiet, 0)}']")
     reserve = if moment.is_over() { 13 } else { @referee.reserve(moment) }
     if reserve < 13 { shapes.push("{column} .reserve[y='{111 - 8 * reserve}']") }
@@ -393,7 +389,7 @@ fn Attempt.expect_chart(edit self, tab: BrowserTab) {
 
   expect tab.count(css(shapes.join(", "))) == shapes.size
   expect tab.count(css(".moment .bar, .moment .reserve")) == shapes.size
-  expect tab.count(css(".moment.selected:nth-of-type({@shown + 1})")) == 1
+  expect tab.count(css("{bar(@shown)}.selected")) == 1
 }
 
 fn Attempt.expect_caption(edit self, tab: BrowserTab) {
@@ -464,7 +460,7 @@ fn outcome(before: Plain, end: Plain) -> Text {
 pub fn Attempt.expect_shown_as_line(edit self, tab: BrowserTab, start: Int) {
   @expect_moment(tab)
   @expect_blames(tab, @shown)
-  expect tab.count(css(".moments li:nth-child({@shown - start + 1}) [aria-current=step]")) == 1
+  expect tab.count(css("{line_row(@shown - start)}[aria-current=step]")) == 1
   expect text_of(tab, ".what-if").ends_with("not the real game")
   expect tab.count(css(".summary, .move, .target, .give-up")) == 0
   expect tab.is_disabled("Play on from here") == (@shown == @moves.size)

@@ -41,6 +41,11 @@ pub fn open_given_up(night: Int, role: Str, moves: [Str]) -> BrowserTab {
   tab
 }
 
+// These moves beat the page on the first night.
+pub const first_night_win: [Str] = [
+  "Step", "Step", "Step", "Step", "Step", "Stretch", "Step", "Stretch", "Wait", "Stretch",
+]
+
 // On the first night, two players bring the teenager onto the cat at 2:45 with 8 on the meter. That
 // leaves 1, and the next step wakes the house.
 pub fn open_lost_climb() -> BrowserTab {
@@ -63,13 +68,31 @@ pub fn play(tab: BrowserTab, labels: [Str]) {
 
 pub fn text_of(tab: BrowserTab, selector: Str) -> Text { tab.texts(css(selector)).join(" | ") }
 
+// The picture, as it's described to someone who can't see it.
+pub fn picture_of(tab: BrowserTab) -> Text { tab.attribute(css(".scene"), "aria-label") else "" }
+
+// The end of a selector, for something that's drawn at this stair.
+pub fn at_stair(stair: Int) -> Text { "[transform^='translate({88 + 64 * stair} ']" }
+
+// The selector for the chart's bar at the moment after this many moves.
+pub fn bar(index: Int) -> Text { ".moment:nth-of-type({index + 1})" }
+pub fn select_bar(tab: BrowserTab, index: Int) { tab.click(css(bar(index))) }
+
+// The selector for a line's row. Row 0 is its start, and row 1 is its first move.
+pub fn line_row(row: Int) -> Text { ".moments li:nth-child({row + 1}) button" }
+pub fn select_row(tab: BrowserTab, row: Int) { tab.click(css(line_row(row))) }
+
+pub fn choose_night(tab: BrowserTab, number: Int) {
+  tab.click("Nights")
+  tab.click(css(".night:nth-child({number})"))
+}
+
 // Reads the role, the clock, the teenager's stair and the meter, as in "Teenager 2:45 stair 3 11".
 pub fn state_of(tab: BrowserTab) -> Text {
-  picture = tab.attribute(css(".scene"), "aria-label") else ""
   [
     text_of(tab, ".masthead .segmented [aria-pressed=true]"),
     text_of(tab, "[aria-current=time] .time"),
-    picture.cut('.').0.replace("The teenager has reached ", ""),
+    picture_of(tab).cut('.').0.replace("The teenager has reached ", ""),
     text_of(tab, ".level strong"),
   ].join(" ")
 }

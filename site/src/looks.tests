@@ -1,7 +1,7 @@
 import random
 import test_tabs { BrowserTab, css, wait }
 import ./helpers {
-  Screen, laptop, let_the_page_reply, open_game, open_given_up, phone, play, text_of,
+  Screen, laptop, let_the_page_reply, open_game, open_given_up, phone, play, select_bar, text_of,
 }
 
 with test_tabs
@@ -192,7 +192,7 @@ test "a double click on Give up or Show why does just that" {
   tab.resize(each(1280, 390), 800)
   tab.double_click("Give up")
   wait(1s)
-  tab.click(css(".moment:nth-of-type(1)"))
+  select_bar(tab, 0)
   tab.double_click(css("#why-selected"))
   expect tab.texts(css("[aria-current=step]")) == ["Start, from the real game at 1:15"]
 }

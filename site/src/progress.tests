@@ -1,21 +1,10 @@
-import test_tabs { BrowserTab, css, open_tab, role }
-import ./helpers { first_stars, open_game, play, text_of }
+import test_tabs { css, open_tab, role }
+import ./helpers { first_night_win, first_stars, open_game, play, text_of }
 
 with test_tabs
 
-// Beats the page on the first night, but for one last stretch.
-fn climb_to_the_landing(tab: BrowserTab) {
-  play(tab, ["Step", "Step", "Step", "Step", "Step", "Stretch", "Step", "Stretch", "Wait"])
-}
-
-fn win_the_night(tab: BrowserTab) {
-  climb_to_the_landing(tab)
-  play(tab, ["Stretch"])
-}
-
 test "reviewing a win with hints doesn't change the stars that it announces" {
-  tab = open_game()
-  win_the_night(tab)
+  tab = open_game(moves: first_night_win)
   for button in ["Hints", "Earlier", "Hints"] {
     tab.click(button)
     expect text_of(tab, ".award") == "★★ You won without any help."
@@ -25,8 +14,7 @@ test "reviewing a win with hints doesn't change the stars that it announces" {
 }
 
 test "a later win with help announces its one star, and the two are kept" {
-  tab = open_game()
-  win_the_night(tab)
+  tab = open_game(moves: first_night_win)
   tab.click("Take back")
   play(tab, ["Stretch"])
   expect text_of(tab, ".award") == "★☆ You won with help, and keep your two stars from before."
@@ -38,7 +26,7 @@ test "two tabs that play at the same time both keep their stars" {
   parent = open_tab("/")
   parent.click("Parent")
   parent.click("Hints")
-  climb_to_the_landing(teenager)
+  play(teenager, first_night_win[..9])
   teenager.click(css("#move-stretch"))
   while parent.count(css(".summary")) == 0 {
     play(parent, [parent.texts(css(".move:has(.need.short) .name"))[0]])
@@ -50,7 +38,7 @@ test "two tabs that play at the same time both keep their stars" {
 test "if the stars can't be saved, the page says so" {
   tab = open_game()
   tab.set_storage_full(true)
-  win_the_night(tab)
+  play(tab, first_night_win)
   expect tab.has_text(role(:alert), "couldn't be saved")
 }
 

@@ -3,7 +3,7 @@ import random
 import test_tabs { BrowserTab, css, open_tab, wait }
 import ./expected { Attempt }
 import ./rules/position { Move }
-import ./helpers { expect_clear_reserves, open_game, text_of }
+import ./helpers { expect_clear_reserves, open_game, select_bar, select_row, text_of }
 
 with test_tabs
 
@@ -245,7 +245,7 @@ fn Player.take_back(edit self) {
 
 // Picks a bar, and then goes up to two moments either way.
 fn Player.replay(edit self, index: Int) {
-  @tab.click(css(".moment:nth-of-type({index + 1})"))
+  select_bar(@tab, index)
   distance = @rng.between(-2, 2)
   for _ in 0..distance.abs() {
     @tab.press(if distance < 0 { "left" } else { "right" })
@@ -286,7 +286,7 @@ fn Player.ask_why(edit self) {
   if start == slips.last() and @rng.below(2) == 0 {
     @tab.click(css("#why-last-word"))
   } else {
-    @tab.click(css(".moment:nth-of-type({start + 1})"))
+    select_bar(@tab, start)
     @model.shown = start
     @tab.click(css("#why-selected"))
   }
@@ -317,7 +317,7 @@ fn Player.explore(edit self, start: Int, is_allowed: Bool) -> Attempt {
   imagined.expect_shown_as_line(@tab, start)
   for _ in 0..2 {
     row = @rng.between(0, imagined.moves.size - start)
-    @tab.click(css(".moments li:nth-child({row + 1}) button"))
+    select_row(@tab, row)
     (key, distance) = [("left", -1), ("right", 1)][@rng.below(2)]
     @tab.press(key)
     imagined.shown = (start + row + distance).clamp(start, imagined.moves.size)

@@ -1,19 +1,18 @@
 import test_tabs { BrowserTab, css, open_tab, role, wait }
-import ./helpers { first_stars, let_the_page_reply, open_game, play, state_of, text_of }
+import ./helpers {
+  choose_night, first_night_win, first_stars, let_the_page_reply, open_game, picture_of, play,
+  select_bar, state_of, text_of,
+}
 
 with test_tabs
 
 const fresh = "Teenager 2:00 the hall 11"
 const three_steps_up = "Teenager 2:45 stair 3 11"
 
-fn open_three_steps_up() -> BrowserTab {
-  tab = open_game()
-  play(tab, ["Step", "Step", "Step"])
-  tab
-}
+fn open_three_steps_up() -> BrowserTab { open_game(moves: first_night_win[..3]) }
 
 fn finish_for_stars(tab: BrowserTab) -> Text {
-  play(tab, ["Step", "Step", "Stretch", "Step", "Stretch", "Wait", "Stretch"])
+  play(tab, first_night_win[3..])
   text_of(tab, ".award").cut(' ').0
 }
 
@@ -23,9 +22,8 @@ test "a climb comes back after a reload, and can still win two stars" {
   tab.reload()
   expect state_of(tab) == three_steps_up and text_of(tab, ".sidebar") == before
   expect text_of(tab, ".outlook") == "Safe reserve 9 · 2 to spare"
-  expect (tab.attribute(css(".scene"), "aria-label") else "").contains(
-    "The cat is on stair 7, the basket is on stair 5, and the study door is open"
-  )
+  expect picture_of(tab)
+    .contains("The cat is on stair 7, the basket is on stair 5, and the study door is open")
   expect finish_for_stars(tab) == "★★"
 }
 
@@ -52,8 +50,7 @@ test "each role has its own game, and Start over drops just that one" {
   tab.click("Two players")
   expect state_of(tab) == "Two players 2:00 the hall 11"
   play(tab, ["Stretch"])
-  tab.click("Nights")
-  tab.click(css(".night:nth-child(2)"))
+  choose_night(tab, 2)
   tab.visit("/?night=1")
   expect state_of(tab) == "Two players 2:15 stair 2 7"
   expect text_of(tab, ".prompt") == "Your move, parent"
@@ -94,7 +91,7 @@ test "the review has the moves from before a reload, and the ending drops the ga
   for _ in 0..14 { play(tab, ["Wait"]) }
   expect text_of(tab, ".summary h2") == "Dawn, and still not in bed."
   expect text_of(tab, ".blame") == "Overspent at 1:15" and tab.count(css(".moment")) == 30
-  tab.click(css(".moment:nth-of-type(1)"))
+  select_bar(tab, 0)
   expect text_of(tab, ".caption").starts_with("1:15, before “Wait”.")
   tab.reload()
   expect state_of(tab) == "Teenager 1:15 the hall 8"
@@ -103,8 +100,7 @@ test "the review has the moves from before a reload, and the ending drops the ga
 test "going back through the history picks up that night's game" {
   tab = open_three_steps_up()
   tab.visit("/#top")
-  tab.click("Nights")
-  tab.click(css(".night:nth-child(2)"))
+  choose_night(tab, 2)
   tab.back()
   expect state_of(tab) == three_steps_up
 }

@@ -1,5 +1,7 @@
 import test_tabs { BrowserTab, css, wait }
-import ./helpers { let_the_page_reply, open_game, play, state_of, text_of }
+import ./helpers {
+  choose_night, first_night_win, let_the_page_reply, open_game, play, select_bar, state_of, text_of,
+}
 
 with test_tabs
 
@@ -83,7 +85,7 @@ test "during a hum it waits for the next, and the review has ordinary waits" {
   expect tab.count(css(".moment")) == 7
     and tab.count(css(".chart .overspent, .chart .reopened")) == 1
   expect text_of(tab, ".blame") == "Overspent at 1:15"
-  tab.click(css(".moment:nth-of-type(1)"))
+  select_bar(tab, 0)
   expect text_of(tab, ".caption").starts_with("1:15, before “Wait”. This move overspent")
 }
 
@@ -102,8 +104,7 @@ test "after the night's last hum the button is greyed, and does nothing" {
 }
 
 test "waiting for the hum isn't help" {
-  tab = open_game(night: 1, moves: ["Step", "Step", "Step", "Step", "Step"])
-  play(tab, ["Stretch", "Step", "Stretch"])
+  tab = open_game(night: 1, moves: first_night_win[..8])
   sit_tight(tab)
   play(tab, ["Stretch"])
   expect text_of(tab, ".award").starts_with("★★")
@@ -136,10 +137,7 @@ test "a game that's left in the middle of the waiting doesn't go on with it" {
   match each(Detour.all) {
     :reload => tab.reload()
     :other_role => for role in ["Two players", "Teenager"] { tab.click(role) }
-    :other_night => for number in [1, 5] {
-      tab.click("Nights")
-      tab.click(css(".night:nth-child({number})"))
-    }
+    :other_night => for number in [1, 5] { choose_night(tab, number) }
     :start_over => {
       tab.click("Start over")
       tab.click(css("#move-wait"))

@@ -1,7 +1,7 @@
 import json
 import random
 import test_tabs { css, open_tab, wait }
-import ../helpers { first_stars, follow_hints, open_game, play, text_of }
+import ../helpers { choose_night, first_stars, follow_hints, open_game, play, text_of }
 import ../rules/stars { Progress, Win }
 
 with test_tabs
@@ -19,8 +19,7 @@ test "choosing a night starts it, and the address leads back to it" {
 test "choosing the night that's under way keeps the game" {
   tab = open_game()
   play(tab, ["Stretch"])
-  tab.click("Nights")
-  tab.click(css(".night:first-child"))
+  choose_night(tab, 1)
   expect text_of(tab, ".level") == "7 of 12 quiet"
 }
 
@@ -110,8 +109,7 @@ test "the picker shows the best of whatever wins are saved, in order and once fo
 test "going back to an earlier address opens the night that it names" {
   tab = open_game(night: 3)
   tab.visit("/?night=3#top")
-  tab.click("Nights")
-  tab.click(css(".night:nth-child(2)"))
+  choose_night(tab, 2)
   tab.back()
   expect tab.address() == "/?night=3"
   expect text_of(tab, ".tonight h2") == "Night 3 · The last bus"
@@ -137,10 +135,7 @@ test "the address names the night on show, however one moves through the history
         place += 1
         entries = place + 1
       }
-      else => {
-        tab.click("Nights")
-        tab.click(css(".night:nth-child({1 + rng.below(6)})"))
-      }
+      else => { choose_night(tab, 1 + rng.below(6)) }
     }
 
     number = tab.address().cut('#').0.cut('=').1?.to_int() else 1

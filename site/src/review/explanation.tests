@@ -1,5 +1,5 @@
-import test_tabs { css }
-import ../helpers { open_game, open_given_up, text_of }
+import test_tabs
+import ../helpers { open_game, open_given_up, select_bar, text_of }
 
 with test_tabs
 
@@ -8,7 +8,7 @@ test "a wait that overspent is said to have missed the hum, and the better move 
   told = "it spent time that couldn’t be spared, and missed the hum. It left 9 where 10 was needed."
   expect text_of(tab, ".explanation")
     == "At 1:15 the meter held 8. “Wait” overspent: {told} “Stretch to stair 2” needed only 7."
-  tab.click(css(".moment:nth-of-type(1)"))
+  select_bar(tab, 0)
   expect text_of(tab, ".caption") == "1:15, before “Wait”. This move overspent: {told}"
 }
 
@@ -26,7 +26,7 @@ test "a move that woke the house has its cost, and an earlier one has what it le
   ])
   expect text_of(tab, ".explanation")
     == "At 1:45 the meter held 6. “Stretch to stair 5” overspent: it cost 8, with 6 on the meter, and woke the house. “Wait” needed only 6."
-  tab.click(css(".moment:nth-of-type(1)"))
+  select_bar(tab, 0)
   expect text_of(tab, ".caption")
     == "1:15, before “Step to stair 1”. This move overspent: it left 8 where 9 was needed."
 }

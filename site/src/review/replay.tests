@@ -1,13 +1,11 @@
 import test_tabs { BrowserTab, css }
-import ../helpers { open_lost_climb, play, text_of }
+import ../helpers { bar, open_lost_climb, picture_of, play, select_bar, text_of }
 
 with test_tabs
 
-fn moment(index: Int) -> Text { ".moment:nth-of-type({index + 1})" }
-
 // Reads a shape's height above the chart's baseline, in points of quiet.
 fn points_at(tab: BrowserTab, index: Int, shape: Str) -> Int {
-  y = tab.attribute(css("{moment(index)} {shape}"), "y")?.to_int() else panic("no such shape")
+  y = tab.attribute(css("{bar(index)} {shape}"), "y")?.to_int() else panic("no such shape")
   (112 - y) / 8
 }
 
@@ -24,24 +22,22 @@ test "the chart draws the meter and the reserve at every moment" {
 
 test "choosing a moment shows the house as it was" {
   tab = open_lost_climb()
-  tab.click(css(moment(6)))
+  select_bar(tab, 6)
   expect text_of(tab, ".caption")
     == "2:45, before “Stretch to stair 5”. This move overspent: it left 1 where 5 was needed."
   expect text_of(tab, ".level") == "8 of 12 quiet"
   expect text_of(tab, "[aria-current=time] .time") == "2:45"
-  expect (tab.attribute(css(".scene"), "aria-label") else "").starts_with(
-    "The teenager has reached stair 3. The cat is on stair 5,"
-  )
+  expect picture_of(tab).starts_with("The teenager has reached stair 3. The cat is on stair 5,")
   tab.click("Later")
   expect text_of(tab, ".caption").ends_with("The climb was already lost.")
-  tab.click(css(moment(0)))
+  select_bar(tab, 0)
   expect tab.is_disabled("Earlier") and text_of(tab, ".doorway.open") == "bathroom +2"
 }
 
 test "playing on, or starting over, leaves the replay behind" {
   tab = open_lost_climb()
   expect tab.is_disabled("Play on from here")
-  tab.click(css(moment(4)))
+  select_bar(tab, 4)
   (button, level) = each(("Play on from here", "8"), ("Start over", "12"))
   tab.click(button)
   play(tab, ["Wait"])
@@ -51,7 +47,7 @@ test "playing on, or starting over, leaves the replay behind" {
 test "hints follow the replay, and a reserve that's just met isn't marked as short" {
   tab = open_lost_climb()
   tab.click("Hints")
-  tab.click(css(moment(5)))
+  select_bar(tab, 5)
   expect text_of(tab, ".outlook") == "Safe reserve 8 · 0 to spare"
   expect text_of(tab, ".stair-reserve") == "8" and text_of(tab, ".stair-reserve.short") == ""
   tab.click("Later")

@@ -1,17 +1,13 @@
 import test_tabs { BrowserTab, css, wait }
-import ../helpers { open_game, open_given_up, play, state_of, text_of }
+import ../helpers {
+  open_game, open_given_up, picture_of, play, select_bar, select_row, state_of, text_of,
+}
 
 with test_tabs
 
 const worked = "What would have worked"
 
 fn moves_of(tab: BrowserTab) -> List<Text> { tab.texts(css(".line-move")) }
-fn select_bar(tab: BrowserTab, index: Int) { tab.click(css(".moment:nth-of-type({index + 1})")) }
-
-// Clicks the row of a line's move, counting from 1.
-fn select_move(tab: BrowserTab, number: Int) {
-  tab.click(css(".moments li:nth-child({number + 1}) button"))
-}
 
 fn open_why_wait_lost() -> BrowserTab {
   tab = open_given_up(5, "Teenager", ["Wait"])
@@ -71,7 +67,7 @@ test "a line opens at its start, and blames a move only once it's been made" {
   tab.click("Later")
   expect state_of(tab) == "Teenager 1:30 the hall 9"
     and text_of(tab, ".blame") == "Overspent at 1:15"
-  select_move(tab, 3)
+  select_row(tab, 3)
   tab.click("What it allowed")
   expect state_of(tab) == "Teenager 1:45 stair 1 8"
   for key in ["up", "up", "down"] { tab.press(key) }
@@ -118,7 +114,7 @@ test "the replay shows why for each marked move, and comes back as it was left" 
     "1:30 Stretch to stair 3 6 quiet",
     "1:45 Basket to stair 7",
   ]
-  select_move(tab, 4)
+  select_row(tab, 4)
   tab.press("escape")
   expect tab.screen() == review and tab.is_focused(css("#why-selected"))
 }
@@ -131,7 +127,7 @@ test "from a line, the tools and the roles act on the real game" {
   tab = open_three_slips()
   tab.click("Show why")
   tab.click(worked)
-  select_move(tab, 9)
+  select_row(tab, 9)
   (button, state) = each(
     ("Take back", "Two players 1:45 stair 3 6"),
     ("Start over", "Two players 1:15 the hall 8"),
@@ -144,7 +140,7 @@ test "from a line, the tools and the roles act on the real game" {
 test "a line that's played on from is kept, and wins one star" {
   tab = open_why_wait_lost()
   tab.click(worked)
-  select_move(tab, 25)
+  select_row(tab, 25)
   expect tab.is_disabled("Play on from here")
   tab.click("Earlier")
   tab.click("Play on from here")
@@ -152,9 +148,8 @@ test "a line that's played on from is kept, and wins one star" {
   tab.reload()
   expect state_of(tab) == "Teenager 4:15 stair 10 5"
     and tab.is_visible("Picked up where you left off.")
-  expect (tab.attribute(css(".scene"), "aria-label") else "").contains(
-    "The cat is on stair 2, the basket is on stair 11, and the kitchen door is open"
-  )
+  expect picture_of(tab)
+    .contains("The cat is on stair 2, the basket is on stair 11, and the kitchen door is open")
   play(tab, ["Stretch"])
   expect text_of(tab, ".award").starts_with("★☆") and tab.count(css(".moment")) == 26
   expect tab.count(css(".overspent, .reopened, .blame")) == 0 and not tab.is_visible("Show why")
@@ -163,7 +158,7 @@ test "a line that's played on from is kept, and wins one star" {
 test "the page takes its turn in a line that's played on from, whose moves are the person's own" {
   tab = open_why_wait_lost()
   tab.click(worked)
-  select_move(tab, 3)
+  select_row(tab, 3)
   tab.click("Play on from here")
   expect text_of(tab, ".prompt") == "Something’s shifting…"
   wait(5s)
@@ -191,6 +186,6 @@ test "a line can end at dawn" {
   tab.click("Show why")
   expect text_of(tab, ".outcome")
     == "It ends at dawn, 5:00, with the teenager no further than stair 9."
-  select_move(tab, moves_of(tab).size)
+  select_row(tab, moves_of(tab).size)
   expect state_of(tab).starts_with("Teenager 5:00 stair 9")
 }

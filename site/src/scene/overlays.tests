@@ -1,5 +1,5 @@
 import test_tabs { BrowserTab, css }
-import ../helpers { expect_clear_reserves, open_game, play, text_of }
+import ../helpers { at_stair, expect_clear_reserves, open_game, play, select_bar, text_of }
 
 with test_tabs
 
@@ -7,7 +7,7 @@ with test_tabs
 fn stair_numbers(tab: BrowserTab) -> List<Text> {
   var found = List<Text>()
   for stair in 0..=12 {
-    badge = ".stair-reserve[transform^='translate({88 + 64 * stair} ']"
+    badge = ".stair-reserve{at_stair(stair)}"
     color = if tab.count(css("{badge}.short")) == 0 { "green" } else { "red" }
     for number in tab.texts(css(badge)) { found.push("{stair}: {color} {number}") }
   }
@@ -64,7 +64,7 @@ test "the label for overspending in the hall doesn't hide a reserve in the repla
   set_time_limit(120s)
   tab = open_game(night: 6, role: "Two players", has_hints: true)
   play(tab, ["Wait", "Cat down", "Step", "Lower door", "Step", "Cat up", "Stretch"])
-  tab.click(css(".moment:nth-of-type(1)"))
+  select_bar(tab, 0)
   expect text_of(tab, ".blame") == "Overspent at 2:00"
   expect_clear_reserves(tab)
 }
@@ -75,7 +75,7 @@ test "the hall's frame, pointer and label are clear of every number and name, on
   tab.resize(each(1280, 390), 800)
   play(tab, ["Wait", "Lower door"])
   tab.click("Give up")
-  tab.click(css(".moment:nth-of-type(1)"))
+  select_bar(tab, 0)
   for _ in 0..3 {
     marks = tab.bounding_boxes(css(".blame .frame, .blame .pointer, .blame rect"))
     words = tab.bounding_boxes(css(".stair-reserve, .stair-number, .board text, .doorway text"))
