@@ -1,9 +1,9 @@
+import ./rules/helpers { played_out }
 import ./rules/nights { nights }
 import ./rules/position { Move }
 
 fn first_tones(move: Move) -> List<Tone> {
-  var climb = nights[0].begin(:teenager)
-  expect climb.play(move)
+  climb = played_out(nights[0].begin(:teenager), [move])
   tones_for(climb.house, climb.played[0], climb.now())
 }
 

@@ -1,3 +1,4 @@
+import ./helpers { played_out }
 import ./house { Stair, Turns }
 import ./solver { hopeless }
 import ./standing { HumWait }
@@ -5,29 +6,25 @@ import ./standing { HumWait }
 const home = House { creaks: [0, 0, 0, 0, 0, 0, 0, 0, 0, 1, 2, 4], hums: [] }
 const near_top = Position { stair: 10, cat: 1, basket: 3, door: :kitchen, turns_left: 2 }
 
-fn played_out(quiet: Quiet, moves: [Move]) -> Climb {
-  var climb = Climb(home, near_top, quiet)
-  for move in moves { expect climb.play(move) }
-  climb
-}
+fn climb_with(quiet: Quiet) -> Climb { Climb(home, near_top, quiet) }
 
 test "a climb ends in bed, in a noise or at dawn" {
-  expect played_out(5, [:stretch]).now().ending() == :in_bed
-  expect played_out(4, [:stretch]).now().ending() == :heard
-  expect played_out(4, [:wait, :cat_up]).now().ending() is none
-  expect played_out(4, [:wait, :cat_up, :stretch]).now().ending() == :in_bed
-  expect played_out(4, [:wait, :cat_up, :step]).now().ending() == :dawn
+  expect played_out(climb_with(5), [:stretch]).now().ending() == :in_bed
+  expect played_out(climb_with(4), [:stretch]).now().ending() == :heard
+  expect played_out(climb_with(4), [:wait, :cat_up]).now().ending() is none
+  expect played_out(climb_with(4), [:wait, :cat_up, :stretch]).now().ending() == :in_bed
+  expect played_out(climb_with(4), [:wait, :cat_up, :step]).now().ending() == :dawn
 }
 
 test "nobody moves out of turn, or after the house has woken" {
-  var climb = played_out(1, [])
+  var climb = climb_with(1)
   expect not climb.play(:cat_up)
   expect climb.play(:step) and climb.now().ending() == :heard
   expect not climb.play(:cat_up)
 }
 
 test "rewinding gives back the quiet that was spent" {
-  var climb = played_out(6, [:step, :cat_up, :step])
+  var climb = played_out(climb_with(6), [:step, :cat_up, :step])
   climb.rewind(2)
   expect climb.now().quiet == 4 and climb.now().position.stair == 11
 }

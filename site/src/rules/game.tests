@@ -1,6 +1,8 @@
 import random
+import ./helpers { any_move }
 
-fn played(number: NightNumber, cast: Cast, moves: [Move]) -> Game {
+// Unlike `played_out`, this goes through `Game.play`, which is what these tests are about.
+fn game_after(number: NightNumber, cast: Cast, moves: [Move]) -> Game {
   var game = Game(number)
   game.begin(number, cast)
   for move in moves { game.play(move) }
@@ -11,19 +13,20 @@ fn played(number: NightNumber, cast: Cast, moves: [Move]) -> Game {
 fn unaided(moves: List<Move>) -> KeptGame { KeptGame { moves, has_had_help: false } }
 
 test "a game is kept only while it holds a person's move and hasn't ended" {
-  expect played(1, :teenager, []).kept() is none
-  expect played(1, :teenager, [:step]).kept() == unaided([:step])
-  expect played(1, :parent, [:step]).kept() is none
-  expect played(1, :parent, [:step, :cat_up]).kept() == unaided([:step, :cat_up])
-  expect played(1, :neither, [:step, :cat_up]).kept() is none
-  expect played(6, :both, [:wait, :cat_down, :step, :door_down, :step, :cat_up, :stretch]).kept()
+  expect game_after(1, :teenager, []).kept() is none
+  expect game_after(1, :teenager, [:step]).kept() == unaided([:step])
+  expect game_after(1, :parent, [:step]).kept() is none
+  expect game_after(1, :parent, [:step, :cat_up]).kept() == unaided([:step, :cat_up])
+  expect game_after(1, :neither, [:step, :cat_up]).kept() is none
+  expect game_after(6, :both, [:wait, :cat_down, :step, :door_down, :step, :cat_up, :stretch])
+      .kept()
     is none
 }
 
 test "at any moment of a night, the game that comes back is the one that was left" {
   set_time_limit(120s)
   (number, cast) = (each(1, 5, 500), each(Cast.teenager, Cast.parent, Cast.both))
-  var rng = random.new(number), game = played(number, cast, [])
+  var rng = random.new(number), game = game_after(number, cast, [])
   while game.is_playing() {
     if game.kept() is some(kept) {
       back = Game(number, latest_first: [(cast, kept)])
@@ -32,8 +35,7 @@ test "at any moment of a night, the game that comes back is the one that was lef
     }
 
     if game.climb.played.size == 4 { game.toggle_reserves() }
-    choices = game.climb.now().choices
-    game.play(choices[rng.below(choices.size)].move)
+    game.play(any_move(game.climb, edit rng))
   }
 }
 
@@ -67,7 +69,7 @@ test "going back to a game with the hints showing counts as help" {
 }
 
 test "a game that's given up takes no more moves, and playing on from its end is help" {
-  var game = played(5, :teenager, [:wait, :cat_down])
+  var game = game_after(5, :teenager, [:wait, :cat_down])
   game.give_up()
   game.play(:step)
   game.toggle_reserves()
@@ -78,7 +80,7 @@ test "a game that's given up takes no more moves, and playing on from its end is
 }
 
 test "nobody gives up for the page" {
-  var game = played(1, each(Cast.teenager, Cast.neither), [:step])
+  var game = game_after(1, each(Cast.teenager, Cast.neither), [:step])
   game.give_up()
   expect game.is_playing()
 }
@@ -86,7 +88,7 @@ test "nobody gives up for the page" {
 test "waiting for the hum leaves the game that single waits would, from any turn of a night" {
   set_time_limit(120s)
   (number, cast) = (each(1, 4, 5, 6, 500), each(Cast.teenager, Cast.both))
-  var rng = random.new(number), game = played(number, cast, [])
+  var rng = random.new(number), game = game_after(number, cast, [])
   while game.offered_hum_wait() is some(hum_wait) {
     var pressed = copy game, by_hand = copy game
     pressed.wait_for_hum()
@@ -94,7 +96,7 @@ test "waiting for the hum leaves the game that single waits would, from any turn
       by_hand.play(:wait)
       expect pressed.waiting?.until == hum_wait.until
         and pressed.climb.played == by_hand.climb.played
-      shift = any_move(by_hand, edit rng)
+      shift = any_move(by_hand.climb, edit rng)
       by_hand.play(shift)
       pressed.play(shift)
     }
@@ -102,26 +104,22 @@ test "waiting for the hum leaves the game that single waits would, from any turn
     expect pressed.waiting is none and pressed.kept() == by_hand.kept()
     expect pressed.climb.standings == by_hand.climb.standings
     game.play(:wait)
-    game.play(any_move(game, edit rng))
+    game.play(any_move(game.climb, edit rng))
   }
 
   expect game.climb.now().position.turns_left == game.night.house.hums.min()
 }
 
-fn any_move(game: Game, edit rng: random.Rng) -> Move {
-  choices = game.climb.now().choices
-  choices[rng.below(choices.size)].move
-}
-
 test "nobody waits for the hum for the page, or on the parent's turn" {
-  var game = each(played(3, :parent, []), played(3, :neither, []), played(3, :both, [:wait]))
+  var game =
+    each(game_after(3, :parent, []), game_after(3, :neither, []), game_after(3, :both, [:wait]))
   move_count = game.climb.played.size
   game.wait_for_hum()
   expect game.climb.played.size == move_count and game.waiting is none
 }
 
 test "a move that's refused neither stops the waiting nor makes a wait" {
-  var game = played(3, :both, [])
+  var game = game_after(3, :both, [])
   game.wait_for_hum()
   game.play(each(Move.wait, Move.step, Move.door_up))
   expect game.climb.played.size == 1 and game.waiting?.until == 12

@@ -1,11 +1,11 @@
 import random
+import ./helpers { any_move, played_out }
 import ./invent { night_numbered }
 import ./plain { Referee, plain_of }
 
-fn two_players(number: Int, moves: [Move]) -> Climb {
-  var climb = night_numbered(number).begin(:both)
-  for move in moves { expect climb.play(move) }
-  climb
+// The teenager overspends, the parent reopens the climb, and the last stretch wakes the house.
+fn three_slips() -> Climb {
+  played_out(night_numbered(5).begin(:both), [:step, :cat_up, :stretch, :door_down, :stretch])
 }
 
 fn moves_of(line: Line) -> List<Move> {
@@ -13,7 +13,7 @@ fn moves_of(line: Line) -> List<Move> {
 }
 
 test "a move that woke the house allowed nothing more, and the wait would have got to bed" {
-  real = two_players(5, [:step, :cat_up, :stretch, :door_down, :stretch])
+  real = three_slips()
   expect moves_of(Line(real, 4, :allowed)) == [:stretch]
   worked = Line(real, 4, :worked)
   expect moves_of(worked).size == 17 and moves_of(worked)[0] == :wait
@@ -22,12 +22,12 @@ test "a move that woke the house allowed nothing more, and the wait would have g
 }
 
 test "just the moves that changed who was ahead are marked" {
-  real = two_players(5, [:step, :cat_up, :stretch, :door_down, :stretch])
+  real = three_slips()
   expect [-1, 0, 1, 2, 3, 4, 5].filter(index => is_marked(real, index)) == [0, 3, 4]
 }
 
 test "a line's moments run from just before the marked move to its ending" {
-  var line = Line(two_players(5, [:step, :cat_up, :stretch, :door_down, :stretch]), 4, :allowed)
+  var line = Line(three_slips(), 4, :allowed)
   for (wanted, shown) in [(3, 4), (5, 5), (6, 5), (4, 4)] {
     line.show(wanted)
     expect line.shown_index == shown
@@ -53,14 +53,11 @@ fn referee_line(edit referee: Referee, line: Line) -> Bool {
 test "by a plain search, every line is legal, has the right winner and the right only moves" {
   set_time_limit(5m)
   number = each(1, 2, 3, 4, 5, 6, 500, 9999)
-  var rng = random.new(number), real = two_players(number, []), referee = Referee(real.house)
-  var marks = 0
+  var rng = random.new(number), real = night_numbered(number).begin(:both)
+  var referee = Referee(real.house), marks = 0
   for _ in 0..4 {
     real.rewind(0)
-    while real.now().ending() is none {
-      choices = real.now().choices
-      expect real.play(choices[rng.below(choices.size)].move)
-    }
+    while real.now().ending() is none { expect real.play(any_move(real, edit rng)) }
 
     for index, choice in real.played {
       if not is_marked(real, index) { continue }

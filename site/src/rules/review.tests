@@ -1,3 +1,4 @@
+import ./helpers { played_out }
 import ./house { House, Quiet }
 import ./position { Move, Position }
 
@@ -5,15 +6,13 @@ import ./position { Move, Position }
 const home = House { creaks: [0, 0, 0, 0, 0, 0, 0, 0, 0, 1, 4, 4], hums: [] }
 const start = Position { stair: 9, cat: 1, basket: 3, door: :kitchen, turns_left: 3 }
 
-fn played_out(from: Position, quiet: Quiet, moves: [Move]) -> Climb {
-  var game = Climb(home, from, quiet)
-  for move in moves { expect game.play(move) }
-  game
+fn verdicts(from: Position, quiet: Quiet, moves: [Move]) -> List<Verdict> {
+  climb = played_out(Climb(home, from, quiet), moves)
+  List.filled_by(moves.size, index => verdict(climb, index))
 }
 
-fn verdicts(from: Position, quiet: Quiet, moves: [Move]) -> List<Verdict> {
-  game = played_out(from, quiet, moves)
-  List.filled_by(moves.size, index => verdict(game, index))
+fn last_word_on(from: Position, quiet: Quiet, moves: [Move]) -> LastWord {
+  last_word(played_out(Climb(home, from, quiet), moves))
 }
 
 test "the blame goes to the move that overspent, and not to the one that woke the house" {
@@ -36,13 +35,11 @@ test "a climb that the parent reopens can be thrown away again" {
 }
 
 test "the last word goes to the loser's latest slip, if anyone slipped" {
-  expect last_word(played_out(start, 8, [:stretch, :cat_up, :wait, :door_up, :step]))
-    == :always_winnable
-  expect last_word(played_out(start, 4, [:stretch])) == :never_winnable
-  expect last_word(played_out(start, 5, [:stretch, :cat_up, :step])) == :slip(0)
+  expect last_word_on(start, 8, [:stretch, :cat_up, :wait, :door_up, :step]) == :always_winnable
+  expect last_word_on(start, 4, [:stretch]) == :never_winnable
+  expect last_word_on(start, 5, [:stretch, :cat_up, :step]) == :slip(0)
 
   near_cat = Position { ..start, cat: 8 }
-  expect last_word(played_out(near_cat, 5, [:wait, :cat_down, :step, :door_up, :stretch]))
-    == :slip(1)
-  expect last_word(played_out(near_cat, 5, [:wait, :cat_down, :wait, :door_up, :wait])) == :slip(2)
+  expect last_word_on(near_cat, 5, [:wait, :cat_down, :step, :door_up, :stretch]) == :slip(1)
+  expect last_word_on(near_cat, 5, [:wait, :cat_down, :wait, :door_up, :wait]) == :slip(2)
 }
