@@ -37,6 +37,19 @@ await run({
     assert.equal(await stateOf(tab), "Teenager 2:00 the hall 11");
   },
 
+  async "Back after a win starts afresh, with no review, and keeps the stars"(tab) {
+    await tab.type("/");
+    await play(tab, "Step", "Step", "Step", "Step", "Step", "Stretch", "Step", "Stretch", "Wait", "Stretch");
+    assert.equal(await textOf(tab, ".summary h2"), "In bed, and nobody knows.");
+    await tab.type("/?night=2");
+    await backToCachedPage(tab);
+    assert.equal(await textOf(tab, ".tonight h2"), "Night 1 · The movie ran late");
+    assert.equal(await stateOf(tab), "Teenager 2:00 the hall 11");
+    assert.deepEqual(await tab.texts(".summary, .chart"), []);
+    await tab.click("[aria-label=Nights]");
+    assert.equal(await textOf(tab, ".night:first-child .stars"), "★★ | ☆☆");
+  },
+
   async "Back doesn't resume the waiting, from another night or another site"(tab) {
     for (const elsewhere of ["/?night=4", "data:text/html,Another site"]) {
       await tab.type("/?night=3");

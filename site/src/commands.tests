@@ -1,4 +1,4 @@
-import test_tabs { css, open_tab, wait }
+import test_tabs { BrowserTab, css, open_tab, wait }
 import ./helpers { open_game, open_lost_climb, text_of }
 
 with test_tabs
@@ -75,4 +75,27 @@ test "a held key acts once, unless it steps through the night's moves" {
   if key is "left" | "right" | "u" { pressed.press(key) }
   expect text_of(held, ".sidebar, dialog") == text_of(pressed, ".sidebar, dialog")
   expect held.is_visible("Turn the sound on") == pressed.is_visible("Turn the sound on")
+}
+
+// Opens Rules, and checks what its keys are for.
+fn expect_keys(tab: BrowserTab, first: List<Text>) {
+  last: List<Text> = [
+    "Show or hide hints", "Take a move back", "Start the night over", "Turn the sound off or on",
+    "Choose a night", "Show the rules",
+  ]
+
+  tab.click("Rules")
+  expect tab.texts(css(".keys dt")) == first + last
+  tab.click("Close")
+}
+
+test "Rules lists the keys for play, the review or a line, and then those that always work" {
+  tab = open_game(night: 5, moves: ["Wait"])
+  expect_keys(tab, ["Step", "Stretch", "Wait", "Wait for the hum", "Give up a lost game"])
+  tab.click("Give up")
+  expect_keys(tab, ["Earlier moment", "Later moment"])
+  tab.click("Show why")
+  expect_keys(tab, [
+    "Earlier moment", "Later moment", "Up the line", "Down the line", "Back to the review",
+  ])
 }

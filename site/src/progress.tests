@@ -48,3 +48,12 @@ test "stars that an earlier version saved are still there" {
   tab.reload()
   expect first_stars(tab) == "☆☆ | ★★"
 }
+
+test "hints before the first move cost a star, unless a reload has forgotten them" {
+  (reloads, stars) = each((false, "★☆"), (true, "★★"))
+  tab = open_game()
+  for _ in 0..2 { tab.click("Hints") }
+  if reloads { tab.reload() }
+  play(tab, first_night_win)
+  expect text_of(tab, ".award").starts_with(stars) and first_stars(tab) == "{stars} | ☆☆"
+}

@@ -1,6 +1,7 @@
 import test_tabs { BrowserTab, css, wait }
 import ./helpers {
-  choose_night, first_night_win, let_the_page_reply, open_game, play, select_bar, state_of, text_of,
+  choose_night, first_night_win, let_the_page_reply, open_game, picture_of, play, select_bar,
+  state_of, text_of,
 }
 
 with test_tabs
@@ -248,4 +249,18 @@ test "the page keeps a win that the waiting gives it" {
   sit_tight(tab)
   expect_teenagers_move(tab, "Teenager 3:15 stair 4 10")
   expect tab.count(css(".outlook.short")) == 1 and tab.is_visible("Give up")
+}
+
+test "the page shifts differently for single waits, which leave the teenager free to move" {
+  tab = open_game(moves: ["Stretch", "Stretch", "Wait", "Wait", "Wait"])
+  expect_teenagers_move(tab, "Teenager 3:15 stair 4 10")
+  expect picture_of(tab).contains("The cat is on stair 8,")
+  expect text_of(tab, ".outlook") == "Safe reserve 9 · 1 to spare"
+
+  tab.click("Start over")
+  play(tab, ["Stretch", "Stretch"])
+  sit_tight(tab)
+  expect_teenagers_move(tab, "Teenager 3:15 stair 4 10")
+  expect picture_of(tab).contains("The cat is on stair 5,")
+  expect text_of(tab, ".outlook") == "Safe reserve 11 · 1 short"
 }
