@@ -2,21 +2,16 @@
 import random
 import test_tabs { BrowserTab, css, open_tab, wait }
 import ./expected { Attempt }
-import ./rules/position { Move }
+import ./expected_storage { ExpectedStorage }
 import ./helpers { expect_clear_reserves, open_game, select_bar, select_row, text_of }
 
 with test_tabs
-
-data Left { number: Int, role: Cast, moves: List<Move>, was_helped: Bool }
 
 type Player {
   tab: BrowserTab,
   rng: random.Rng,
   model: Attempt,
-  // The most stars that have been announced for each night and role.
-  best: Map<(Int, Cast), Int> = Map(),
-  // The games that the browser should have, ending with the one that was played in last.
-  kept: List<Left> = [],
+  stored: ExpectedStorage = ExpectedStorage(),
 }
 
 fn Player.new(number: Int, role: Cast, seed: Int) -> Player {
@@ -25,44 +20,10 @@ fn Player.new(number: Int, role: Cast, seed: Int) -> Player {
   Player { tab, rng: random.new(seed), model: Attempt(number, role, has_hints: false) }
 }
 
-fn Player.place_in_kept(self) -> Int? {
-  @kept.find_where(left => left.number == @model.number and left.role == @model.cast)
-}
-
-fn Player.left(self) -> Left {
-  Left {
-    number: @model.number,
-    role: @model.cast,
-    moves: @model.moves,
-    was_helped: @model.was_helped,
-  }
-}
-
-fn Player.expect_dropped(edit self) {
-  if @place_in_kept() is some(place) { @kept.remove(place) }
-}
-
-// A move has been made or taken back.
-fn Player.expect_played(edit self, was_under_way: Bool) {
-  if was_under_way or @model.is_under_way() { @expect_dropped() }
-  if @model.is_under_way() { @kept.push(@left()) }
-}
-
-fn Player.expect_helped(edit self) {
-  if @model.was_helped or @model.has_ended() { return }
-  @model.was_helped = true
-  if not @model.is_under_way() { return }
-
-  match @place_in_kept() {
-    some(place) => @kept[place] = @left()
-    none => @kept.push(@left())
-  }
-}
-
 fn Player.take_turn(edit self) {
   was_under_way = @model.is_under_way()
   if @model.is_persons_turn(@model.moves.size) { @make_move() } else { @model.await_reply(@tab) }
-  @expect_played(was_under_way)
+  @stored.record_play(@model, was_under_way)
 }
 
 // Most moves are good ones, or hardly any game would be won.
@@ -90,13 +51,13 @@ fn Player.wait_for_hum(edit self) {
   if until is none { return }
   @model.awaited = until
   @model.add(:wait)
-  @expect_played(was_under_way)
+  @stored.record_play(@model, was_under_way)
 }
 
 fn Player.toggle_hints(edit self) {
   @tab.click("Hints")
   @model.has_hints = not @model.has_hints
-  @expect_helped()
+  @stored.record_hints(edit @model)
 }
 
 test "every price, reserve and mark is right throughout a night, whoever plays" {
@@ -196,20 +157,19 @@ fn Player.follow(edit self, whim: Whim) {
     :take_back => @take_back()
     :start_over => {
       @tab.click("Start over")
-      @expect_dropped()
-      @expect_opened(@model.number, @model.cast)
+      @stored.drop(@model)
+      @open_in_model(@model.number, @model.cast)
     }
     :recast => {
       role = Cast.all[@rng.below(4)]
       @tab.click(role.label)
-      if role != @model.cast { @expect_opened(@model.number, role) }
+      if role != @model.cast { @open_in_model(@model.number, role) }
     }
     :choose_night => @choose_night(1 + @rng.below(6))
     :reload => {
       @tab.reload()
       @model.has_hints = false
-      latest = @kept.last_where(left => left.number == @model.number)
-      @expect_opened(@model.number, latest?.role else :teenager)
+      @open_in_model(@model.number, @stored.latest_role(@model.number) else :teenager)
     }
     :replay => if is_over { @replay(@rng.below(@model.moments.size)) }
     :play_on => if is_over { @play_on() }
@@ -218,28 +178,24 @@ fn Player.follow(edit self, whim: Whim) {
     :ask_why => if is_over { @ask_why() }
   }
 
-  edit most = @best.get_or_insert((@model.number, @model.cast), 0)
-  most = max(most, @model.stars())
+  @stored.record_stars(@model)
 }
 
-fn Player.expect_opened(edit self, number: Int, role: Cast) {
-  @model = Attempt(number, role, @model.has_hints)
-  left = @kept[@place_in_kept() else return]
-  for move in left.moves { @model.add(move) }
-  @model.was_helped = left.was_helped
-  if @model.has_hints { @expect_helped() }
+// These two bring the model along, after a click that did the same to the page.
+fn Player.open_in_model(edit self, number: Int, role: Cast) {
+  @model = @stored.open(number, role, @model.has_hints)
 }
 
-fn Player.expect_back_at(edit self, index: Int) {
+fn Player.go_back_in_model(edit self, index: Int) {
   was_under_way = @model.is_under_way()
   @model.go_back_to(index)
-  @expect_played(was_under_way)
+  @stored.record_play(@model, was_under_way)
 }
 
 fn Player.take_back(edit self) {
   @tab.press("u")
   for index in reverse 0..@model.moves.size {
-    if @model.is_persons_turn(index) { return @expect_back_at(index) }
+    if @model.is_persons_turn(index) { return @go_back_in_model(index) }
   }
 }
 
@@ -260,7 +216,7 @@ fn Player.play_on(edit self) {
   expect @tab.is_disabled("Play on from here") == is_at_ending
   if is_at_ending { return }
   @tab.click("Play on from here")
-  @expect_back_at(@model.shown)
+  @go_back_in_model(@model.shown)
 }
 
 // Plays on, pressing the key before each move, until it's allowed or the night ends.
@@ -271,7 +227,7 @@ fn Player.give_up(edit self) {
     if @model.may_give_up() {
       @model.gave_up = true
       @model.awaited = none
-      @expect_dropped()
+      @stored.drop(@model)
     } else {
       @take_turn()
     }
@@ -302,7 +258,7 @@ fn Player.ask_why(edit self) {
       @tab.click("Play on from here")
       @model = imagined
       @model.go_back_to(@model.shown)
-      @expect_played(false)
+      @stored.record_play(@model, was_under_way: false)
     }
     2 => @follow([Whim.take_back, Whim.start_over, Whim.reload, Whim.choose_night][@rng.below(4)])
     else => @tab.click("Back to the review")
@@ -311,7 +267,7 @@ fn Player.ask_why(edit self) {
 
 // Checks the open line, at its start and a few other moments, none of which may change storage.
 fn Player.explore(edit self, start: Int, is_allowed: Bool) -> Attempt {
-  stored = @storage()
+  before = @read_storage()
   if @rng.below(4) == 0 { @toggle_hints() }
   var imagined = @model.read_line(@tab, start, is_allowed)
   imagined.expect_shown_as_line(@tab, start)
@@ -324,11 +280,11 @@ fn Player.explore(edit self, start: Int, is_allowed: Bool) -> Attempt {
     imagined.expect_shown_as_line(@tab, start)
   }
 
-  expect @storage() == stored
+  expect @read_storage() == before
   imagined
 }
 
-fn Player.storage(self) -> List<(Text, Text?)> {
+fn Player.read_storage(self) -> List<(Text, Text?)> {
   @tab.stored_keys(:local).map(key => (key, @tab.stored(:local, key)))
 }
 
@@ -336,26 +292,26 @@ fn Player.storage(self) -> List<(Text, Text?)> {
 fn Player.accept_offer(edit self) {
   @tab.click(css(".summary .primary"))
   match @model.slips().last() {
-    some(index) => @expect_back_at(index)
-    none => @expect_opened(@model.number + 1, @model.cast)
+    some(index) => @go_back_in_model(index)
+    none => @open_in_model(@model.number + 1, @model.cast)
   }
 }
 
 fn Player.choose_night(edit self, number: Int) {
   @tab.click("Nights")
   for listed in 1..=6 {
-    kept = [Cast.teenager, Cast.parent].map(role => @best.get((listed, role)) else 0)
+    kept = [Cast.teenager, Cast.parent].map(role => @stored.stars(listed, role))
     expect text_of(@tab, ".night:nth-child({listed}) .stars")
       == kept.map(count => ["☆☆", "★☆", "★★"][count]).join(" | ")
   }
 
   @tab.click(css(".night:nth-child({number})"))
-  if number != @model.number or @model.has_ended() { @expect_opened(number, @model.cast) }
+  if number != @model.number or @model.has_ended() { @open_in_model(number, @model.cast) }
 }
 
 // A win asks for the second star exactly when that night and role don't have it yet.
 fn Player.expect_fair_award(self) {
-  is_missing = @model.stars() > 0 and @best.get((@model.number, @model.cast)) != 2
+  is_missing = @model.stars() > 0 and @stored.stars(@model.number, @model.cast) != 2
   expect text_of(@tab, ".award").contains("for the second star") == is_missing
 }
 
@@ -406,7 +362,7 @@ test "waiting for the hum makes just its own waits, whatever is clicked in the m
     if player.model.awaited is not none { steps_in_waiting += 1 }
     if player.model.cast != role {
       player.tab.click(role.label)
-      player.expect_opened(player.model.number, role)
+      player.open_in_model(player.model.number, role)
     } else if player.model.has_ended() {
       player.follow(:play_on)
     } else if player.model.hum_to_wait_for() is not none and player.rng.below(4) > 0 {
@@ -448,8 +404,7 @@ test "two tabs each show their own climb, and come back to the game that was cha
     player.let_the_page_finish()
 
     // The browser has one store for both.
-    players[1 - index].kept = players[index].kept
-    players[1 - index].best = players[index].best
+    players[1 - index].stored = players[index].stored
     for edit either in players { either.model.expect_shown(either.tab) }
   }
 }
