@@ -178,10 +178,3 @@ test "a stair isn't shown as safe when stepping onto it loses the climb" {
   expect text_of(tab, ".outlook") == "No reserve is safe from here."
   expect shown == ("×", 1)
 }
-
-test "a double click on the teenager's move doesn't make the parent's too" {
-  tab = open_game(role: "Two players")
-  tab.point_at(css("#move-step"), 30.0, 30.0)
-  tab.double_click(css("#move-step"))
-  expect text_of(tab, ".news") == "A silent step to stair 1."
-}

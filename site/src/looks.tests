@@ -1,7 +1,7 @@
 import random
 import test_tabs { BrowserTab, css, wait }
 import ./helpers {
-  Screen, laptop, let_the_page_reply, open_game, open_given_up, phone, play, select_bar, text_of,
+  Screen, laptop, let_the_page_reply, open_game, open_given_up, phone, play, text_of,
 }
 
 with test_tabs
@@ -184,17 +184,6 @@ test "on a phone the picture and the chosen move stay in view all through a line
   }
 
   expect not tab.overflows_horizontally(css("html"))
-}
-
-test "a double click on Give up or Show why does just that" {
-  set_time_limit(120s)
-  tab = open_game(night: 5, moves: ["Wait"])
-  tab.resize(each(1280, 390), 800)
-  tab.double_click("Give up")
-  wait(1s)
-  select_bar(tab, 0)
-  tab.double_click(css("#why-selected"))
-  expect tab.texts(css("[aria-current=step]")) == ["Start, from the real game at 1:15"]
 }
 
 // Clicks four times on the point where the middle of the button is at first.

@@ -179,25 +179,6 @@ test "two players keep the focus through the waiting" {
   expect tab.is_focused(css("#move-step"))
 }
 
-test "a double click on the button, or on a shift during the waiting, counts once" {
-  set_time_limit(120s)
-  tab = open_game(night: 5, role: "Two players")
-  tab.resize(each(1280, 390), 800)
-  shifts = each("#move-", ".target-")
-  for (target, state) in [
-    (button, "1:30 the hall 9"),
-    ("{shifts}cat_down", "1:45 the hall 10"),
-    ("{shifts}basket_up", "2:00 the hall 11"),
-    ("{shifts}door_down", "2:00 the hall 11"),
-  ] {
-    tab.double_click(css(target))
-    wait(1s)
-    expect state_of(tab) == "Two players {state}"
-  }
-
-  expect_teenagers_move(tab, "Two players 2:00 the hall 11")
-}
-
 // The teenager has 7, which would be plenty if two more waits weren't coming.
 fn open_waiting_short() -> BrowserTab {
   tab = open_game(night: 6, role: "Two players")

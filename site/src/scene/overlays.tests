@@ -1,5 +1,6 @@
 import test_tabs { BrowserTab, css }
 import ../helpers { at_stair, expect_clear_reserves, open_game, play, select_bar, text_of }
+import ../player { Player }
 
 with test_tabs
 
@@ -82,5 +83,27 @@ test "the hall's frame, pointer and label are clear of every number and name, on
     expect marks.size == 3 and tab.count(css(".stair-reserve")) > 0
     expect not marks.any(mark => words.any(word => word.overlaps(mark)))
     tab.press("right")
+  }
+}
+
+test "however often the teenager overspends, each label is in the picture and clear of the rest" {
+  set_time_limit(10m)
+  seed = each(0..12)
+  var player = Player(1 + seed % 6, :both, seed)
+  picture = player.tab.bounding_box(css(".scene"))
+  while not player.model.now().is_over() { player.blunder() }
+  player.model.expect_shown(player.tab)
+
+  labels = player.tab.bounding_boxes(css(".blame rect"))
+  for label in labels {
+    expect labels.count(other => other.overlaps(label)) == 1
+    expect picture.x <= label.x and label.x + label.width <= picture.x + picture.width
+    expect picture.y <= label.y and label.y + label.height <= picture.y + picture.height
+  }
+
+  player.toggle_hints()
+  for _ in player.model.moves {
+    player.tab.press("left")
+    expect_clear_reserves(player.tab)
   }
 }
