@@ -1,5 +1,5 @@
 import test_tabs { BrowserTab, css, open_tab, wait }
-import ./helpers { open_game, open_lost_climb, text_of }
+import ./helpers { open_game, open_lost_climb, play_by_key, text_of }
 
 with test_tabs
 
@@ -61,9 +61,10 @@ test "a held key acts once, unless it steps through the night's moves" {
   for tab in [held, pressed] {
     tab.press("m")
     tab.click("Two players")
-    for setup in ["2", "1", "1", "5", "3", "1", "2"] { tab.press(setup) }
+    play_by_key(tab, ["Stretch", "Cat down", "Step", "Lower door", "Wait", "Cat down", "Stretch"])
     if key is "left" | "right" {
-      for setup in ["4", "1", "left", "left", "left"] { tab.press(setup) }
+      play_by_key(tab, ["Basket up", "Step"])
+      for _ in 0..3 { tab.press("left") }
     }
   }
 

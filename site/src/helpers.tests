@@ -1,4 +1,5 @@
 // What the page tests share: opening a game, playing it, and reading the page.
+import random
 import test_tabs { BrowserTab, css, open_blank_tab, wait }
 
 // A touch screen has larger text and buttons.
@@ -66,6 +67,36 @@ pub fn play(tab: BrowserTab, labels: [Str]) {
   }
 }
 
+// The same, by the buttons' number keys, since a click would scroll its button into view.
+pub fn play_by_key(tab: BrowserTab, labels: [Str]) {
+  for label in labels {
+    expect tab.count(css(".move[aria-disabled=false] .name", text: label)) == 1
+    index = tab.texts(css(".move .name")).find_where(name => name == label) else panic("no button")
+    tab.press("{index + 1}")
+    let_the_page_reply()
+  }
+}
+
+// The key may be for a move that isn't legal, and then does nothing.
+pub fn press_any_move(tab: BrowserTab, edit rng: random.Rng) { tab.press("{1 + rng.below(6)}") }
+
+pub fn has_ended(tab: BrowserTab) -> Bool { tab.is_visible(css(".summary")) }
+
+// Plays two players' night out at random, and looks at each of the parent's turns.
+pub fn at_each_shift(tab: BrowserTab, seed: Int, look: fn()) {
+  var rng = random.new(seed), looks = 0
+  while not has_ended(tab) {
+    if tab.is_visible("Your move, parent") {
+      look()
+      looks += 1
+    }
+
+    press_any_move(tab, edit rng)
+  }
+
+  expect looks > 0
+}
+
 pub fn text_of(tab: BrowserTab, selector: Str) -> Text { tab.texts(css(selector)).join(" | ") }
 
 // The picture, as it's described to someone who can't see it.
@@ -131,4 +162,9 @@ pub fn expect_clear_reserves(tab: BrowserTab) {
     expect words.count(other => other.overlaps(badge)) == 1
     expect badge.y + badge.height <= picture.y + picture.height
   }
+}
+
+pub fn expect_in_view(tab: BrowserTab, selector: Str, window_height: Int) {
+  box = tab.bounding_box(css(selector))
+  expect box.y >= 0.0 and box.y + box.height <= F64(window_height)
 }

@@ -1,6 +1,7 @@
 import test_tabs { BrowserTab, css, wait }
 import ../helpers {
-  open_game, open_given_up, picture_of, play, select_bar, select_row, state_of, text_of,
+  expect_in_view, open_game, open_given_up, picture_of, play, select_bar, select_row, state_of,
+  text_of,
 }
 
 with test_tabs
@@ -188,4 +189,23 @@ test "a line can end at dawn" {
     == "It ends at dawn, 5:00, with the teenager no further than stair 9."
   select_row(tab, moves_of(tab).size)
   expect state_of(tab).starts_with("Teenager 5:00 stair 9")
+}
+
+test "on a phone the picture and the chosen move stay in view all through a line" {
+  set_time_limit(5m)
+  (width, height) = each((390, 760), (360, 600), (844, 390))
+  tab = open_given_up(5, "Teenager", ["Wait"])
+  tab.resize(width, height)
+  tab.click("Show why")
+  tab.click("Later")
+  later = tab.bounding_box("Later")
+  for _ in 1..27 {
+    tab.click("Later")
+    for selector in [".stage", "[aria-current=step]"] { expect_in_view(tab, selector, height) }
+    expect not tab.bounding_box(css(".stage"))
+      .overlaps(tab.bounding_box(css("[aria-current=step]")))
+    expect tab.bounding_box("Later") == later
+  }
+
+  expect not tab.overflows_horizontally(css("html"))
 }
