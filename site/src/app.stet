@@ -88,11 +88,7 @@ view CastPicker() {
 
 view Tools() {
   <div class="tools">
-    <button
-      class="ghost"
-      aria-pressed={session.shows_reserves}
-      on.click={session.toggle_reserves()}
-    >
+    <button class="ghost" aria-pressed={session.shows_hints} on.click={session.toggle_hints()}>
       <Icon name={icons.flashlight}/>"Hints"
     </button>
     <button
@@ -111,7 +107,7 @@ view Tools() {
       </button>
     }
   </div>
-  if session.shows_reserves {
+  if session.shows_hints {
     <small class="muted" class.keeps-room={session.shown.ending() is not none}>
       "Under the teenager’s stair, and each within reach, is the safe reserve to have left there. Green suits the teenager, and red the parent."
     </small>

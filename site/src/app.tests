@@ -105,8 +105,8 @@ test "both roles can move by clicking in the picture, but only on their turn" {
   expect text_of(tab, ".doorway.open") == "study +2"
 }
 
-// The moves' figures came from the separate program that chose the nights. The step is free and the
-// stretch costs 4, which leaves 7 for the first stair and 5 for the second.
+// The step is free and the stretch costs 4, which leaves 7 for the first stair and 5 for the
+// second.
 test "hints give the reserve for each move, and each stair within reach" {
   tab = open_game()
   expect tab.count(css(".need, .stair-reserve")) == 0

@@ -79,7 +79,7 @@ pub fn press(key: KeyEvent) {
     :earlier => session.step_by(-1)
     :later => session.step_by(1)
     :close_line => why.go_back()
-    :hints => session.toggle_reserves()
+    :hints => session.toggle_hints()
     :take_back => session.take_back()
     :start_over => session.start_over()
     :mute => sound.toggle()

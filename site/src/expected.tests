@@ -1,4 +1,4 @@
-// What the page ought to show, worked out from the second telling of the rules.
+// What the page ought to show, worked out from the plain model in rules/plain.tests.
 import test_tabs { BrowserTab, css, wait }
 import ./helpers { at_stair, bar, line_row, picture_of, text_of }
 import ./rules/invent { night_numbered }
@@ -93,7 +93,8 @@ pub fn Attempt.slips(edit self) -> List<Int> {
 fn Attempt.was_winnable(edit self, index: Int) -> Bool { @referee.teenager_wins(@moments[index]) }
 
 // Waits for the page's move, and reads it from the picture. It has to be legal, and no slip,
-// with or without the waits that are to come.
+// with or without the waits that are to come. The wait is exactly the page's `thinking_time`, so
+// that a whole game of them never drifts ahead of its moves.
 pub fn Attempt.await_reply(edit self, tab: BrowserTab) {
   wait(1s)
   picture = picture_of(tab)

@@ -37,12 +37,12 @@ pub live now = @game.now()
 pub live is_playing = @game.is_playing()
 pub live is_persons_turn = @is_playing and @cast.has(@now.position.mover)
 pub live can_give_up = @game.can_give_up()
-pub live hum_wait = @game.offered_hum_wait()
+pub live waiting_offer = @game.waiting_offer()
 pub live waiting_until = @game.waiting?.until
 pub live shown_index = @game.shown_index
 pub live shown = @game.shown()
 pub live line = @game.line
-pub live shows_reserves = @game.shows_reserves
+pub live shows_hints = @game.shows_hints
 pub live win = @game.win()
 
 // Someone who plays against the page keeps their own buttons while it moves, and so their focus.
@@ -123,8 +123,8 @@ task follow_leaving_and_returning {
   }
 }
 
-pub fn toggle_reserves() {
-  @game.toggle_reserves()
+pub fn toggle_hints() {
+  @game.toggle_hints()
   save()
 }
 
@@ -180,7 +180,7 @@ pub fn attempt(move: Move) {
 }
 
 pub fn wait_for_hum() {
-  if @hum_wait is none { return }
+  if @waiting_offer is none { return }
   move_count = @climb.played.size
   @game.wait_for_hum()
   @is_picked_up = false

@@ -60,7 +60,7 @@ view MoveButton(move: Move, shortcut: Int, on.press) {
     </span>
     if @choice is some(choice) {
       <small>{words.detail(choice)}</small>
-      if session.shows_reserves { <Need mover={move.role} reserve={choice.reserve}/> }
+      if session.shows_hints { <Need mover={move.role} reserve={choice.reserve}/> }
       if move.role == :teenager { <Price choice={choice}/> }
     } else if move.role == session.now.position.mover {
       <small>{words.refusal(session.now.position, move)}</small>
@@ -72,14 +72,14 @@ view HumButton(on.press) {
   <button
     class="plain move"
     id="wait-for-hum"
-    aria-disabled={session.hum_wait is none}
+    aria-disabled={session.waiting_offer is none}
     on.click={on.press()}
   >
     <span><kbd class="wide-only">"4"</kbd><span class="name">{words.wait_for_hum}</span></span>
-    if session.hum_wait is some(hum_wait) {
-      <small>"Until {words.clock(hum_wait.until)}"</small>
-      if session.shows_reserves { <Need mover={:teenager} reserve={hum_wait.reserve}/> }
-      <strong class="price free">{words.gain(session.now.gain_by_waiting(hum_wait.until))}</strong>
+    if session.waiting_offer is some(offer) {
+      <small>"Until {words.clock(offer.until)}"</small>
+      if session.shows_hints { <Need mover={:teenager} reserve={offer.reserve}/> }
+      <strong class="price free">{words.gain(session.now.gain_by_waiting(offer.until))}</strong>
     } else if session.is_persons_turn {
       <small>"No more hum tonight"</small>
     }

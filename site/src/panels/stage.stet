@@ -21,7 +21,7 @@ pub view Stage() {
       } else if not session.is_playing {
         <Blames climb={session.climb} blamed={moves_judged(session.climb, :overspent)}/>
       }
-      if session.shows_reserves and session.shown.ending() is none {
+      if session.shows_hints and session.shown.ending() is none {
         <StairReserves standing={session.shown}/>
       }
       if session.is_persons_turn {

@@ -9,7 +9,6 @@ fn points_at(tab: BrowserTab, index: Int, shape: Str) -> Int {
   (112 - y) / 8
 }
 
-// The reserves here came from the separate program that chose the nights.
 test "the chart draws the meter and the reserve at every moment" {
   tab = open_lost_climb()
   expect List.filled_by(10, index => points_at(tab, index, ".bar"))

@@ -1,7 +1,7 @@
 import ./helpers { played_out }
 import ./house { Stair, Turns }
 import ./solver { hopeless }
-import ./standing { HumWait }
+import ./standing { WaitingOffer }
 
 const home = House { creaks: [0, 0, 0, 0, 0, 0, 0, 0, 0, 1, 2, 4], hums: [] }
 const near_top = Position { stair: 10, cat: 1, basket: 3, door: :kitchen, turns_left: 2 }
@@ -29,21 +29,21 @@ test "rewinding gives back the quiet that was spent" {
   expect climb.now().quiet == 4 and climb.now().position.stair == 11
 }
 
-fn hum_wait_of(hums: List<Turns>, stair: Stair) -> HumWait? {
+fn offer_of(hums: List<Turns>, stair: Stair) -> WaitingOffer? {
   start = Position { ..near_top, stair, turns_left: 4 }
-  Climb(House { ..home, hums }, start, 5).now().hum_wait
+  Climb(House { ..home, hums }, start, 5).now().waiting_offer
 }
 
 test "the hum to wait for is the next later one, in whatever order they're listed" {
-  expect hum_wait_of([1, 4, 2, 9], 10)?.until == 2
-  expect hum_wait_of([], 10) is none
-  expect hum_wait_of([0, 4, 5], 10) is none
+  expect offer_of([1, 4, 2, 9], 10)?.until == 2
+  expect offer_of([], 10) is none
+  expect offer_of([0, 4, 5], 10) is none
 }
 
 test "waiting for the hum needs what's needed then, less what the waits give back" {
   // The wait gives 1, and the stretch into bed costs 5, of which the hum covers 3.
-  expect hum_wait_of([3], 10) == HumWait { until: 3, reserve: 1 }
+  expect offer_of([3], 10) == WaitingOffer { until: 3, reserve: 1 }
 
   // The hum comes on the last turn, when bed is still three stairs away.
-  expect hum_wait_of([1], 9) == HumWait { until: 1, reserve: hopeless }
+  expect offer_of([1], 9) == WaitingOffer { until: 1, reserve: hopeless }
 }

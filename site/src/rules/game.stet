@@ -6,7 +6,7 @@ import ./kept { KeptGame, is_retraced, is_under_way }
 import ./line { Branch, Line, begin_alike, is_marked }
 import ./nights { Cast, Night, nights }
 import ./position { Move }
-import ./standing { HumWait, Standing, can_be_won, is_accurate }
+import ./standing { Standing, WaitingOffer, can_be_won, is_accurate }
 import ./stars { Win }
 import ./strategy { best_choice, plays_perfectly }
 import ./waiting { Waiting, best_shift_wins, can_be_won_waiting, shifts_foretell }
@@ -25,7 +25,7 @@ pub type Game {
   pub readonly shown_index: Int = 0,
   // While a line is open it's on show instead, and the review waits as it was left.
   pub readonly line: Line? = none,
-  pub readonly shows_reserves: Bool = false,
+  pub readonly shows_hints: Bool = false,
   // Whether this attempt has had hints, or a move taken back.
   has_had_help: Bool = false,
 }
@@ -86,11 +86,11 @@ pub type Game {
 
   // Hints during play, taking a move back and playing on after the end count as help, and nothing
   // else does. Only a new attempt forgets it.
-  claim if @shows_reserves and @climb.now().ending() is none and not @is_given_up { @has_had_help }
+  claim if @shows_hints and @climb.now().ending() is none and not @is_given_up { @has_had_help }
   claim every method except [begin] {
     @has_had_help
       == (old @has_had_help
-        or (@shows_reserves and @is_playing())
+        or (@shows_hints and @is_playing())
         or @climb.played.size < old @climb.played.size
         or (@is_playing() and not (old self).is_playing()))
   }
@@ -184,7 +184,7 @@ pub fn Game.can_give_up(self) -> Bool {
 }
 
 // Returns none unless it's the turn of a teenager who is a person, and a later turn hums.
-pub fn Game.offered_hum_wait(self) -> HumWait? {
+pub fn Game.waiting_offer(self) -> WaitingOffer? {
   spec now = @climb.now().position
   claim (result is not none)
     == (@is_playing()
@@ -192,7 +192,7 @@ pub fn Game.offered_hum_wait(self) -> HumWait? {
       and now.mover == :teenager
       and any turn in 1..now.turns_left { @night.house.hums.has(turn) })
 
-  if @is_playing() and @cast.has(:teenager) { @climb.now().hum_wait } else { none }
+  if @is_playing() and @cast.has(:teenager) { @climb.now().waiting_offer } else { none }
 }
 
 // What the page would play for whoever's turn it is. Returns none if the night has ended.
@@ -246,10 +246,10 @@ pub fn Game.win(self) -> Win? {
 // Picks up the kept game if it can, and otherwise starts afresh.
 pub fn Game.begin(edit self, night_number: NightNumber, cast: Cast, kept: KeptGame? = none) {
   claim @night_number == night_number and @cast == cast
-  claim @shows_reserves == old @shows_reserves and @waiting is none
+  claim @shows_hints == old @shows_hints and @waiting is none
   claim match @kept() {
     some(back) => back.moves == kept?.moves
-    none => @climb.played.is_empty() and @has_had_help == @shows_reserves
+    none => @climb.played.is_empty() and @has_had_help == @shows_hints
   }
 
   // A game that was left comes back, and is never worth more for it. It's worth less only if the
@@ -259,7 +259,7 @@ pub fn Game.begin(edit self, night_number: NightNumber, cast: Cast, kept: KeptGa
         and left.cast == cast
         and kept is not none
         and left.kept() == kept {
-      @is_same_climb(left) and @has_had_help == (left.has_had_help or @shows_reserves)
+      @is_same_climb(left) and @has_had_help == (left.has_had_help or @shows_hints)
     }
   }
 
@@ -271,10 +271,10 @@ pub fn Game.begin(edit self, night_number: NightNumber, cast: Cast, kept: KeptGa
   @line = none
   if kept is some(found) and found.retrace(@night, cast) is some(climb) {
     @climb = climb
-    @has_had_help = found.has_had_help or @shows_reserves
+    @has_had_help = found.has_had_help or @shows_hints
   } else {
     @climb = @night.begin(cast)
-    @has_had_help = @shows_reserves
+    @has_had_help = @shows_hints
   }
 
   @shown_index = @climb.played.size
@@ -341,7 +341,7 @@ pub fn Game.play(edit self, move: Move) {
 
 // Makes the first wait. Does nothing unless waiting for the hum is offered.
 pub fn Game.wait_for_hum(edit self) {
-  claim if (old self).offered_hum_wait() is some(offer) {
+  claim if (old self).waiting_offer() is some(offer) {
     @climb.standings == old @climb.standings + [@climb.now()]
       and @climb.played.last()?.move == :wait
       and @waiting?.until == offer.until
@@ -351,14 +351,13 @@ pub fn Game.wait_for_hum(edit self) {
     identical(self, old self)
   }
 
-  hum_wait = @offered_hum_wait() else return
+  offer = @waiting_offer() else return
   spec before = @climb.now()
-  prove before.can_afford(hum_wait.reserve)
-    == can_be_won_waiting(@night.house, before, hum_wait.until)
+  prove before.can_afford(offer.reserve) == can_be_won_waiting(@night.house, before, offer.until)
   _ = @climb.play(:wait)
-  prove can_be_won_waiting(@night.house, @climb.now(), hum_wait.until)
-    == can_be_won_waiting(@night.house, before, hum_wait.until)
-  @waiting = @climb.appraise_waiting(hum_wait.until)
+  prove can_be_won_waiting(@night.house, @climb.now(), offer.until)
+    == can_be_won_waiting(@night.house, before, offer.until)
+  @waiting = @climb.appraise_waiting(offer.until)
   @shown_index = @climb.played.size
 }
 
@@ -383,9 +382,9 @@ pub fn Game.give_up(edit self) {
 }
 
 // Hints in the review of a finished climb come too late to help.
-pub fn Game.toggle_reserves(edit self) {
+pub fn Game.toggle_hints(edit self) {
   if @is_playing() { @has_had_help = true }
-  @shows_reserves = not @shows_reserves
+  @shows_hints = not @shows_hints
 }
 
 // Does nothing unless that's an earlier moment, or the one at which the game was given up.
@@ -467,7 +466,7 @@ pub fn Game.play_on_from_line(edit self) {
 
 // The button leaves the game that pressing Wait would have, apart from knowing when to stop.
 pub proof fn the_button_presses_wait(game: Game) {
-  require game.offered_hum_wait() is not none
+  require game.waiting_offer() is not none
   claim if after_button(game) is some(pressed) and after_move(game, :wait) is some(by_hand) {
     pressed.is_same_but_for_waiting(by_hand)
   }

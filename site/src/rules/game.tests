@@ -34,7 +34,7 @@ test "at any moment of a night, the game that comes back is the one that was lef
       expect back.climb.standings == game.climb.standings and back.climb.played == game.climb.played
     }
 
-    if game.climb.played.size == 4 { game.toggle_reserves() }
+    if game.climb.played.size == 4 { game.toggle_hints() }
     game.play(any_move(game.climb, edit rng))
   }
 }
@@ -63,7 +63,7 @@ test "a night opens with the latest game that can be picked up, or else as the t
 
 test "going back to a game with the hints showing counts as help" {
   var game = Game(1)
-  game.toggle_reserves()
+  game.toggle_hints()
   game.begin(1, :both, kept: unaided([:step]))
   expect game.kept() == KeptGame { moves: [:step], has_had_help: true }
 }
@@ -72,9 +72,9 @@ test "a game that's given up takes no more moves, and playing on from its end is
   var game = game_after(5, :teenager, [:wait, :cat_down])
   game.give_up()
   game.play(:step)
-  game.toggle_reserves()
+  game.toggle_hints()
   expect not game.is_playing() and game.climb.played.size == 2 and not game.has_had_help
-  game.toggle_reserves()
+  game.toggle_hints()
   game.go_back_to(2)
   expect game.kept() == KeptGame { moves: [:wait, :cat_down], has_had_help: true }
 }
@@ -89,13 +89,12 @@ test "waiting for the hum leaves the game that single waits would, from any turn
   set_time_limit(120s)
   (number, cast) = (each(1, 4, 5, 6, 500), each(Cast.teenager, Cast.both))
   var rng = random.new(number), game = game_after(number, cast, [])
-  while game.offered_hum_wait() is some(hum_wait) {
+  while game.waiting_offer() is some(offer) {
     var pressed = copy game, by_hand = copy game
     pressed.wait_for_hum()
-    for _ in hum_wait.until..game.climb.now().position.turns_left {
+    for _ in offer.until..game.climb.now().position.turns_left {
       by_hand.play(:wait)
-      expect pressed.waiting?.until == hum_wait.until
-        and pressed.climb.played == by_hand.climb.played
+      expect pressed.waiting?.until == offer.until and pressed.climb.played == by_hand.climb.played
       shift = any_move(by_hand.climb, edit rng)
       by_hand.play(shift)
       pressed.play(shift)

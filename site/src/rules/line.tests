@@ -34,7 +34,7 @@ test "a line's moments run from just before the marked move to its ending" {
   }
 }
 
-// Replays a line by the second telling of the rules, and returns whether the teenager won it.
+// Replays a line by the plain model, and returns whether the teenager won it.
 fn referee_line(edit referee: Referee, line: Line) -> Bool {
   start = line.climb.standings[line.start_index]
   var now = plain_of(start.position, start.quiet else -1)
@@ -50,7 +50,7 @@ fn referee_line(edit referee: Referee, line: Line) -> Bool {
   referee.teenager_wins(now)
 }
 
-test "by a plain search, every line is legal, has the right winner and the right only moves" {
+test "by the plain model, every line is legal, has the right winner and the right only moves" {
   set_time_limit(5m)
   number = each(1, 2, 3, 4, 5, 6, 500, 9999)
   var rng = random.new(number), real = night_numbered(number).begin(:both)

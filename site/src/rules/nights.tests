@@ -1,6 +1,6 @@
 import ./strategy { best_choice }
 
-// These came from a separate program, which was written to choose the nights.
+// These are written out, so that no change to a night or to the solver can shift them unnoticed.
 const reserves = [7, 8, 7, 10, 7, 6]
 
 test "each night needs the reserve that it was designed for" {

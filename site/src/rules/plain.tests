@@ -1,4 +1,4 @@
-// A second telling of the rules, which shares no code with the first. It searches forward with the
+// The plain model of the rules, which shares no code with the game's. It searches forward with the
 // meter in hand, where the solver adds costs up backward.
 import ./climb { Climb }
 import ./house { Door, House }
@@ -180,18 +180,18 @@ fn expect_agreement(edit referee: Referee, now: Plain, standing: Standing) {
     expect standing.stair_reserves[place.stair] == referee.reserve(place)
   }
 
-  expect standing.hum_wait?.until == referee.hum_ahead(now)
-  if standing.hum_wait is some(hum_wait) {
-    expect hum_wait.reserve == referee.reserve_waiting(now, hum_wait.until)
-    expect referee.after_waiting(now, hum_wait.until).all(outcome => {
-      outcome.quiet == now.quiet + standing.gain_by_waiting(hum_wait.until)
+  expect standing.waiting_offer?.until == referee.hum_ahead(now)
+  if standing.waiting_offer is some(offer) {
+    expect offer.reserve == referee.reserve_waiting(now, offer.until)
+    expect referee.after_waiting(now, offer.until).all(outcome => {
+      outcome.quiet == now.quiet + standing.gain_by_waiting(offer.until)
     })
   }
 }
 
 type FewTurns = Int where 1 <= it <= 5
 
-test "every move and reserve agrees with a plain search, in any house and for up to 15 turns" (
+test "every move and reserve agrees with the plain model, in any house and for up to 15 turns" (
   boards: House,
   cat: Perch,
   basket: Perch,
@@ -207,7 +207,7 @@ test "every move and reserve agrees with a plain search, in any house and for up
   }
 }
 
-test "real nights agree with a plain search, all the way to bed" {
+test "real nights agree with the plain model, all the way to bed" {
   set_time_limit(120s)
   night = night_numbered(each(1..=12))
   var referee = Referee(night.house), climb = night.begin(:both)

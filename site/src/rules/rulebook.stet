@@ -7,7 +7,9 @@ import ./position { Move, Obstacle, Position }
 import ./solver { is_reserve }
 import ./standing { Standing, is_accurate }
 
-spec fn is_under_way(position: Position) -> Bool { position.stair < 12 and position.turns_left > 0 }
+spec fn is_unfinished(position: Position) -> Bool {
+  position.stair < 12 and position.turns_left > 0
+}
 
 // Returns none for a move that isn't the teenager's.
 spec fn stride_of(move: Move) -> Int? {
@@ -25,7 +27,7 @@ pub proof fn the_teenagers_moves(from: Position, move: Move, stride: Int) {
   spec landing = from.stair + stride
   spec has_room = landing <= 12 and (stride == 0 or landing != from.basket)
   claim (from.after(move) is not none)
-    == (is_under_way(from) and from.mover == :teenager and has_room)
+    == (is_unfinished(from) and from.mover == :teenager and has_room)
 
   // It takes one turn, and nothing else in the house moves.
   claim if from.after(move) is some(to) {
@@ -80,7 +82,7 @@ spec fn could_go_to(from: Position, thing: Obstacle, way: Int, stair: Int) -> Bo
 pub proof fn the_parents_moves(from: Position, move: Move, thing: Obstacle, way: Int) {
   require shift_of(move) == (thing, way)
 
-  spec may_shift = is_under_way(from) and from.mover == :parent and from.last_shifted != thing
+  spec may_shift = is_unfinished(from) and from.mover == :parent and from.last_shifted != thing
   spec has_room = any stair in 0..=12 { could_go_to(from, thing, way, stair) }
   claim (from.after(move) is not none) == (may_shift and has_room)
 
@@ -128,7 +130,7 @@ pub proof fn the_endings(now: Standing) {
   spec is_asleep = now.quiet is not none
   claim (now.ending() == :heard) == (not is_asleep)
   claim (now.ending() == :in_bed) == (is_asleep and now.position.stair == 12)
-  claim (now.ending() is none) == (is_asleep and is_under_way(now.position))
+  claim (now.ending() is none) == (is_asleep and is_unfinished(now.position))
 }
 
 // Hints number the stairs below the top where the teenager is or can land with this move, and no

@@ -8,8 +8,9 @@ import ./winnable { is_winnable }
 // A legal move. Its reserve is the least quiet with which it can be made and the climb still won.
 pub data Choice { key move: Move, to: Position, noise: Noise, cost: Int, reserve: Reserve }
 
-// Waiting on every turn until the next hum. Its reserve is for making all of those waits.
-pub data HumWait { until: Turns, reserve: Reserve }
+// What Wait for the hum offers before it's pressed: a wait on every turn until the next hum. Its
+// reserve is for making all of those waits. Once it's been pressed, there's a `Waiting`.
+pub data WaitingOffer { until: Turns, reserve: Reserve }
 
 pub data Standing {
   position: Position,
@@ -20,7 +21,7 @@ pub data Standing {
   // For the teenager's own stair and each that's within reach, the reserve once they're on it.
   stair_reserves: Map<Stair, Reserve>,
   // This is none unless the teenager can wait, and a later turn hums.
-  hum_wait: HumWait?,
+  waiting_offer: WaitingOffer?,
 }
 
 pub type Ending = in_bed | heard | dawn
@@ -66,13 +67,13 @@ pub spec fn is_accurate(house: House, standing: Standing) -> Bool {
   is_reserve(house, standing.position, standing.reserve)
     and are_the_choices(house, standing.position, standing.choices)
     and are_stair_reserves(house, standing.position, standing.stair_reserves)
-    and is_the_hum_wait(house, standing.position, standing.hum_wait)
+    and is_the_waiting_offer(house, standing.position, standing.waiting_offer)
 }
 
-spec fn is_the_hum_wait(house: House, position: Position, hum_wait: HumWait?) -> Bool {
+spec fn is_the_waiting_offer(house: House, position: Position, offer: WaitingOffer?) -> Bool {
   hum = if position.after(:wait) is none { none } else { house.next_hum(position.turns_left) }
-  hum_wait?.until == hum
-    and if hum_wait is some(found) {
+  offer?.until == hum
+    and if offer is some(found) {
       is_reserve_waiting(house, position, found.until, found.reserve)
     }
 }
@@ -126,7 +127,7 @@ pub fn appraise(edit solver: Solver, position: Position, quiet: Quiet?) -> Stand
     reserve: solver.reserve(position),
     choices: list_choices(edit solver, position),
     stair_reserves: find_stair_reserves(edit solver, position),
-    hum_wait: find_hum_wait(edit solver, position),
+    waiting_offer: find_waiting_offer(edit solver, position),
   }
 }
 
@@ -158,11 +159,11 @@ fn find_stair_reserves(edit solver: Solver, position: Position) -> Map<Stair, Re
   reserves
 }
 
-fn find_hum_wait(edit solver: Solver, position: Position) -> HumWait? {
-  claim is_the_hum_wait(solver.house, position, result)
+fn find_waiting_offer(edit solver: Solver, position: Position) -> WaitingOffer? {
+  claim is_the_waiting_offer(solver.house, position, result)
   claim identical(solver.house, old solver.house)
 
   if position.after(:wait) is none { return none }
   until = try solver.house.next_hum(position.turns_left)
-  HumWait { until, reserve: solver.reserve_waiting(position, until) }
+  WaitingOffer { until, reserve: solver.reserve_waiting(position, until) }
 }

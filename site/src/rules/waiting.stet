@@ -10,7 +10,8 @@ import ./winnable {
   waiting_meets_every_shift,
 }
 
-// Every reserve in this standing counts the waits that are still to come.
+// A `WaitingOffer` that has been taken up. Every reserve in its standing counts the waits that are
+// still to come.
 pub data Waiting { until: Turns, standing: Standing }
 
 // It's the ordinary moment with the same shifts, and each reserve is exact for the waiting.
@@ -24,7 +25,7 @@ pub spec fn Waiting.is_accurate(self, house: House, ordinary: Standing) -> Bool 
       @standing.stair_reserves.get(stair) == (if stair == position.stair { reserve } else { none })
     })
     and are_the_shifts(house, ordinary.choices, @until, @standing.choices)
-    and @standing.hum_wait is none
+    and @standing.waiting_offer is none
 }
 
 spec fn are_the_shifts(house: House, ordinary: [Choice], until: Turns, shifts: [Choice]) -> Bool {
@@ -49,7 +50,7 @@ pub fn Waiting.new(edit solver: Solver, ordinary: Standing, until: Turns) -> Wai
   stair_reserves[position.stair] = reserve
   Waiting {
     until,
-    standing: Standing { position, quiet, reserve, choices, stair_reserves, hum_wait: none },
+    standing: Standing { position, quiet, reserve, choices, stair_reserves, waiting_offer: none },
   }
 }
 
