@@ -21,6 +21,11 @@ pub fn clock(turns_left: Turns) -> Text {
 
 expect clock(0) == "5:00" and clock(15) == "1:15"
 
+// The time of the moment after this many moves, which is when the next one is made.
+pub fn time_of(climb: Climb, index: Int) -> Text {
+  clock(climb.standings[index].position.turns_left)
+}
+
 pub fn place(stair: Int) -> Text {
   if stair == 0 { "the hall" } else { "stair {stair}" }
 }

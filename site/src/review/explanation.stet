@@ -25,7 +25,7 @@ fn explain_slip(climb: Climb, index: Int) -> Text {
 
   (before, played) = (climb.standings[index], climb.played[index])
   better = best_choice(before) else panic("a move was made after the climb had ended")
-  opening = "At {words.clock(before.position.turns_left)} the meter held {before.quiet else 0}."
+  opening = "At {words.time_of(climb, index)} the meter held {before.quiet else 0}."
 
   match played.move.role {
     :teenager => "{opening} “{words.event(played)}” overspent: it {what_it_did(climb, index)}. "

@@ -32,7 +32,7 @@ pub view Replay() {
 
 fn caption(climb: Climb, index: Int) -> Text {
   choice = climb.played.get(index) else return "Pick a bar to see any moment of the night again."
-  time = words.clock(climb.standings[index].position.turns_left)
+  time = words.time_of(climb, index)
   need = words.need(choice.move.role, choice.reserve)
   remark = match verdict(climb, index) {
     :still_safe => "{need}. The climb stayed winnable."

@@ -24,7 +24,7 @@ pub view Summary() {
       <div class="offers">
         <ShowWhy index={index} id="why-last-word"/>
         <button class="primary" on.click={if is_deliberate(event) { session.go_back_to(index) }}>
-          "Try again from {words.clock(session.climb.standings[index].position.turns_left)}"
+          "Try again from {words.time_of(session.climb, index)}"
         </button>
       </div>
     } else if NightNumber.of(session.night_number + 1) is some(next) {

@@ -56,7 +56,7 @@ pub view Why(line: Line) {
 
 fn outcome(climb: Climb) -> Text {
   index = climb.played.size - 1
-  (last, time) = (climb.played[index], time_of(climb, index))
+  (last, time) = (climb.played[index], words.time_of(climb, index))
   match climb.now().ending() else panic("a line goes on until the night ends") {
     :in_bed =>
       "It ends with the {last.move.name} into bed at {time}, leaving {climb.now().quiet else 0}."
@@ -70,11 +70,7 @@ fn outcome(climb: Climb) -> Text {
 fn whereabouts(line: Line) -> Text {
   if line.shown_index == line.start_index { return "At the start of the line." }
   index = line.shown_index - 1
-  "After “{words.event(line.climb.played[index])}” at {time_of(line.climb, index)}."
-}
-
-fn time_of(climb: Climb, index: Int) -> Text {
-  words.clock(climb.standings[index].position.turns_left)
+  "After “{words.event(line.climb.played[index])}” at {words.time_of(line.climb, index)}."
 }
 
 // There's a row for the start, and then one for the moment that each move leads to.
@@ -97,7 +93,9 @@ view Moments(line: Line) {
           on.click={session.show_in_line(index)}
         >
           if index == line.start_index {
-            <span class="start">"Start, from the real game at {time_of(line.climb, index)}"</span>
+            <span class="start">
+              "Start, from the real game at {words.time_of(line.climb, index)}"
+            </span>
           } else {
             <LineMove climb={line.climb} index={index - 1}/>
           }
@@ -111,7 +109,7 @@ view LineMove(climb: Climb, index: Int) {
   live choice = climb.played[index]
 
   <span class="line-move" class.shift={@choice.move.role == :parent}>
-    <span class="when">"{time_of(climb, index)} "</span>
+    <span class="when">"{words.time_of(climb, index)} "</span>
     <span class="what">"{words.event(@choice)} "</span>
     if is_only_move(climb, index) { <span class="only">"only move "</span> }
     if @choice.move.role == :teenager {

@@ -100,8 +100,7 @@ pub view Blames(climb: Climb, blamed: [Int]) {
       // The hall has no creak to frame, and its reserve is just below.
       <path class="frame" d="M-39-5h78v{if stair == 0 { 22 } else { 47 }}h-78z"/>
       if group.size == 1 {
-        time = words.clock(climb.standings[index].position.turns_left)
-        <BlameLabel stair={stair} detail="at {time}"/>
+        <BlameLabel stair={stair} detail="at {words.time_of(climb, index)}"/>
       } else if group.last() == index {
         <BlameLabel stair={stair} detail="{group.size} times"/>
       }
