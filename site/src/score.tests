@@ -4,7 +4,7 @@ import ./rules/position { Move }
 
 fn first_tones(move: Move) -> List<Tone> {
   climb = played_out(nights[0].begin(:teenager), [move])
-  tones_for(climb.house, climb.played[0], climb.now())
+  tones_for(climb.house, climb.played[0], climb.latest())
 }
 
 test "only a move that costs something creaks, and the refrigerator is heard starting up" {

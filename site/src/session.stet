@@ -33,23 +33,25 @@ pub live night_number = @game.night_number
 pub live night = @game.night
 pub live cast = @game.cast
 pub live climb = @game.climb
-pub live now = @game.now()
 pub live is_playing = @game.is_playing()
-pub live is_persons_turn = @is_playing and @cast.has(@now.position.mover)
+pub live mover = @climb.latest().position.mover
+pub live is_persons_turn = @is_playing and @cast.has(@mover)
 pub live can_give_up = @game.can_give_up()
 pub live waiting_offer = @game.waiting_offer()
 pub live waiting_until = @game.waiting?.until
 pub live shown_index = @game.shown_index
-pub live shown = @game.shown()
 pub live line = @game.line
 pub live shows_hints = @game.shows_hints
 pub live win = @game.win()
+
+// The meter, the buttons and the picture all take their reserves from this.
+pub live shown = @game.shown()
 
 // Someone who plays against the page keeps their own buttons while it moves, and so their focus.
 pub live offered_role: Role = match @cast {
   :teenager => :teenager
   :parent => :parent
-  :both | :neither => @now.position.mover
+  :both | :neither => @mover
 }
 
 pub live offered_moves = Move.all.filter(move => move.role == @offered_role)
@@ -189,7 +191,7 @@ pub fn wait_for_hum() {
 }
 
 fn play(move: Move) {
-  if @now.choice(move) is none { return }
+  if @shown.choice(move) is none { return }
   move_count = @climb.played.size
   @game.play(move)
   if @cast.has(move.role) or not @is_playing { @is_picked_up = false }
@@ -207,7 +209,7 @@ fn sound_moves_from(first: Int) {
 
 task play_for_the_page {
   run while @is_playing and not @is_persons_turn and not @is_away
-  restart on @now
+  restart on @shown
 
   await sleep(thinking_time)
   if @game.best_move() is some(move) { play(move) }

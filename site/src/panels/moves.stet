@@ -6,7 +6,7 @@ import ../session
 import ../words
 
 pub view Moves() {
-  live position = session.now.position
+  live position = session.shown.position
 
   // Each move has a button of its own, or a double click would make the other player's move too.
   // So the focus has to be handed on to them.
@@ -47,7 +47,7 @@ pub view Moves() {
 }
 
 view MoveButton(move: Move, shortcut: Int, on.press) {
-  live choice = session.now.choice(move)
+  live choice = session.shown.choice(move)
 
   <button
     class="plain move"
@@ -62,8 +62,8 @@ view MoveButton(move: Move, shortcut: Int, on.press) {
       <small>{words.detail(choice)}</small>
       if session.shows_hints { <Need mover={move.role} reserve={choice.reserve}/> }
       if move.role == :teenager { <Price choice={choice}/> }
-    } else if move.role == session.now.position.mover {
-      <small>{words.refusal(session.now.position, move)}</small>
+    } else if move.role == session.mover {
+      <small>{words.refusal(session.shown.position, move)}</small>
     }
   </button>
 }
@@ -79,7 +79,7 @@ view HumButton(on.press) {
     if session.waiting_offer is some(offer) {
       <small>"Until {words.clock(offer.until)}"</small>
       if session.shows_hints { <Need mover={:teenager} reserve={offer.reserve}/> }
-      <strong class="price free">{words.gain(session.now.gain_by_waiting(offer.until))}</strong>
+      <strong class="price free">{words.gain(session.shown.gain_by_waiting(offer.until))}</strong>
     } else if session.is_persons_turn {
       <small>"No more hum tonight"</small>
     }
@@ -87,7 +87,7 @@ view HumButton(on.press) {
 }
 
 view Need(mover: Role, reserve: Reserve) {
-  <small class="need" class.short={not session.now.can_afford(reserve)}>
+  <small class="need" class.short={not session.shown.can_afford(reserve)}>
     {words.need(mover, reserve)}
   </small>
 }
@@ -96,8 +96,8 @@ view Price(choice: Choice) {
   <strong
     class="price"
     class.free={choice.cost <= 0}
-    class.ruinous={not session.now.can_afford(choice.cost)}
+    class.ruinous={not session.shown.can_afford(choice.cost)}
   >
-    {words.price(session.now, choice)}
+    {words.price(session.shown, choice)}
   </strong>
 }

@@ -25,7 +25,7 @@ pub view Stage() {
         <StairReserves standing={session.shown}/>
       }
       if session.is_persons_turn {
-        <Targets standing={session.now} on.choose={session.attempt(value)}/>
+        <Targets standing={session.shown} on.choose={session.attempt(value)}/>
       }
       if @latest_step is some(choice) { <Outburst choice={choice} key={choice.to.turns_left}/> }
     </Scene>

@@ -28,7 +28,7 @@ pub view Chart(climb: Climb, selected: Int, on.select: Int) {
       <text x="15" y={y_of(points) + 4} text-anchor="end">"{points}"</text>
     }
     <text x={left} y="126">{words.time_of(climb, 0)}</text>
-    <text x="320" y="126" text-anchor="end">{words.clock(climb.now().turn_on_clock())}</text>
+    <text x="320" y="126" text-anchor="end">{words.clock(climb.latest().turn_on_clock())}</text>
     for index, standing in climb.standings key index {
       top = y_of(standing.quiet else 0)
       <g

@@ -10,11 +10,11 @@ import ./explanation { explain }
 import ./why { ShowWhy }
 
 pub view Summary() {
-  live ending = session.now.ending()
+  live ending = session.climb.latest().ending()
 
   <section class="panel summary">
     <div class="stack" role="alert">
-      <h2 class.caught={@ending != :in_bed}>{headline(@ending, session.now.position.mover)}</h2>
+      <h2 class.caught={@ending != :in_bed}>{headline(@ending, session.mover)}</h2>
       <p class="explanation">{explain(session.climb)}</p>
       if session.win is some(win) {
         <p class="award">{award(win.stars(), progress.stars_for(win.night, win.as_parent))}</p>

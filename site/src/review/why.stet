@@ -57,9 +57,9 @@ pub view Why(line: Line) {
 fn outcome(climb: Climb) -> Text {
   index = climb.played.size - 1
   (last, time) = (climb.played[index], words.time_of(climb, index))
-  match climb.now().ending() else panic("a line goes on until the night ends") {
+  match climb.latest().ending() else panic("a line goes on until the night ends") {
     :in_bed =>
-      "It ends with the {last.move.name} into bed at {time}, leaving {climb.now().quiet else 0}."
+      "It ends with the {last.move.name} into bed at {time}, leaving {climb.latest().quiet else 0}."
     :heard =>
       "It ends when the {last.move.name} to stair {last.to.stair} at {time} wakes the house."
     :dawn => "It ends at dawn, {words.clock(0)}, with the teenager no further than {words.place(last.to.stair)}."

@@ -53,7 +53,9 @@ pub proof fn stairs_foretell(house: House, before: Standing, choice: Choice, aft
 }
 
 pub fn Climb.new(house: House, start: Position, quiet: Quiet) -> Climb {
-  claim result.played.is_empty() and result.now().position == start and result.now().quiet == quiet
+  claim result.played.is_empty()
+    and result.latest().position == start
+    and result.latest().quiet == quiet
   claim identical(result.house, house)
 
   var solver = Solver(house)
@@ -61,39 +63,41 @@ pub fn Climb.new(house: House, start: Position, quiet: Quiet) -> Climb {
   Climb { house, standings: [first], played: [], solver }
 }
 
-pub fn Climb.now(self) -> read Standing { @standings[@played.size] }
+// The last moment on record. Its reserves are for a teenager who is free to move, so they're false
+// while one is waiting for the hum. Show `Game.shown` instead.
+pub fn Climb.latest(self) -> read Standing { @standings[@played.size] }
 
 // Returns false if the move isn't legal, or the climb has ended.
 pub fn Climb.play(edit self, move: Move) -> Bool {
-  spec before = (old self).now()
+  spec before = (old self).latest()
   claim result == (before.ending() is none and before.position.after(move) is not none)
   claim if not result { identical(self, old self) }
   claim if result {
-    @standings == old @standings + [@now()] and @played.last()?.move == move
+    @standings == old @standings + [@latest()] and @played.last()?.move == move
   }
 
   // Only a step or a stretch can wake the house.
   claim if result {
-    before.position.after(move) == @now().position
-      and (move is :step | :stretch or @now().quiet is not none)
+    before.position.after(move) == @latest().position
+      and (move is :step | :stretch or @latest().quiet is not none)
   }
 
   // A shift leaves the meter alone, and a wait adds a point if there's room.
-  claim if result and move.role == :parent { @now().quiet == before.quiet }
+  claim if result and move.role == :parent { @latest().quiet == before.quiet }
   claim if result and move == :wait and before.quiet is some(quiet) {
-    @now().quiet == min(quiet + 1, quiet_cap)
+    @latest().quiet == min(quiet + 1, quiet_cap)
   }
 
   // Whoever was told that they had enough still has enough, whatever the parent does.
-  claim if before.is_safe() and move.role == :parent { @now().is_safe() }
+  claim if before.is_safe() and move.role == :parent { @latest().is_safe() }
 
   // A move leaves the climb safe exactly when its own reserve said that it would.
   claim if before.choice(move) is some(choice) {
-    @now().is_safe() == before.can_afford(choice.reserve)
+    @latest().is_safe() == before.can_afford(choice.reserve)
   }
 
-  choice = @now().choice(move) else return false
-  quiet = @now().quiet else return false
+  choice = @latest().choice(move) else return false
+  quiet = @latest().quiet else return false
   after = appraise(edit @solver, choice.to, spend(quiet, choice.cost))
   proof reserves_foretell(@house, before, choice, after)
   @standings.push(after)
@@ -103,7 +107,7 @@ pub fn Climb.play(edit self, move: Move) -> Bool {
 
 // How things stand now, if the teenager will only wait until this many turns are left.
 pub fn Climb.appraise_waiting(edit self, until: Turns) -> Waiting {
-  claim result.until == until and result.is_accurate(@house, @now())
+  claim result.until == until and result.is_accurate(@house, @latest())
   claim identical(self, Climb { ..old self, solver: @solver })
 
   Waiting(edit @solver, @standings[@played.size], until)
@@ -121,9 +125,9 @@ pub fn Climb.rewind(edit self, move_count: Int) {
 
 // Someone who trusts the reserves is never left without a safe move, and can only finish in bed.
 pub proof fn trust_is_repaid(climb: Climb) {
-  require climb.now().is_safe()
+  require climb.latest().is_safe()
 
-  spec now = climb.now()
+  spec now = climb.latest()
   claim if now.ending() is some(ending) { ending == :in_bed }
   claim if now.ending() is none {
     any choice in now.choices { now.can_afford(choice.reserve) }

@@ -9,29 +9,29 @@ const near_top = Position { stair: 10, cat: 1, basket: 3, door: :kitchen, turns_
 fn climb_with(quiet: Quiet) -> Climb { Climb(home, near_top, quiet) }
 
 test "a climb ends in bed, in a noise or at dawn" {
-  expect played_out(climb_with(5), [:stretch]).now().ending() == :in_bed
-  expect played_out(climb_with(4), [:stretch]).now().ending() == :heard
-  expect played_out(climb_with(4), [:wait, :cat_up]).now().ending() is none
-  expect played_out(climb_with(4), [:wait, :cat_up, :stretch]).now().ending() == :in_bed
-  expect played_out(climb_with(4), [:wait, :cat_up, :step]).now().ending() == :dawn
+  expect played_out(climb_with(5), [:stretch]).latest().ending() == :in_bed
+  expect played_out(climb_with(4), [:stretch]).latest().ending() == :heard
+  expect played_out(climb_with(4), [:wait, :cat_up]).latest().ending() is none
+  expect played_out(climb_with(4), [:wait, :cat_up, :stretch]).latest().ending() == :in_bed
+  expect played_out(climb_with(4), [:wait, :cat_up, :step]).latest().ending() == :dawn
 }
 
 test "nobody moves out of turn, or after the house has woken" {
   var climb = climb_with(1)
   expect not climb.play(:cat_up)
-  expect climb.play(:step) and climb.now().ending() == :heard
+  expect climb.play(:step) and climb.latest().ending() == :heard
   expect not climb.play(:cat_up)
 }
 
 test "rewinding gives back the quiet that was spent" {
   var climb = played_out(climb_with(6), [:step, :cat_up, :step])
   climb.rewind(2)
-  expect climb.now().quiet == 4 and climb.now().position.stair == 11
+  expect climb.latest().quiet == 4 and climb.latest().position.stair == 11
 }
 
 fn offer_of(hums: List<Turns>, stair: Stair) -> WaitingOffer? {
   start = Position { ..near_top, stair, turns_left: 4 }
-  Climb(House { ..home, hums }, start, 5).now().waiting_offer
+  Climb(House { ..home, hums }, start, 5).latest().waiting_offer
 }
 
 test "the hum to wait for is the next later one, in whatever order they're listed" {

@@ -45,25 +45,25 @@ pub type Game {
 
   // Nobody has given up a game that they could still force, or given up for the page.
   claim if @is_given_up {
-    @climb.now().ending() is none
-      and @cast.has(@climb.now().position.mover)
-      and can_be_won(@night.house, @climb.now()) == (@climb.now().position.mover == :parent)
+    @climb.latest().ending() is none
+      and @cast.has(@climb.latest().position.mover)
+      and can_be_won(@night.house, @climb.latest()) == (@climb.latest().position.mover == :parent)
   }
 
   // Only a person waits for the hum. It's always the parent's turn, just after a wait, and the hum
   // is the first one after that wait.
   claim if @waiting is some(waiting) {
-    @climb.now().ending() is none
+    @climb.latest().ending() is none
       and not @is_given_up
       and @cast is :teenager | :both
       and @climb.played.last()?.move == :wait
-      and @climb.now().position.mover == :parent
+      and @climb.latest().position.mover == :parent
       and @night.house.next_hum(@climb.standings[@climb.played.size - 1].position.turns_left)
         == waiting.until
   }
 
   // The waiting's reserves are for this very moment.
-  claim if @waiting is some(waiting) { waiting.is_accurate(@night.house, @climb.now()) }
+  claim if @waiting is some(waiting) { waiting.is_accurate(@night.house, @climb.latest()) }
 
   // Only the button starts the waiting, so once it has stopped, nothing resumes it.
   claim every method except [wait_for_hum] {
@@ -77,16 +77,18 @@ pub type Game {
 
   // The moment on show exists, and until the game ends it's the latest one.
   claim 0 <= @shown_index <= @climb.played.size
-  claim if @climb.now().ending() is none and not @is_given_up { @shown_index == @climb.played.size }
+  claim if @climb.latest().ending() is none and not @is_given_up {
+    @shown_index == @climb.played.size
+  }
 
   // A line is open only in the review, and is about a marked move of this very game.
   claim if @line is some(line) {
-    (@climb.now().ending() is not none or @is_given_up) and line.explains(@climb)
+    (@climb.latest().ending() is not none or @is_given_up) and line.explains(@climb)
   }
 
   // Hints during play, taking a move back and playing on after the end count as help, and nothing
   // else does. Only a new attempt forgets it.
-  claim if @shows_hints and @climb.now().ending() is none and not @is_given_up { @has_had_help }
+  claim if @shows_hints and @climb.latest().ending() is none and not @is_given_up { @has_had_help }
   claim every method except [begin] {
     @has_had_help
       == (old @has_had_help
@@ -155,49 +157,49 @@ spec fn Game.is_same_climb(self, other: Game) -> Bool {
     and is_retraced(other.climb, @climb)
 }
 
-pub fn Game.is_playing(self) -> Bool { @climb.now().ending() is none and not @is_given_up }
+pub fn Game.is_playing(self) -> Bool { @climb.latest().ending() is none and not @is_given_up }
 
 // The teenager can force a win, after making any waits that are still to come.
 spec fn Game.is_teenager_ahead(self) -> Bool {
   match @waiting {
-    some(waiting) => can_be_won_waiting(@night.house, @climb.now(), waiting.until)
-    none => can_be_won(@night.house, @climb.now())
+    some(waiting) => can_be_won_waiting(@night.house, @climb.latest(), waiting.until)
+    none => can_be_won(@night.house, @climb.latest())
   }
 }
 
-// The latest moment, with the reserves that hold for play.
-pub fn Game.now(self) -> read Standing {
+// The latest moment, with the reserves that hold for play. The page gets it from `shown`.
+fn Game.now_counting_waits(self) -> read Standing {
   claim result.is_safe() == @is_teenager_ahead()
 
-  if @waiting is some(waiting) { waiting.standing } else { @climb.now() }
+  if @waiting is some(waiting) { waiting.standing } else { @climb.latest() }
 }
 
 pub fn Game.can_give_up(self) -> Bool {
   claim result
-    == (@is_playing() and match @climb.now().position.mover {
+    == (@is_playing() and match @climb.latest().position.mover {
       :teenager => @cast is :teenager | :both and not @is_teenager_ahead()
       :parent => @cast is :parent | :both and @is_teenager_ahead()
     })
 
-  mover = @climb.now().position.mover
-  @is_playing() and @cast.has(mover) and @now().is_safe() == (mover == :parent)
+  mover = @climb.latest().position.mover
+  @is_playing() and @cast.has(mover) and @now_counting_waits().is_safe() == (mover == :parent)
 }
 
 // Returns none unless it's the turn of a teenager who is a person, and a later turn hums.
 pub fn Game.waiting_offer(self) -> WaitingOffer? {
-  spec now = @climb.now().position
+  spec now = @climb.latest().position
   claim (result is not none)
     == (@is_playing()
       and @cast is :teenager | :both
       and now.mover == :teenager
       and any turn in 1..now.turns_left { @night.house.hums.has(turn) })
 
-  if @is_playing() and @cast.has(:teenager) { @climb.now().waiting_offer } else { none }
+  if @is_playing() and @cast.has(:teenager) { @climb.latest().waiting_offer } else { none }
 }
 
 // What the page would play for whoever's turn it is. Returns none if the night has ended.
 pub fn Game.best_move(self) -> Move? {
-  usual = try best_choice(@climb.now())?.move
+  usual = try best_choice(@climb.latest())?.move
 
   // The usual shift comes first, since it still wins if the waiting is stopped.
   if @waiting is some(waiting) and waiting.is_let_go_by(usual) {
@@ -210,17 +212,17 @@ pub fn Game.best_move(self) -> Move? {
 pub fn Game.shown(self) -> read Standing {
   // Its prices and reserves are those of the night's own house.
   claim if @waiting is some(waiting) {
-    Waiting { until: waiting.until, standing: result }.is_accurate(@night.house, @climb.now())
+    Waiting { until: waiting.until, standing: result }.is_accurate(@night.house, @climb.latest())
   } else {
     is_accurate(@night.house, result)
   }
 
-  claim if @is_playing() { identical(result, @now()) }
+  claim if @is_playing() { identical(result, @now_counting_waits()) }
 
   if @line is some(line) {
     line.climb.standings[line.shown_index]
   } else if @is_playing() {
-    @now()
+    @now_counting_waits()
   } else {
     @climb.standings[@shown_index]
   }
@@ -229,7 +231,7 @@ pub fn Game.shown(self) -> read Standing {
 // The win to announce, if there is one.
 pub fn Game.win(self) -> Win? {
   // Only beating the page counts.
-  spec outcome = (@cast, @climb.now().ending())
+  spec outcome = (@cast, @climb.latest().ending())
   claim (result is not none)
     == (outcome is (:teenager, some(:in_bed)) | (:parent, some(:heard | :dawn)))
   claim if result is some(win) {
@@ -238,7 +240,7 @@ pub fn Game.win(self) -> Win? {
       and win.stars() == (if @has_had_help { 1 } else { 2 })
   }
 
-  ending = try @climb.now().ending()
+  ending = try @climb.latest().ending()
   if @cast != (if ending == :in_bed { Cast.teenager } else { Cast.parent }) { return none }
   Win { night: @night_number, as_parent: @cast == :parent, is_unaided: not @has_had_help }
 }
@@ -283,12 +285,12 @@ pub fn Game.begin(edit self, night_number: NightNumber, cast: Cast, kept: KeptGa
 // Does nothing if the move isn't legal, or the game has ended. If the teenager is waiting for a hum
 // that hasn't come, their next wait follows at once.
 pub fn Game.play(edit self, move: Move) {
-  spec before = (old @climb).now()
+  spec before = (old @climb).latest()
   spec is_legal = (old self).is_playing() and before.position.after(move) is not none
   spec waits_on = old @waiting is some(waiting) and waiting.until != before.position.turns_left
   claim if not is_legal { identical(self, old self) }
   claim if is_legal and not waits_on {
-    @climb.standings == old @climb.standings + [@climb.now()]
+    @climb.standings == old @climb.standings + [@climb.latest()]
       and @climb.played.last()?.move == move
       and @shown_index == @climb.played.size
       and @waiting is none
@@ -311,8 +313,8 @@ pub fn Game.play(edit self, move: Move) {
   // When the waiting ends by itself, it's the teenager's move and the refrigerator is humming.
   claim if old @waiting is not none and @waiting is none {
     @is_playing()
-      and @climb.now().position.mover == :teenager
-      and @night.house.hums.has(@climb.now().position.turns_left)
+      and @climb.latest().position.mover == :teenager
+      and @night.house.hums.has(@climb.latest().position.turns_left)
   }
 
   // What was on show comes true, whatever the game adds to the move. No shift takes away a reserve
@@ -331,7 +333,7 @@ pub fn Game.play(edit self, move: Move) {
   }
 
   if @is_given_up or not @climb.play(move) { return }
-  if @waiting.take()?.until is some(until) and until != @climb.now().position.turns_left {
+  if @waiting.take()?.until is some(until) and until != @climb.latest().position.turns_left {
     _ = @climb.play(:wait)
     @waiting = @climb.appraise_waiting(until)
   }
@@ -342,7 +344,7 @@ pub fn Game.play(edit self, move: Move) {
 // Makes the first wait. Does nothing unless waiting for the hum is offered.
 pub fn Game.wait_for_hum(edit self) {
   claim if (old self).waiting_offer() is some(offer) {
-    @climb.standings == old @climb.standings + [@climb.now()]
+    @climb.standings == old @climb.standings + [@climb.latest()]
       and @climb.played.last()?.move == :wait
       and @waiting?.until == offer.until
       and @has_had_help == old @has_had_help
@@ -352,10 +354,10 @@ pub fn Game.wait_for_hum(edit self) {
   }
 
   offer = @waiting_offer() else return
-  spec before = @climb.now()
+  spec before = @climb.latest()
   prove before.can_afford(offer.reserve) == can_be_won_waiting(@night.house, before, offer.until)
   _ = @climb.play(:wait)
-  prove can_be_won_waiting(@night.house, @climb.now(), offer.until)
+  prove can_be_won_waiting(@night.house, @climb.latest(), offer.until)
     == can_be_won_waiting(@night.house, before, offer.until)
   @waiting = @climb.appraise_waiting(offer.until)
   @shown_index = @climb.played.size
@@ -373,8 +375,8 @@ pub fn Game.give_up(edit self) {
 
   // A parent who can't win even with the waits to come can't win without them, as the review sees
   // it.
-  if @waiting is some(waiting) and @climb.now().quiet is some(quiet) {
-    proof waiting_is_a_way_to_win(@night.house, @climb.now().position, waiting.until, quiet)
+  if @waiting is some(waiting) and @climb.latest().quiet is some(quiet) {
+    proof waiting_is_a_way_to_win(@night.house, @climb.latest().position, waiting.until, quiet)
   }
 
   @is_given_up = true
@@ -392,7 +394,7 @@ pub fn Game.go_back_to(edit self, move_count: Int) {
   spec end = old @climb.played.size
   claim if 0 <= move_count < end or (move_count == end and old @is_given_up) {
     @is_playing()
-      and @climb.now() == (old @climb.standings)[move_count]
+      and @climb.latest() == (old @climb.standings)[move_count]
       and @has_had_help
       and @waiting is none
   } else {
@@ -474,9 +476,9 @@ pub proof fn the_button_presses_wait(game: Game) {
 
 // So does each shift after it, given the same shift.
 pub proof fn the_waiting_presses_wait(game: Game, shift: Move) {
-  require game.waiting is not none and game.climb.now().position.after(shift) is not none
+  require game.waiting is not none and game.climb.latest().position.after(shift) is not none
 
-  spec is_humming = game.night.house.hums.has(game.climb.now().position.turns_left)
+  spec is_humming = game.night.house.hums.has(game.climb.latest().position.turns_left)
   claim if after_move(game, shift) is some(pressed)
       and after_move(Game { ..game, waiting: none }, shift) is some(shifted)
       and after_move(shifted, :wait) is some(waited) {
@@ -496,12 +498,12 @@ spec fn Game.is_same_but_for_waiting(self, other: Game) -> Bool {
 pub proof fn the_page_keeps_its_win(game: Game) {
   require game.is_playing()
   claim game.best_move() is some(move)
-    and game.climb.now().choice(move) is some(choice)
-    and game.climb.now().can_afford(choice.reserve) == game.climb.now().is_safe()
+    and game.climb.latest().choice(move) is some(choice)
+    and game.climb.latest().can_afford(choice.reserve) == game.climb.latest().is_safe()
     and after_move(game, move) is some(next)
     and next.shown().is_safe() == game.shown().is_safe()
 
-  (house, now) = (game.night.house, game.climb.now())
+  (house, now) = (game.night.house, game.climb.latest())
   plays_perfectly(house, now)
   if game.waiting is some(waiting) and best_choice(now) is some(usual) {
     shifts_foretell(house, now, waiting, usual.move)

@@ -92,7 +92,7 @@ test "waiting for the hum leaves the game that single waits would, from any turn
   while game.waiting_offer() is some(offer) {
     var pressed = copy game, by_hand = copy game
     pressed.wait_for_hum()
-    for _ in offer.until..game.climb.now().position.turns_left {
+    for _ in offer.until..game.climb.latest().position.turns_left {
       by_hand.play(:wait)
       expect pressed.waiting?.until == offer.until and pressed.climb.played == by_hand.climb.played
       shift = any_move(by_hand.climb, edit rng)
@@ -106,7 +106,7 @@ test "waiting for the hum leaves the game that single waits would, from any turn
     game.play(any_move(game.climb, edit rng))
   }
 
-  expect game.climb.now().position.turns_left == game.night.house.hums.min()
+  expect game.climb.latest().position.turns_left == game.night.house.hums.min()
 }
 
 test "nobody waits for the hum for the page, or on the parent's turn" {

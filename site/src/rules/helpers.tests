@@ -10,6 +10,6 @@ pub fn played_out(take climb: Climb, moves: [Move]) -> Climb {
 }
 
 pub fn any_move(climb: Climb, edit rng: random.Rng) -> Move {
-  choices = climb.now().choices
+  choices = climb.latest().choices
   choices[rng.below(choices.size)].move
 }

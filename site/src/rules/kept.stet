@@ -9,7 +9,7 @@ pub data KeptGame { moves: List<Move>, has_had_help: Bool }
 KeptGame is Json { is_saved = true }
 
 pub fn is_under_way(climb: Climb, cast: Cast) -> Bool {
-  climb.now().ending() is none and climb.played.any(choice => cast.has(choice.move.role))
+  climb.latest().ending() is none and climb.played.any(choice => cast.has(choice.move.role))
 }
 
 // Returns none unless every move is legal, and they leave a game that's under way.

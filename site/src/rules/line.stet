@@ -21,7 +21,7 @@ pub type Line {
   // The moment that's on show, as a count of the climb's moves.
   pub readonly shown_index: Int,
 }
-  claim @climb.now().ending() is not none
+  claim @climb.latest().ending() is not none
   claim 0 <= @start_index < @climb.played.size
   claim @start_index <= @shown_index <= @climb.played.size
 
@@ -55,7 +55,7 @@ pub spec fn Line.explains(self, real: Climb) -> Bool {
 }
 
 spec fn Line.is_won_by(self, side: Role) -> Bool {
-  (@climb.now().ending() == :in_bed) == (side == :teenager)
+  (@climb.latest().ending() == :in_bed) == (side == :teenager)
 }
 
 // The two climbs are in one house, and are the same for this many moves.
@@ -77,17 +77,18 @@ fn play_out(edit climb: Climb) {
   claim terminates
   claim begin_alike(old climb, climb, old climb.played.size)
   claim is_played_by_page(climb, old climb.played.size)
-  claim climb.now().ending() is some(ending)
-    and (ending == :in_bed) == can_be_won(climb.house, (old climb).now())
+  claim climb.latest().ending() is some(ending)
+    and (ending == :in_bed) == can_be_won(climb.house, (old climb).latest())
 
-  while best_choice(climb.now()) is some(choice) {
-    invariant can_be_won(climb.house, climb.now()) == can_be_won(climb.house, (old climb).now())
-    decreases climb.now().position.moves_left()
+  while best_choice(climb.latest()) is some(choice) {
+    invariant can_be_won(climb.house, climb.latest())
+      == can_be_won(climb.house, (old climb).latest())
+    decreases climb.latest().position.moves_left()
 
-    spec before = climb.now()
+    spec before = climb.latest()
     proof plays_perfectly(climb.house, before)
     _ = climb.play(choice.move)
-    prove before.position.after(choice.move) == climb.now().position
+    prove before.position.after(choice.move) == climb.latest().position
   }
 }
 

@@ -18,7 +18,7 @@ test "a move that woke the house allowed nothing more, and the wait would have g
   worked = Line(real, 4, :worked)
   expect moves_of(worked).size == 17 and moves_of(worked)[0] == :wait
   expect is_only_move(worked.climb, 4) and not is_only_move(real, 4)
-  expect worked.climb.now().ending() == :in_bed and worked.climb.now().quiet == 0
+  expect worked.climb.latest().ending() == :in_bed and worked.climb.latest().quiet == 0
 }
 
 test "just the moves that changed who was ahead are marked" {
@@ -57,7 +57,7 @@ test "by the plain model, every line is legal, has the right winner and the righ
   var referee = Referee(real.house), marks = 0
   for _ in 0..4 {
     real.rewind(0)
-    while real.now().ending() is none { expect real.play(any_move(real, edit rng)) }
+    while real.latest().ending() is none { expect real.play(any_move(real, edit rng)) }
 
     for index, choice in real.played {
       if not is_marked(real, index) { continue }

@@ -84,8 +84,8 @@ pub table Cast.has(self, role: Role) -> Bool {
 pub fn Night.begin(self, cast: Cast) -> Climb {
   claim identical(result.house, @house)
     and result.played.is_empty()
-    and result.now().position == @start
-  claim result.now().quiet == (if cast == :parent { @light_sleep } else { @deep_sleep })
+    and result.latest().position == @start
+  claim result.latest().quiet == (if cast == :parent { @light_sleep } else { @deep_sleep })
 
   Climb(@house, @start, if cast == :parent { @light_sleep } else { @deep_sleep })
 }

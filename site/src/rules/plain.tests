@@ -203,7 +203,7 @@ test "every move and reserve agrees with the plain model, in any house and for u
   var referee = Referee(boards)
   for turns_left in [turns, turns + 5, turns + 10] {
     start = Position { cat, basket, door, turns_left, last_shifted: last }
-    expect_agreement(edit referee, plain_of(start, 0), Climb(boards, start, 0).now())
+    expect_agreement(edit referee, plain_of(start, 0), Climb(boards, start, 0).latest())
   }
 }
 
@@ -215,13 +215,13 @@ test "real nights agree with the plain model, all the way to bed" {
     climb.rewind(0)
     var now = plain_of(night.start, night.deep_sleep)
     while not now.is_over() {
-      expect_agreement(edit referee, now, climb.now())
+      expect_agreement(edit referee, now, climb.latest())
       safe = referee.moves(now).filter(((_, next)) => referee.teenager_wins(next))
       (move, next) = safe[(line + now.turns) % safe.size]
       expect climb.play(move)
       now = next
     }
 
-    expect climb.now().ending() == :in_bed and climb.now().quiet == now.quiet
+    expect climb.latest().ending() == :in_bed and climb.latest().quiet == now.quiet
   }
 }

@@ -95,7 +95,7 @@ pub fn last_word(climb: Climb) -> LastWord {
     }
   }
 
-  is_safe = climb.now().is_safe()
+  is_safe = climb.latest().is_safe()
   if climb.standings.find_last_where(standing => standing.is_safe() != is_safe) is some(index) {
     return :slip(index)
   }
@@ -116,7 +116,7 @@ pub proof fn trying_again_can_win(climb: Climb, index: Int) {
 
   spec before = climb.standings[index]
   spec parent_lost = was_winnable_at(climb, climb.played.size)
-  claim if climb.now().ending() is some(ending) { parent_lost == (ending == :in_bed) }
+  claim if climb.latest().ending() is some(ending) { parent_lost == (ending == :in_bed) }
   claim before.ending() is none and (before.position.mover == :parent) == parent_lost
   claim verdict(climb, index) == (if parent_lost { Verdict.reopened } else { Verdict.overspent })
   claim best_choice(before) is some(better)

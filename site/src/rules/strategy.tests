@@ -6,7 +6,7 @@ const home = House { creaks: [0, 0, 0, 0, 0, 0, 0, 0, 0, 1, 2, 4], hums: [] }
 const near_top = Position { stair: 11, cat: 1, basket: 3, door: :kitchen, turns_left: 2 }
 
 fn best_move(start: Position, quiet: Quiet) -> Move? {
-  best_choice(Climb(home, start, quiet).now())?.move
+  best_choice(Climb(home, start, quiet).latest())?.move
 }
 
 test "a losing teenager waits while there's time, and then makes a dash" {
