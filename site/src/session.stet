@@ -38,9 +38,9 @@ pub live mover = @climb.latest().position.mover
 pub live is_persons_turn = @is_playing and @cast.has(@mover)
 pub live can_give_up = @game.can_give_up()
 pub live waiting_offer = @game.waiting_offer()
-pub live waiting_until = @game.waiting?.until
-pub live shown_index = @game.shown_index
-pub live line = @game.line
+pub live waiting_until = @game.waiting_until()
+pub live shown_index = @game.shown_index()
+pub live line = @game.line()
 pub live shows_hints = @game.shows_hints
 pub live win = @game.win()
 

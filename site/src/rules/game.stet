@@ -1,6 +1,7 @@
 // A night as it's being played or replayed. The page keeps one of these, so whatever is clicked,
 // its claims hold.
 import ./climb { Climb }
+import ./house { Turns }
 import ./invent { NightNumber, night_numbered }
 import ./kept { KeptGame, is_retraced, is_under_way }
 import ./line { Branch, Line, begin_alike, is_marked }
@@ -12,19 +13,22 @@ import ./strategy { best_choice, plays_perfectly }
 import ./waiting { Waiting, best_shift_wins, can_be_won_waiting, shifts_foretell }
 import ./winnable { is_winnable, waiting_is_a_way_to_win }
 
+pub type Phase =
+  | playing
+  // From when the teenager starts waiting for the hum, until it's their move again.
+  | waiting(Waiting)
+  // The night has an ending, or else the person whose turn it was has given up.
+  | ended(Review)
+
+// The selected moment is a count of moves. While a line is open, that's on show instead.
+pub data Review { selected: Int, line: Line? = none }
+
 pub type Game {
   pub readonly night_number: NightNumber,
   pub readonly night: Night,
   pub readonly cast: Cast,
   pub readonly climb: Climb,
-  // Whether the person whose turn it is has ended the game there.
-  pub readonly is_given_up: Bool = false,
-  // From when the teenager starts waiting for the hum, until it's their move again.
-  pub readonly waiting: Waiting? = none,
-  // The moment that's on show, as a count of moves.
-  pub readonly shown_index: Int = 0,
-  // While a line is open it's on show instead, and the review waits as it was left.
-  pub readonly line: Line? = none,
+  phase: Phase = :playing,
   pub readonly shows_hints: Bool = false,
   // Whether this attempt has had hints, or a move taken back.
   has_had_help: Bool = false,
@@ -43,19 +47,19 @@ pub type Game {
       and not is_winnable(@night.house, @night.start, @night.light_sleep)
   }
 
+  // Nobody plays on past the night's ending.
+  claim @climb.latest().ending() is none or @phase is :ended(_)
+
   // Nobody has given up a game that they could still force, or given up for the page.
-  claim if @is_given_up {
-    @climb.latest().ending() is none
-      and @cast.has(@climb.latest().position.mover)
+  claim if @phase is :ended(_) and @climb.latest().ending() is none {
+    @cast.has(@climb.latest().position.mover)
       and can_be_won(@night.house, @climb.latest()) == (@climb.latest().position.mover == :parent)
   }
 
   // Only a person waits for the hum. It's always the parent's turn, just after a wait, and the hum
   // is the first one after that wait.
-  claim if @waiting is some(waiting) {
-    @climb.latest().ending() is none
-      and not @is_given_up
-      and @cast is :teenager | :both
+  claim if @phase is :waiting(waiting) {
+    @cast is :teenager | :both
       and @climb.played.last()?.move == :wait
       and @climb.latest().position.mover == :parent
       and @night.house.next_hum(@climb.standings[@climb.played.size - 1].position.turns_left)
@@ -63,11 +67,11 @@ pub type Game {
   }
 
   // The waiting's reserves are for this very moment.
-  claim if @waiting is some(waiting) { waiting.is_accurate(@night.house, @climb.latest()) }
+  claim if @phase is :waiting(waiting) { waiting.is_accurate(@night.house, @climb.latest()) }
 
   // Only the button starts the waiting, so once it has stopped, nothing resumes it.
   claim every method except [wait_for_hum] {
-    @waiting is none or @waiting?.until == (old @waiting)?.until
+    @waiting_until() is none or @waiting_until() == (old self).waiting_until()
   }
 
   // Nothing else that's clicked makes a move.
@@ -75,20 +79,13 @@ pub type Game {
     @climb.played.size <= old @climb.played.size
   }
 
-  // The moment on show exists, and until the game ends it's the latest one.
-  claim 0 <= @shown_index <= @climb.played.size
-  claim if @climb.latest().ending() is none and not @is_given_up {
-    @shown_index == @climb.played.size
-  }
-
-  // A line is open only in the review, and is about a marked move of this very game.
-  claim if @line is some(line) {
-    (@climb.latest().ending() is not none or @is_given_up) and line.explains(@climb)
-  }
+  // The review's moment exists, and its line is about a marked move of this very game.
+  claim if @phase is :ended(review) { 0 <= review.selected <= @climb.played.size }
+  claim if @phase is :ended(review) and review.line is some(line) { line.explains(@climb) }
 
   // Hints during play, taking a move back and playing on after the end count as help, and nothing
   // else does. Only a new attempt forgets it.
-  claim if @shows_hints and @climb.latest().ending() is none and not @is_given_up { @has_had_help }
+  claim if @shows_hints and @phase is not :ended(_) { @has_had_help }
   claim every method except [begin] {
     @has_had_help
       == (old @has_had_help
@@ -106,7 +103,7 @@ pub type Game {
 // Picks up the first of these games that it can, and otherwise starts as the teenager.
 pub fn Game.new(night_number: NightNumber, latest_first: [(Cast, KeptGame)] = []) -> Game {
   claim result.night_number == night_number and result.win() is none
-  claim result.waiting is none
+  claim result.waiting_until() is none
   claim if result.kept() is none {
     result.cast == :teenager and result.climb.played.is_empty() and not result.has_had_help
   } else {
@@ -126,8 +123,7 @@ pub fn Game.new(night_number: NightNumber, latest_first: [(Cast, KeptGame)] = []
   night = night_numbered(night_number)
   for (cast, kept) in latest_first {
     climb = kept.retrace(night, cast) else continue
-    shown_index = climb.played.size
-    return Game { night_number, night, cast, climb, shown_index, has_had_help: kept.has_had_help }
+    return Game { night_number, night, cast, climb, has_had_help: kept.has_had_help }
   }
 
   Game { night_number, night, cast: :teenager, climb: night.begin(:teenager) }
@@ -144,7 +140,7 @@ pub fn Game.kept(self) -> KeptGame? {
     kept.tells_of(@climb, @night, @cast) and kept.has_had_help == @has_had_help
   }
 
-  if @is_given_up or not is_under_way(@climb, @cast) { return none }
+  if not @is_playing() or not is_under_way(@climb, @cast) { return none }
   KeptGame { moves: @climb.played.map(choice => choice.move), has_had_help: @has_had_help }
 }
 
@@ -157,12 +153,31 @@ spec fn Game.is_same_climb(self, other: Game) -> Bool {
     and is_retraced(other.climb, @climb)
 }
 
-pub fn Game.is_playing(self) -> Bool { @climb.latest().ending() is none and not @is_given_up }
+pub fn Game.is_playing(self) -> Bool { @phase is not :ended(_) }
+
+fn Game.is_given_up(self) -> Bool { not @is_playing() and @climb.latest().ending() is none }
+
+// The turn of the hum that's being waited for.
+pub fn Game.waiting_until(self) -> Turns? {
+  if @phase is :waiting(waiting) { waiting.until } else { none }
+}
+
+// The moment of the real game that's selected, as a count of moves.
+pub fn Game.shown_index(self) -> Int {
+  claim 0 <= result <= @climb.played.size
+  claim if @is_playing() { result == @climb.played.size }
+
+  if @phase is :ended(review) { review.selected } else { @climb.played.size }
+}
+
+pub fn Game.line(self) -> read Line? {
+  if @phase is :ended(review) and review.line is some(line) { line } else { none }
+}
 
 // The teenager can force a win, after making any waits that are still to come.
 spec fn Game.is_teenager_ahead(self) -> Bool {
-  match @waiting {
-    some(waiting) => can_be_won_waiting(@night.house, @climb.latest(), waiting.until)
+  match @waiting_until() {
+    some(until) => can_be_won_waiting(@night.house, @climb.latest(), until)
     none => can_be_won(@night.house, @climb.latest())
   }
 }
@@ -171,7 +186,7 @@ spec fn Game.is_teenager_ahead(self) -> Bool {
 fn Game.now_counting_waits(self) -> read Standing {
   claim result.is_safe() == @is_teenager_ahead()
 
-  if @waiting is some(waiting) { waiting.standing } else { @climb.latest() }
+  if @phase is :waiting(waiting) { waiting.standing } else { @climb.latest() }
 }
 
 pub fn Game.can_give_up(self) -> Bool {
@@ -202,7 +217,7 @@ pub fn Game.best_move(self) -> Move? {
   usual = try best_choice(@climb.latest())?.move
 
   // The usual shift comes first, since it still wins if the waiting is stopped.
-  if @waiting is some(waiting) and waiting.is_let_go_by(usual) {
+  if @phase is :waiting(waiting) and waiting.is_let_go_by(usual) {
     return best_choice(waiting.standing)?.move
   }
 
@@ -211,7 +226,7 @@ pub fn Game.best_move(self) -> Move? {
 
 pub fn Game.shown(self) -> read Standing {
   // Its prices and reserves are those of the night's own house.
-  claim if @waiting is some(waiting) {
+  claim if @phase is :waiting(waiting) {
     Waiting { until: waiting.until, standing: result }.is_accurate(@night.house, @climb.latest())
   } else {
     is_accurate(@night.house, result)
@@ -219,12 +234,10 @@ pub fn Game.shown(self) -> read Standing {
 
   claim if @is_playing() { identical(result, @now_counting_waits()) }
 
-  if @line is some(line) {
-    line.climb.standings[line.shown_index]
-  } else if @is_playing() {
-    @now_counting_waits()
-  } else {
-    @climb.standings[@shown_index]
+  :ended(review) = @phase else return @now_counting_waits()
+  match review.line {
+    some(line) => line.climb.standings[line.shown_index]
+    none => @climb.standings[review.selected]
   }
 }
 
@@ -248,7 +261,7 @@ pub fn Game.win(self) -> Win? {
 // Picks up the kept game if it can, and otherwise starts afresh.
 pub fn Game.begin(edit self, night_number: NightNumber, cast: Cast, kept: KeptGame? = none) {
   claim @night_number == night_number and @cast == cast
-  claim @shows_hints == old @shows_hints and @waiting is none
+  claim @shows_hints == old @shows_hints and @waiting_until() is none
   claim match @kept() {
     some(back) => back.moves == kept?.moves
     none => @climb.played.is_empty() and @has_had_help == @shows_hints
@@ -268,9 +281,7 @@ pub fn Game.begin(edit self, night_number: NightNumber, cast: Cast, kept: KeptGa
   if night_number != @night_number { @night = night_numbered(night_number) }
   @night_number = night_number
   @cast = cast
-  @is_given_up = false
-  @waiting = none
-  @line = none
+  @phase = :playing
   if kept is some(found) and found.retrace(@night, cast) is some(climb) {
     @climb = climb
     @has_had_help = found.has_had_help or @shows_hints
@@ -278,8 +289,6 @@ pub fn Game.begin(edit self, night_number: NightNumber, cast: Cast, kept: KeptGa
     @climb = @night.begin(cast)
     @has_had_help = @shows_hints
   }
-
-  @shown_index = @climb.played.size
 }
 
 // Does nothing if the move isn't legal, or the game has ended. If the teenager is waiting for a hum
@@ -287,13 +296,13 @@ pub fn Game.begin(edit self, night_number: NightNumber, cast: Cast, kept: KeptGa
 pub fn Game.play(edit self, move: Move) {
   spec before = (old @climb).latest()
   spec is_legal = (old self).is_playing() and before.position.after(move) is not none
-  spec waits_on = old @waiting is some(waiting) and waiting.until != before.position.turns_left
+  spec waits_on = (old self).waiting_until() is some(until) and until != before.position.turns_left
   claim if not is_legal { identical(self, old self) }
   claim if is_legal and not waits_on {
     @climb.standings == old @climb.standings + [@climb.latest()]
       and @climb.played.last()?.move == move
-      and @shown_index == @climb.played.size
-      and @waiting is none
+      and @shown_index() == @climb.played.size
+      and @waiting_until() is none
   }
 
   spec count = old @climb.played.size
@@ -302,16 +311,17 @@ pub fn Game.play(edit self, move: Move) {
       and @climb.played.size == count + 2
       and @climb.played[count].move == move
       and @climb.played[count + 1].move == :wait
-      and @waiting?.until == (old @waiting)?.until
+      and @waiting_until() == (old self).waiting_until()
   }
 
   // A move that nobody asked for is never made once the waiting has stopped, or during a hum.
   claim every i in count + 1..@climb.played.size {
-    old @waiting is not none and not @night.house.hums.has(@climb.standings[i].position.turns_left)
+    (old self).waiting_until() is not none
+      and not @night.house.hums.has(@climb.standings[i].position.turns_left)
   }
 
   // When the waiting ends by itself, it's the teenager's move and the refrigerator is humming.
-  claim if old @waiting is not none and @waiting is none {
+  claim if (old self).waiting_until() is not none and @waiting_until() is none {
     @is_playing()
       and @climb.latest().position.mover == :teenager
       and @night.house.hums.has(@climb.latest().position.turns_left)
@@ -327,18 +337,21 @@ pub fn Game.play(edit self, move: Move) {
   }
 
   proof {
-    if is_legal and @waiting is some(waiting) {
+    if is_legal and @phase is :waiting(waiting) {
       shifts_foretell(@night.house, before, waiting, move)
     }
   }
 
-  if @is_given_up or not @climb.play(move) { return }
-  if @waiting.take()?.until is some(until) and until != @climb.latest().position.turns_left {
+  awaited = @waiting_until()
+  if not @is_playing() or not @climb.play(move) { return }
+  if awaited is some(until) and until != @climb.latest().position.turns_left {
     _ = @climb.play(:wait)
-    @waiting = @climb.appraise_waiting(until)
+    @phase = :waiting(@climb.appraise_waiting(until))
+  } else if @climb.latest().ending() is none {
+    @phase = :playing
+  } else {
+    @phase = :ended(Review { selected: @climb.played.size })
   }
-
-  @shown_index = @climb.played.size
 }
 
 // Makes the first wait. Does nothing unless waiting for the hum is offered.
@@ -346,7 +359,7 @@ pub fn Game.wait_for_hum(edit self) {
   claim if (old self).waiting_offer() is some(offer) {
     @climb.standings == old @climb.standings + [@climb.latest()]
       and @climb.played.last()?.move == :wait
-      and @waiting?.until == offer.until
+      and @waiting_until() == offer.until
       and @has_had_help == old @has_had_help
       and @shown().is_safe() == (old self).shown().can_afford(offer.reserve)
   } else {
@@ -359,28 +372,29 @@ pub fn Game.wait_for_hum(edit self) {
   _ = @climb.play(:wait)
   prove can_be_won_waiting(@night.house, @climb.latest(), offer.until)
     == can_be_won_waiting(@night.house, before, offer.until)
-  @waiting = @climb.appraise_waiting(offer.until)
-  @shown_index = @climb.played.size
+  @phase = :waiting(@climb.appraise_waiting(offer.until))
 }
 
 // Does nothing unless it's the turn of a person who can't force a win.
 pub fn Game.give_up(edit self) {
-  claim identical(self, Game { ..old self, is_given_up: @is_given_up, waiting: @waiting })
+  claim if (old self).can_give_up() {
+    identical(self, Game { ..old self, phase: :ended(Review { selected: @climb.played.size }) })
+  } else {
+    identical(self, old self)
+  }
 
-  claim @is_given_up == (old @is_given_up or (old self).can_give_up())
-  claim if @is_given_up { @waiting is none } else { identical(@waiting, old @waiting) }
-  claim if @is_given_up { @win() is none and @kept() is none }
+  claim @is_given_up() == ((old self).is_given_up() or (old self).can_give_up())
+  claim if @is_given_up() { @win() is none and @kept() is none }
 
   if not @can_give_up() { return }
 
   // A parent who can't win even with the waits to come can't win without them, as the review sees
   // it.
-  if @waiting is some(waiting) and @climb.latest().quiet is some(quiet) {
+  if @phase is :waiting(waiting) and @climb.latest().quiet is some(quiet) {
     proof waiting_is_a_way_to_win(@night.house, @climb.latest().position, waiting.until, quiet)
   }
 
-  @is_given_up = true
-  @waiting = none
+  @phase = :ended(Review { selected: @climb.played.size })
 }
 
 // Hints in the review of a finished climb come too late to help.
@@ -392,62 +406,71 @@ pub fn Game.toggle_hints(edit self) {
 // Does nothing unless that's an earlier moment, or the one at which the game was given up.
 pub fn Game.go_back_to(edit self, move_count: Int) {
   spec end = old @climb.played.size
-  claim if 0 <= move_count < end or (move_count == end and old @is_given_up) {
+  claim if 0 <= move_count < end or (move_count == end and (old self).is_given_up()) {
     @is_playing()
       and @climb.latest() == (old @climb.standings)[move_count]
       and @has_had_help
-      and @waiting is none
+      and @waiting_until() is none
   } else {
     identical(self, old self)
   }
 
   if not (0 <= move_count <= @climb.played.size) { return }
-  if move_count == @climb.played.size and not @is_given_up { return }
+  if move_count == @climb.played.size and not @is_given_up() { return }
   @climb.rewind(move_count)
-  @is_given_up = false
-  @waiting = none
-  @line = none
-  @shown_index = move_count
+  @phase = :playing
   @has_had_help = true
 }
 
 // Does nothing unless the game has ended, and has such a moment.
 pub fn Game.show(edit self, index: Int) {
-  claim identical(self, Game { ..old self, shown_index: @shown_index })
-  claim if not @is_playing() and 0 <= index < @climb.standings.size { @shown_index == index }
+  claim @is_same_but_for_review(old self) and identical(@line(), (old self).line())
+  claim if not @is_playing() and 0 <= index < @climb.standings.size { @shown_index() == index }
 
-  if not @is_playing() and 0 <= index <= @climb.played.size { @shown_index = index }
+  if not (0 <= index <= @climb.played.size) { return }
+  if edit @phase is :ended(review) { review.selected = index }
 }
 
 // Does nothing unless the game has ended, and that move is marked.
 pub fn Game.open_line(edit self, index: Int, branch: Branch) {
-  claim identical(self, Game { ..old self, line: @line })
+  claim @is_same_but_for_line(old self)
   claim if not @is_playing() and is_marked(@climb, index) {
-    @line is some(line)
+    @line() is some(line)
       and line.branch == branch
       and line.start_index == index
       and line.shown_index == index
   }
 
-  if not @is_playing() and is_marked(@climb, index) { @line = Line(@climb, index, branch) }
+  if not is_marked(@climb, index) { return }
+  if edit @phase is :ended(review) { review.line = Line(@climb, index, branch) }
 }
 
 // Does nothing unless a line is open, and has such a moment.
 pub fn Game.show_in_line(edit self, index: Int) {
-  claim identical(self, Game { ..old self, line: @line })
+  claim @is_same_but_for_line(old self)
 
-  if edit @line is some(line) { line.show(index) }
+  if edit @phase is :ended(review) and edit review.line is some(line) { line.show(index) }
 }
 
 pub fn Game.close_line(edit self) {
-  claim identical(self, Game { ..old self, line: none })
+  claim @is_same_but_for_line(old self) and @line() is none
 
-  @line = none
+  if edit @phase is :ended(review) { review.line = none }
+}
+
+// If the other game is still being played, nothing differs at all.
+spec fn Game.is_same_but_for_review(self, other: Game) -> Bool {
+  if other.is_playing() { return identical(self, other) }
+  not @is_playing() and identical(self, Game { ..other, phase: @phase })
+}
+
+spec fn Game.is_same_but_for_line(self, other: Game) -> Bool {
+  @is_same_but_for_review(other) and @shown_index() == other.shown_index()
 }
 
 // Makes the line the real game, as far as the moment on show. Does nothing at the line's ending.
 pub fn Game.play_on_from_line(edit self) {
-  claim if old @line is some(line) and (old self).shown().ending() is none {
+  claim if (old self).line() is some(line) and (old self).shown().ending() is none {
     @is_playing()
       and @has_had_help
       and @climb.played.size == line.shown_index
@@ -458,11 +481,10 @@ pub fn Game.play_on_from_line(edit self) {
   }
 
   if @shown().ending() is not none { return }
-  line = @line.take() else return
+  :ended(Review { line: some(line), .. }) = @phase else return
   @climb = line.climb
   @climb.rewind(line.shown_index)
-  @is_given_up = false
-  @shown_index = line.shown_index
+  @phase = :playing
   @has_had_help = true
 }
 
@@ -476,11 +498,11 @@ pub proof fn the_button_presses_wait(game: Game) {
 
 // So does each shift after it, given the same shift.
 pub proof fn the_waiting_presses_wait(game: Game, shift: Move) {
-  require game.waiting is not none and game.climb.latest().position.after(shift) is not none
+  require game.waiting_until() is not none and game.climb.latest().position.after(shift) is not none
 
   spec is_humming = game.night.house.hums.has(game.climb.latest().position.turns_left)
   claim if after_move(game, shift) is some(pressed)
-      and after_move(Game { ..game, waiting: none }, shift) is some(shifted)
+      and after_move(Game { ..game, phase: :playing }, shift) is some(shifted)
       and after_move(shifted, :wait) is some(waited) {
     pressed.is_same_but_for_waiting(if is_humming { shifted } else { waited })
   }
@@ -488,7 +510,8 @@ pub proof fn the_waiting_presses_wait(game: Game, shift: Move) {
 
 // Working out the waiting's reserves may also add to what the climb's solver remembers.
 spec fn Game.is_same_but_for_waiting(self, other: Game) -> Bool {
-  identical(Game { ..self, waiting: none, climb: other.climb }, other)
+  @is_playing()
+    and identical(Game { ..self, phase: :playing, climb: other.climb }, other)
     and identical(@climb.standings, other.climb.standings)
     and identical(@climb.played, other.climb.played)
 }
@@ -505,7 +528,7 @@ pub proof fn the_page_keeps_its_win(game: Game) {
 
   (house, now) = (game.night.house, game.climb.latest())
   plays_perfectly(house, now)
-  if game.waiting is some(waiting) and best_choice(now) is some(usual) {
+  if game.phase is :waiting(waiting) and best_choice(now) is some(usual) {
     shifts_foretell(house, now, waiting, usual.move)
     if not waiting.standing.is_safe() {
       best_shift_wins(house, now, waiting)

@@ -94,13 +94,13 @@ test "waiting for the hum leaves the game that single waits would, from any turn
     pressed.wait_for_hum()
     for _ in offer.until..game.climb.latest().position.turns_left {
       by_hand.play(:wait)
-      expect pressed.waiting?.until == offer.until and pressed.climb.played == by_hand.climb.played
+      expect pressed.waiting_until() == offer.until and pressed.climb.played == by_hand.climb.played
       shift = any_move(by_hand.climb, edit rng)
       by_hand.play(shift)
       pressed.play(shift)
     }
 
-    expect pressed.waiting is none and pressed.kept() == by_hand.kept()
+    expect pressed.waiting_until() is none and pressed.kept() == by_hand.kept()
     expect pressed.climb.standings == by_hand.climb.standings
     game.play(:wait)
     game.play(any_move(game.climb, edit rng))
@@ -114,12 +114,12 @@ test "nobody waits for the hum for the page, or on the parent's turn" {
     each(game_after(3, :parent, []), game_after(3, :neither, []), game_after(3, :both, [:wait]))
   move_count = game.climb.played.size
   game.wait_for_hum()
-  expect game.climb.played.size == move_count and game.waiting is none
+  expect game.climb.played.size == move_count and game.waiting_until() is none
 }
 
 test "a move that's refused neither stops the waiting nor makes a wait" {
   var game = game_after(3, :both, [])
   game.wait_for_hum()
   game.play(each(Move.wait, Move.step, Move.door_up))
-  expect game.climb.played.size == 1 and game.waiting?.until == 12
+  expect game.climb.played.size == 1 and game.waiting_until() == 12
 }
