@@ -13,6 +13,8 @@ import ./sound
 // This is long enough to see one move finish before the next begins.
 const thinking_time = 1s
 
+// Hand other functions just the piece of this that they need. Passing the whole game to one that
+// saves has made each move several times slower, and no test would notice.
 var game = game_on_loading()
 
 // The game as it was when it was last opened or saved. Only a change from this is written, so a tab
@@ -22,8 +24,6 @@ var last_kept = @game.kept()
 // No change is left unsaved. Page tests check this after each event.
 tested claim @last_kept == @game.kept()
 
-// Whether this is a kept game in which nobody has played since it was opened.
-pub var is_picked_up = @last_kept is not none
 pub var is_unsaved = false
 
 // Once the page has been left its game may be out of date, so it makes no more moves in it.
@@ -62,6 +62,10 @@ pub live has_hum_button = @offered_role == :teenager and @cast.has(:teenager)
 // The index of the latest move that a person made.
 pub live latest_own_move = @climb.played.find_last_where(choice => @cast.has(choice.move.role))
 
+// That index in a kept game as it was opened, until its player plays on or it ends.
+var picked_up_at = @latest_own_move
+pub live is_picked_up = @picked_up_at is not none
+
 // The night has at least the stars that are announced. Page tests check this after each event.
 tested claim if @win is some(win) { progress.stars_for(win.night, win.as_parent) >= win.stars() }
 
@@ -75,8 +79,8 @@ fn game_on_loading() -> Game {
 fn open(number: NightNumber, new_cast: Cast) {
   found = shelf.find(number, new_cast)
   @game.begin(number, new_cast, kept: found)
-  @is_picked_up = @game.kept() is not none
-  @last_kept = if @is_picked_up { found } else { none }
+  @picked_up_at = @latest_own_move
+  @last_kept = if @game.kept() is none { none } else { found }
   @is_unsaved = false
 
   // Hints that are showing have already helped.
@@ -127,22 +131,20 @@ task follow_leaving_and_returning {
 
 pub fn toggle_hints() {
   @game.toggle_hints()
-  save()
+  after_change()
 }
 
 pub fn give_up() {
   if not @can_give_up { return }
   @game.give_up()
-  @is_picked_up = false
-  save()
+  after_change()
 }
 
 pub fn take_back() { go_back_to(@latest_own_move else return) }
 
 pub fn go_back_to(move_count: Int) {
   @game.go_back_to(move_count)
-  @is_picked_up = false
-  save()
+  after_change()
 }
 
 pub fn show(index: Int) { @game.show(index) }
@@ -155,7 +157,7 @@ pub fn close_line() { @game.close_line() }
 pub fn play_on() {
   if @line is none { return go_back_to(@shown_index) }
   @game.play_on_from_line()
-  save()
+  after_change()
 }
 
 // Goes to a later or an earlier moment of the line that's open, or else of the replay.
@@ -185,26 +187,29 @@ pub fn wait_for_hum() {
   if @waiting_offer is none { return }
   move_count = @climb.played.size
   @game.wait_for_hum()
-  @is_picked_up = false
-  save()
-  sound_moves_from(move_count)
+  after_moves_from(move_count)
 }
 
 fn play(move: Move) {
   if @shown.choice(move) is none { return }
   move_count = @climb.played.size
   @game.play(move)
-  if @cast.has(move.role) or not @is_playing { @is_picked_up = false }
-  save()
-  if @win is some(win) { progress.record(win) }
-  sound_moves_from(move_count)
+  after_moves_from(move_count)
 }
 
-// A shift may have been followed by a wait.
-fn sound_moves_from(first: Int) {
+// There may be two moves, since a shift can be followed by a wait for the hum.
+fn after_moves_from(first: Int) {
+  after_change()
+  if @win is some(win) { progress.record(win) }
   for index in first..@climb.played.size {
     sound.play(score.tones_for(@night.house, @climb.played[index], @climb.standings[index + 1]))
   }
+}
+
+// Whatever changes the game that's open calls this. Hints and the page's replies aren't playing on.
+fn after_change() {
+  if not @is_playing or @latest_own_move != @picked_up_at { @picked_up_at = none }
+  save()
 }
 
 task play_for_the_page {
