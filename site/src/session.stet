@@ -1,4 +1,5 @@
-// The game that's on the page, and who is playing it.
+// The game that's on the page, and what a person can do to it. The parts in session/ save it,
+// follow the browser's history and play for the page.
 import router
 import ./progress
 import ./rules/game { Game }
@@ -10,24 +11,11 @@ import ./score
 import ./shelf
 import ./sound
 
-// This is long enough to see one move finish before the next begins.
-const thinking_time = 1s
+part session/saving, session/history, session/opponent
 
 // Hand other functions just the piece of this that they need. Passing the whole game to one that
 // saves has made each move several times slower, and no test would notice.
-var game = game_on_loading()
-
-// The game as it was when it was last opened or saved. Only a change from this is written, so a tab
-// that's standing by never undoes another's moves.
-var last_kept = @game.kept()
-
-// No change is left unsaved. Page tests check this after each event.
-tested claim @last_kept == @game.kept()
-
-pub var is_unsaved = false
-
-// Once the page has been left its game may be out of date, so it makes no more moves in it.
-var is_away = false
+var game = game_on_loading(night_in_address())
 
 pub live night_number = @game.night_number
 pub live night = @game.night
@@ -68,66 +56,6 @@ pub live is_picked_up = @picked_up_at is not none
 
 // The night has at least the stars that are announced. Page tests check this after each event.
 tested claim if @win is some(win) { progress.stars_for(win.night, win.as_parent) >= win.stars() }
-
-fn night_in_address() -> NightNumber? { NightNumber.of(try router.query("night")?.to_int()) }
-
-fn game_on_loading() -> Game {
-  number = night_in_address() else 1
-  Game(number, latest_first: shelf.latest_first(number))
-}
-
-fn open(number: NightNumber, new_cast: Cast) {
-  found = shelf.find(number, new_cast)
-  @game.begin(number, new_cast, kept: found)
-  @picked_up_at = @latest_own_move
-  @last_kept = if @game.kept() is none { none } else { found }
-  @is_unsaved = false
-
-  // Hints that are showing have already helped.
-  save()
-}
-
-fn save() {
-  kept = @game.kept()
-  if kept == @last_kept { return }
-
-  if kept is some(left) {
-    was_played = left.moves != @last_kept?.moves
-    @is_unsaved = not shelf.put(@night_number, @cast, left, was_played)
-  } else {
-    shelf.drop(@night_number, @cast)
-    @is_unsaved = false
-  }
-
-  @last_kept = kept
-}
-
-pub fn open_night(number: NightNumber) {
-  open(number, @cast)
-  router.replace("?night={number}")
-}
-
-// Back and Forward needn't load the page again, and the kept game may have changed since this page
-// was last on show. Opening it also stops any waiting.
-fn come_back() { open(night_in_address() else 1, @cast) }
-
-task follow_the_history {
-  loop {
-    await Window.wait_for(["popstate"])
-    come_back()
-  }
-}
-
-// A browser may freeze a page that's left, with its game and its timers, and thaw it later.
-task follow_leaving_and_returning {
-  loop {
-    await Window.wait_for(["pagehide"])
-    @is_away = true
-    await Window.wait_for(["pageshow"])
-    come_back()
-    @is_away = false
-  }
-}
 
 pub fn toggle_hints() {
   @game.toggle_hints()
@@ -170,7 +98,7 @@ pub fn step_by(distance: Int) {
 }
 
 pub fn start_over() {
-  shelf.drop(@night_number, @cast)
+  drop_kept_game()
   open(@night_number, @cast)
 }
 
@@ -206,16 +134,9 @@ fn after_moves_from(first: Int) {
   }
 }
 
-// Whatever changes the game that's open calls this. Hints and the page's replies aren't playing on.
+// This follows any action that could change what's kept. Hints and the page's replies don't count
+// as playing on, so they leave the game as picked up.
 fn after_change() {
   if not @is_playing or @latest_own_move != @picked_up_at { @picked_up_at = none }
   save()
-}
-
-task play_for_the_page {
-  run while @is_playing and not @is_persons_turn and not @is_away
-  restart on @shown
-
-  await sleep(thinking_time)
-  if @game.best_move() is some(move) { play(move) }
 }
