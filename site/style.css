@@ -75,11 +75,6 @@
 .tools { display: flex; flex-wrap: wrap; align-items: center; justify-content: space-between; gap: 4px; }
 .tools [aria-pressed="true"], .give-up { color: var(--lamp); }
 
-/* Nothing changes size from one moment of a replay or a line to the next, so the arrows stay put.
-   That goes for what's below them too, since a page that gets shorter scrolls. */
-.meter { grid-template-rows: auto auto 0 1lh; }
-.keeps-room { visibility: hidden; }
-
 .tonight { gap: 4px; }
 .tonight h2 { font: 600 1.2rem var(--font-heading); color: var(--lamp); }
 .tonight .story { font-style: italic; color: var(--dim); }
@@ -99,8 +94,6 @@ dialog.roomy { width: min(740px, 100vw - 20px); max-width: none; }
   .toolbar .tools, .toolbar small { flex: none; gap: 0; }
   .toolbar button { padding-inline: 6px; font-size: 0.875rem; }
   .panel { padding: 10px; }
-  .meter, .turn { gap: 6px; padding-block: 6px; }
-  :is(.meter, .turn) h2 { font-size: 1.1rem; }
 
   /* During play the tools stop at the bottom of the window, so that Give up is always in view. */
   :root:has(.turn) { scroll-padding-bottom: 48px; }

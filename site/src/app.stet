@@ -7,6 +7,7 @@ import ./panels/moves { Moves }
 import ./panels/night_picker { NightPicker }
 import ./panels/stage { Stage }
 import ./review/replay { Replay }
+import ./review/steady { SteadyNote }
 import ./review/summary { Summary }
 import ./review/why { Why }
 import ./rules/game { Game }
@@ -108,8 +109,8 @@ view Tools() {
     }
   </div>
   if session.shows_hints {
-    <small class="muted" class.keeps-room={session.shown.ending() is not none}>
+    <SteadyNote is_shown={session.shown.ending() is none}>
       "Under the teenager’s stair, and each within reach, is the safe reserve to have left there. Green suits the teenager, and red the parent."
-    </small>
+    </SteadyNote>
   }
 }

@@ -1,3 +1,6 @@
+/* The bracket and the outlook keep their rows at an ending, for the reason in review/steady.stet. */
+.meter { grid-template-rows: auto auto 0 1lh; }
+
 header { display: flex; align-items: baseline; justify-content: space-between; gap: 8px; }
 .level { color: var(--dim); white-space: nowrap; }
 .level strong { font-size: 1.7rem; line-height: 1; color: var(--foreground); }
@@ -21,6 +24,8 @@ header { display: flex; align-items: baseline; justify-content: space-between; g
 .outlook.short { color: var(--alarm); }
 
 @media (max-width: 860px) {
+  .meter { gap: 6px; padding-block: 6px; }
+  .meter h2 { font-size: 1.1rem; }
   .level { line-height: 1; }
   .level strong { font-size: 1.4rem; }
   .pip { height: 16px; }

@@ -34,6 +34,8 @@ small { grid-column: 1; color: var(--dim); }
 .price.ruinous { color: var(--alarm); }
 
 @media (max-width: 860px) {
+  .turn { gap: 6px; padding-block: 6px; }
+  .turn h2 { font-size: 1.1rem; }
   .moves { grid-template-columns: 1fr 1fr; gap: 6px; }
   .for-teenager { grid-template-rows: minmax(76px, auto); }
   .for-teenager .move { min-height: 60px; align-content: start; }

@@ -6,26 +6,24 @@ import ../session
 import ../words
 import ./chart { Chart }
 import ./explanation { what_it_did }
+import ./steady { RoomForButton, SteadyCaption }
 import ./stepper { Stepper }
 import ./why { ShowWhy }
 
 pub view Replay() {
   live index = session.shown_index
+  live captions =
+    List.filled_by(session.climb.standings.size, moment => caption(session.climb, moment))
 
   <section class="panel" aria-label="Replay">
     <Chart climb={session.climb} selected={@index} on.select={session.show(value)}/>
-    <div class="captions">
-      <p class="caption" role="status">{caption(session.climb, @index)}</p>
-      // These lie unseen under it, and make room for the longest.
-      for moment in 0..=session.climb.played.size {
-        <p class="keeps-room" data-caption={caption(session.climb, moment)}></p>
-      }
-    </div>
+    <SteadyCaption captions={@captions} index={@index}/>
     <Stepper is_first={@index == 0} is_last={@index == session.climb.played.size}/>
     if is_marked(session.climb, @index) {
       <ShowWhy index={@index} id="why-selected"/>
     } else if last_word(session.climb) is :slip(_) {
-      <span class="button keeps-room"></span>
+      // Another moment has Show why.
+      <RoomForButton/>
     }
   </section>
 }
