@@ -17,6 +17,16 @@
   --alarm: #ff8585;
   --figure-size: 24px;
   --caption-size: 17px;
+
+  /* The picture's height over its width, as in scene/layout.stet. */
+  --picture-ratio: 0.732;
+  /* What's above and below the picture: the masthead 57px, the timeline 68, the tools 35, and 22 of
+     borders and gaps. */
+  --around-picture: 182px;
+  /* The stage is as wide as it can be while the whole house and the tools still fit in the window. */
+  --stage-width: calc((100dvh - var(--around-picture)) / var(--picture-ratio));
+  /* The sidebar, with the gap and the page's padding. */
+  --beside-stage: 480px;
 }
 
 :root, .dark {
@@ -30,15 +40,14 @@
   --muted-foreground: var(--dim);
 }
 
-.page { max-width: clamp(1040px, (100dvh - 182px) / 0.732 + 480px, 1640px); margin: 0 auto; padding: 0 20px 12px; }
+.page { max-width: clamp(1040px, var(--stage-width) + var(--beside-stage), 1640px); margin: 0 auto; padding: 0 20px 12px; }
 
 .masthead { display: flex; flex-wrap: wrap; align-items: center; gap: 8px 16px; padding: 12px 0; }
 .masthead h1 { margin: 0 auto 0 0; font: italic 600 1.8rem var(--font-heading); color: var(--lamp); }
 
-/* The stage is as wide as it can be while the whole house and the tools still fit in the window. */
 .game {
   display: grid;
-  grid-template-columns: minmax(0, max(560px, (100dvh - 182px) / 0.732)) minmax(350px, 1fr);
+  grid-template-columns: minmax(0, max(560px, var(--stage-width))) minmax(350px, 1fr);
   grid-template-rows: auto 1fr;
   align-items: start;
   gap: 8px 16px;

@@ -26,6 +26,6 @@ li button[aria-current="false"] { outline: none; }
 .heard { color: var(--alarm); }
 
 @media (max-width: 860px) {
-  .moments { max-height: max(88px, 100dvh - min(73.2vw, 40dvh) - 410px); }
+  .moments { max-height: max(88px, 100dvh - min(100vw * var(--picture-ratio), 40dvh) - 410px); }
   .outcome { min-height: 0; }
 }

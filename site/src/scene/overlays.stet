@@ -4,7 +4,7 @@ import ../rules/position { Move, Position }
 import ../rules/solver { hopeless }
 import ../rules/standing { Choice, Standing }
 import ../words
-import ./layout { x_of, y_of }
+import ./layout { picture_height, picture_width, staircase_foot, x_of, y_of }
 
 // The legal moves, for someone who'd rather click on the stairs than on the buttons.
 pub view Targets(standing: Standing, on.choose: Move) {
@@ -112,10 +112,18 @@ pub view Blames(climb: Climb, blamed: [Int]) {
 // highest.
 fn label_row(stair: Int) -> Int { stair.clamp(2, 10) }
 
+const label_width = 212
+
+// A label goes no further right than this, which leaves a margin at the picture's edge.
+const rightmost_label = picture_width - label_width - 10
+
+// Nor does it go lower than the middle of the floor, which runs from the hall to the bottom edge.
+const lowest_label = (y_of(0) + picture_height) / 2
+
 view BlameLabel(stair: Int, detail: Str) {
   // The label hangs under the staircase and its reserves, and stays inside the picture.
-  live left = (x_of(stair) + 56).clamp(252, 778) - x_of(stair)
-  live drop = min(704 - y_of(stair), 80 + max(56 - @left, 0) / 2)
+  live left = (x_of(stair) + 56).clamp(staircase_foot, rightmost_label) - x_of(stair)
+  live drop = min(lowest_label - y_of(stair), 80 + max(56 - @left, 0) / 2)
 
   if stair == 0 {
     // Stair 1's name and reserve bar the way from the hall, so its label goes over the front door.
@@ -124,7 +132,7 @@ view BlameLabel(stair: Int, detail: Str) {
     <text x="-14" y="-212">"Overspent "<tspan x="-14" dy="23">{detail}</tspan></text>
   } else {
     <path class="pointer" d="M39 20L{max(@left + 14, 39)} {@drop}"/>
-    <rect x={@left} y={@drop - 17} width="212" height="34" rx="17"/>
-    <text x={@left + 106} y={@drop + 7}>"Overspent {detail}"</text>
+    <rect x={@left} y={@drop - 17} width={label_width} height="34" rx="17"/>
+    <text x={@left + label_width / 2} y={@drop + 7}>"Overspent {detail}"</text>
   }
 }

@@ -4,6 +4,7 @@ import ../rules/standing { Standing }
 import ../words
 import ./backdrop { Backdrop }
 import ./figures { Basket, Cat, Teenager }
+import ./layout { picture_height, picture_width }
 import ./rooms { Kitchen, OwnRoom, ParentsRoom }
 import ./stairs { Doorway, Staircase }
 
@@ -14,7 +15,7 @@ pub view Scene(house: House, standing: Standing, children: view()) {
 
   <svg
     class="scene"
-    viewBox="0 0 1000 732"
+    viewBox="0 0 {picture_width} {picture_height}"
     role="img"
     aria-label={words.describe(house, @position)}
   >

@@ -1,12 +1,15 @@
 // The staircase, and the doors that open onto it.
 import ../rules/house { Creak, Door, House, top_stair }
 import ../rules/noise { door_noise }
-import ./layout { rise, tread, x_of, y_of }
+import ./layout { rise, staircase_foot, tread, x_of, y_of }
 
 pub view Staircase(house: House) {
   live steps = "v-{rise}h{tread}".repeat(top_stair)
 
-  <path class="stringer" d="M{x_of(1) - tread / 2} {y_of(0)}{@steps}H1000v88H872L252 676z"/>
+  <path
+    class="stringer"
+    d="M{x_of(1) - tread / 2} {y_of(0)}{@steps}H1000v88H872L{staircase_foot} {y_of(0)}z"
+  />
   <rect y={y_of(0)} width="1000" height="56" fill="#3f2f3a"/>
   <rect x={x_of(top_stair)} y={y_of(top_stair)} width="150" height="9" fill="#6a4b48"/>
   for stair in 1..=top_stair {
