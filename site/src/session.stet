@@ -22,7 +22,7 @@ pub live night = @game.night
 pub live cast = @game.cast
 pub live climb = @game.climb
 pub live is_playing = @game.is_playing()
-pub live mover = @climb.latest().position.mover
+pub live mover = @game.climb.latest().position.mover
 pub live is_persons_turn = @is_playing and @cast.has(@mover)
 pub live can_give_up = @game.can_give_up()
 pub live waiting_offer = @game.waiting_offer()
@@ -47,8 +47,9 @@ pub live offered_moves = Move.all.filter(move => move.role == @offered_role)
 // The page never waits for the hum, so only a person's teenager has that button.
 pub live has_hum_button = @offered_role == :teenager and @cast.has(:teenager)
 
-// The index of the latest move that a person made.
-pub live latest_own_move = @climb.played.find_last_where(choice => @cast.has(choice.move.role))
+// The index of the latest move that a person made. Reading it through `@climb` would have the first
+// press of Hints look through the solver's whole table.
+pub live latest_own_move = @game.climb.played.find_last_where(choice => @cast.has(choice.move.role))
 
 // That index in a kept game as it was opened, until its player plays on or it ends.
 var picked_up_at = @latest_own_move
