@@ -1,21 +1,39 @@
 # Home After Midnight
 
-A teenager has twelve creaky stairs to climb before dawn, and a meter of quiet to pay for them with.
-After each move, a parent shifts the cat, the laundry basket or the open door. The page knows the
-least quiet that gets through from every position. It plays either role, and afterward it marks the
-step where you overspent.
+This is a small strategy game for a web browser. A teenager has twelve creaky stairs to climb before
+dawn, and a meter of quiet to pay for them with. After each move, a parent shifts the cat, the
+laundry basket or the open door. The page plays either role without a mistake, and afterward it
+shows you the step where you overspent.
+
+## Running it and playing
 
     stet run --watch     # serves it at http://127.0.0.1:8080
     stet prove           # proves the claims
-    stet test --scripts  # runs the tests, which take a few minutes and need Chromium
+    stet test --scripts  # runs the tests, which need Chromium and can take twenty minutes
 
-It's written in Stet, whose pages are experimental. It has only been tried in Chromium.
+Be the Teenager or the Parent, share the screen as Two players, or Watch the page play itself. Move
+with the buttons, the circles in the picture or the number keys. **Rules** lists the other keys.
 
-## How to play
+For a first game, open the page with nothing saved. It's 2:00 on night 1, and you're the teenager,
+with 11 on the meter. Let the page reply after each move.
 
-Be the teenager or the parent, share the screen with a friend, or watch the page play itself. Move
-with the buttons, the circles in the picture or the number keys. On a touch screen the parent has
-circles only if the picture is at least 785 pixels wide, which keeps them all 24 pixels apart.
+1. Step five times. The meter holds 11, 11, 11, 10 and then 7.
+2. Stretch, Step and Stretch. It falls to 5, to 3 as you land on the cat, and then to 0.
+3. Wait, which brings it back to 1, and Stretch.
+
+The night ends at 4:30 with "In bed, and nobody knows." and two stars.
+
+## The rules
+
+### Three that must always hold
+
+1. **Noise and recovery use whole points, and the meter never exceeds its cap** of 12.
+2. **A safe reserve that's shown is enough against every legal reply.** It's the least quiet with
+   which the climb is *winnable*, which means that the teenager can get to bed whatever the parent
+   does.
+3. **The review blames a step only if it turned a winnable climb into a lost one.**
+
+### Moves
 
 - The teenager **steps** up one stair and pays its creak, **stretches** up two and pays the second
   one's creak plus 1, or **waits** and gets 1 back. Each move takes a quarter of an hour.
@@ -23,230 +41,139 @@ circles only if the picture is at least 785 pixels wide, which keeps them all 24
   land on the **basket**. The refrigerator's **hum** covers up to 3, at the times on the timeline.
 - The parent then has to shift one thing, and never the same one twice running. The cat or the
   basket goes to the nearest empty stair above or below, or the next door is opened instead.
-- The meter holds 12. The house sleeps on at 0, and wakes at a noise that's more than what's left.
-  The teenager wins by reaching stair 12 unheard, even on the stroke of 5:00.
+- The house sleeps on at 0, and wakes at a noise that's more than what's left. The teenager wins by
+  reaching stair 12 unheard, even on the stroke of 5:00.
 
-The meter always shows the **safe reserve**, and **Hints** adds one for each move, for the
-teenager's own stair, and for each stair below the top that they can land on with this move. A
-stair's number is what has to be left after landing there, and their own stair repeats the meter's.
-When a night ends, you can replay it from the chart and play on from any moment. Each board where
-the teenager overspent is framed, and labels that would overlap are merged.
+The meter always shows the safe reserve. **Hints** adds one for each move, for the teenager's own
+stair, and for each stair below the top that's within reach. A stair's number is what has to be left
+once they're on it. **Take back** undoes a person's last move, and any reply to it.
 
-There are six chosen nights, whose room for error shrinks from four points to none. Nights 7 to
-9999 are made up from their numbers, and `?night=500` in the address opens one. Against the page you
-always start on the side that can win, so the meter starts lower when you're the parent. A win earns
-a star, or two without hints, taking back or playing on. The browser keeps the stars and the sound
-setting. **Nights** lists the six, and any other night on which you have a star.
+### Waiting for the hum
 
-## Waiting for the hum
+A person who plays the teenager can also **Wait for the hum**, if a later turn hums. That waits on
+every turn until the next one that does, and the parent shifts after each wait as usual. The button
+gives that time and what the meter will gain, and with Hints the reserve for making all of those
+waits. While the waiting lasts, every reserve and Give up count the waits that are still to come.
+The page makes its usual shift, unless that would let go of a win that the waiting gives it.
 
-A person who plays the teenager has a fourth button, **Wait for the hum**, on key 4. It waits on
-this turn and each one after it, until the next later turn on which the refrigerator hums. Then it's
-the teenager's move. It doesn't count as help.
+Taking back, giving up, starting over, or opening or leaving a game in any way stops the waiting,
+and nothing resumes it. Hints and the dialogs don't stop it. Take back, the review and a kept game
+see only ordinary waits, one for each turn.
 
-- The parent shifts after each wait as usual, and the next wait follows the shift at once. A line
-  over the picture says until when, up to the last shift.
-- The button gives that time and what the meter will gain, which stops at 12. With Hints it gives
-  the least quiet with which all of those waits can be made and the climb still won, whatever the
-  parent does. That can be more than Wait needs, since one wait leaves you free to move after it.
-- While the waiting lasts, the meter's reserve, the stair's number, each shift's figure, their
-  colors and Give up count the waits that are still to come. Each figure is the least that the meter
-  has to hold now. Once the waiting stops, they're the ordinary ones again.
-- The page makes its usual shift, unless that would let go of a win that the waiting gives it.
-- If no later turn hums, it's greyed, says "No more hum tonight" and does nothing.
-- Take back stops the waiting and undoes the last wait. A reload, leaving the page, Back, Forward,
-  Start over, giving up, or going to another night or role stops it too, and nothing resumes it.
-  Hints and the dialogs don't stop it.
-- The review, the lines and a kept game hold ordinary waits, one for each turn, and their figures.
-- The page never uses it, so Watch doesn't show it. It has no circle in the picture.
+### Giving up, and the review
 
-## Giving up, and seeing why
+**Give up** is offered on a person's turn exactly when their side can no longer force a win. It
+isn't a move, and ends the game where it stands.
 
-**Give up**, or G, is offered on a person's turn exactly when their side can no longer force a win.
-It ends the game where it stands and opens the review. It isn't a move and earns no star. Take back
-then undoes the person's last move, and Play on from here works at the last moment too. Both count
-as help. On a phone the tools, and so Give up, stay in view at the bottom of the window during play.
+Once a game has ended, you can replay it and play on from any moment before the night's ending. The
+review marks each move that *overspent*, and each shift that *reopened* a lost climb. It explains
+the last of them, and names the move that the page would have made.
 
-The review explains an overspent move by what it did. If it woke the house, that's its cost and what
-the meter held. Otherwise it's what it left and the safe reserve just after it, if any meter would
-have been enough. A wait also spent time that couldn't be spared, and may have missed the hum.
+**Show why** opens two *lines* from just before a marked move, which the page plays out to the end
+of the night. "What it allowed" begins with that move, and whoever made it loses. "What would have
+worked" begins with the page's choice, and they win. An *only move* is one that keeps its side's win
+when no other would. A line opens at its start, and blames just the moves before the moment on show.
+Looking at it changes nothing, so the review is as you left it, and Take back and Start over still
+act on the real game. Play on from here makes the line up to that moment the real game, and its moves
+for your role count as yours.
 
-Every marked move has **Show why**, which opens two *lines* from just before it. "What it allowed"
-begins with the move that was made, and "What would have worked" with the page's choice. Then the
-page plays both sides until the night ends.
+### Nights and stars
 
-- Whoever made the marked move loses the first line, and wins the second.
-- An *only move* is one after which its side can force a win, when no other legal move would do.
-- A line opens at its start, also when you switch to it. Clicking one of its moves shows the moment
-  just after that move, and any arrow key steps. The picture blames just the overspent moves that
-  led to the moment on show, including real ones from before the line.
-- Looking at a line changes no game, star or kept game, and a reload forgets it. Back to the review,
-  or Escape, returns to the moment that was selected. Take back and Start over act on the real game.
-- Play on from here, at any moment before a line's ending, makes the line up to there the real game,
-  in the same night and role. It has had help, and the line's moves for your role count as yours.
+There are six chosen nights, whose room for error shrinks from four points to none. Nights 7 to 9999
+are made up from their numbers, and `?night=500` in the address opens one. Against the page you
+always start on the side that can win, so the meter starts lower when you're the parent.
 
-## Games that are kept
+Beating the page earns two stars, or one if that game had *help*. Help is having Hints on during
+play, taking a move back, or playing on after the end. The browser keeps the best result for each
+night and role, and the sound setting. **Nights** lists the six, and any other on which you have a
+star.
 
-A game is *under way* while it holds a move that a person made, and hasn't ended. The browser keeps
-one for each night and each of Teenager, Parent and Two players, with all of its moves and whether
-it has had help.
+### Games that are kept
 
-- Choosing a role or a night goes back to the game that's kept for them, or else starts afresh. So
-  does Next night. Choosing the role that's on show changes nothing, and nor does choosing a night
-  that you're playing. A line says that a game was picked up, until you play on.
-- Back and Forward do the same for the night and role that the page had, also from another site. So
-  they don't bring back a review, or anything else that isn't kept, such as Hints that were seen
-  before the first move. Typing a new `#fragment` counts as one of them. If the browser has let go
-  of the page, they load it instead.
+A game is *under way* while it holds a person's move and hasn't ended. The browser keeps one for
+each night and role, with its moves and whether it has had help. It's dropped by Start over, or as
+soon as it's no longer under way, and a damaged one counts as not being there.
+
+- Choosing another role or night opens the game that's kept for them, or else starts afresh. A line
+  says that a game was picked up, until you play on.
+- Back, Forward and typing a new `#fragment` do the same, unless the browser loads the page again.
+  So they don't bring back a review, or Hints that were seen before the first move.
 - Loading the page opens the night's kept game that was played in last, or else starts as the
-  teenager. A move, even the page's reply, or taking one back is playing. Looking at a game, or at
-  its hints, isn't.
-- Going back to a game with Hints showing counts as help, and that's kept at once.
-- Start over drops the kept game, and so does its ending, giving up, or taking back every move of
-  your own. Playing on from the review or from a line puts it under way again.
-- If two tabs play the same night and role, the later change is kept, with that tab's help. Neither
-  tab's climb changes under its player. A game's first help is a change, and leaving it isn't.
-- A kept game that can't be read, has an illegal move or isn't under way counts as not being there.
-- If a game can't be saved, play goes on and the page says so. Its older copy is dropped, since that
-  could come back without a move or the help that it has had since.
+  teenager. Any move, or taking one back, is playing. Looking at a game or at its hints isn't.
+- If two tabs play the same night and role, the later change is kept, and neither tab's climb
+  changes under its player. A game's first help is a change, and leaving it isn't.
 
-## The rules that it keeps
+## Limits
 
-A climb is *winnable* if the teenager can get to bed against every legal reply. That's defined in
-`site/src/rules/winnable.stet`, apart from the solver.
+- Start over doesn't ask first, and can't be undone.
+- One move in a forgotten tab replaces a longer game that another tab kept, with no notice. Start
+  over drops that game too, even in a tab where nobody has moved.
+- If storage is full, the page says so and play goes on. But the whole kept game is lost, and not
+  just its last move, and a win's stars aren't saved.
+- Hints that are left on, even from a review, count as help for any game that's opened next. That
+  costs its second star, with no warning.
+- Hints that were seen in another role or tab, or before Start over, aren't help. So they can be
+  read as Two players, and used to win two stars as the teenager.
+- Nights doesn't list a made-up night for its kept game, so you have to remember its number.
+- On a touch screen the parent has circles only if the picture is at least 785 pixels wide, since a
+  finger couldn't otherwise tell them apart.
+- On a phone that's smaller than 390×780 the tools can cover the lower buttons, and at 320 wide Watch
+  is cut off. A phone on its side can't show the whole picture during play.
+- It's written in Stet, whose pages are experimental, and has only been tried in Chromium. Nobody
+  has listened to its sounds, or tried it with a screen reader.
 
-The proofs cover the rules, and the game that the page holds in memory. They don't cover what the
-page draws or says, which rule a button calls, or the browser's storage and history. They also
-assume that the code runs to its end, and that Stet's pages work as it says.
+## What is proved
 
-These are **proved** of the rules, for every house and position:
+The proofs cover the rules and the game in memory, for every house and position, whatever is done
+and in whatever order. They assume that the code runs to its end, and that Stet's pages work as it
+says.
 
-- The legal moves, their prices and the ways a night ends are just those in "How to play", which
-  `rules/rulebook.stet` restates. A shift moves exactly one thing, to the nearest place that it can
-  go, and never the same one twice running.
-- Noise and recovery are whole points, and the meter stays from 0 to its cap. Only waiting raises it.
-- The safe reserve of a position or a move is enough against every legal reply, and any less isn't.
-  Where none is safe, a full meter isn't enough.
-- Wait for the hum names the first later turn that hums. It needs the least quiet that wins after
-  all of those waits, whatever the parent does, and gains just what they add to the meter.
-- Hints number just the stairs below the top where the teenager is, or can land with this move.
-  Each number is the exact reserve for being there. A teenager who lands there can still win exactly
-  when the hint said so.
-- A teenager who holds the reserve always has a move that keeps it, can't lose it to a shift, and
-  gets to bed by keeping it.
-- Whoever's turn it is has a legal move, and the move that the page picks never throws away a win.
-- The review blames a move if, and only if, it turned a winnable climb into a lost one. That move is
-  always the teenager's, and the one that the page would have made was safe. A shift that turned a
-  lost climb into a winnable one gets a different mark, "reopened".
-- The review says "Every move kept the climb winnable", or "The climb was never winnable", exactly
-  when that's true. Otherwise it picks the last move that changed who was ahead. That move was the
-  loser's, and they can win by trying again from just before it.
-- The figures for an overspent move are true. If it woke the house, they're its cost and what the
-  meter held. Otherwise they're what it left and what was needed, if any meter would have done.
-- Both of a marked move's lines are legal play from just before it to the end of the night. The
-  first begins with that move, and every other move in either is the page's pick. Whoever made the
-  marked move loses the first and wins the second.
-- A move is an only move exactly when its side can force a win after it, and after no other legal
-  move. A line blames just the overspent moves that come before the moment on show.
+- The three rules that must always hold are proved, for every reserve that the game works out. Any
+  less than a reserve isn't enough, and every move that lost a winnable climb is blamed.
+- The legal moves, their prices, the endings and the stairs that Hints number are just as above.
+- A teenager who holds the reserve always has a move that keeps it, and gets to bed by keeping it.
+  The move that the page picks never throws away a win.
+- Wait for the hum and Give up are offered just when the rules say. The waiting leaves the same game
+  as pressing Wait each time, given the same shifts, and nothing resumes it once it has stopped.
+- The review picks the loser's last slip, and they can win by trying again from there. Its figures
+  for an overspent move are true.
+- Both lines are legal play with the right winner and the right only moves. Looking at one changes
+  nothing else in the game.
+- A win is worth what the rules say, and adding it to the stars keeps every best result.
+- There's something to keep exactly while a game is under way, and opening that brings back the same
+  moves and help. Even a damaged one opens as a legal climb.
 
-These are **proved** of the game in memory, whatever is done to it and in whatever order:
+That a made-up night can be won in either role is **checked each time that one is opened**. The page
+draws houses until the proved solver accepts one, and would panic if six weren't enough.
 
-- A game keeps its night and its players, and every reserve is for that night's house.
-- While the teenager waits for the hum, the reserve on show, the stair's and each shift's are enough
-  to make the remaining waits and win against every legal reply, and any less isn't. At any other
-  time they're the ordinary ones.
-- Waiting or not, no shift takes away a reserve that was shown as held, and a move leaves the climb
-  safe exactly when its own figure said so.
-- The page's move keeps a win that the waiting gives it, and also one that it has without the
-  waiting. So the review never marks it.
-- Until the game ends, the moment on show is the latest. After that it's one of the game's moments,
-  or of an open line's.
-- A game can be given up exactly on the turn of a person who can't force a win, counting any waits
-  that are to come. That adds no move, earns no star and leaves nothing to keep.
-- Wait for the hum is offered exactly when it's a person's move as the teenager, and a later turn
-  hums. It leaves just the game that pressing Wait each time would have, given the same shifts, and
-  isn't help.
-- The waiting ends at that hum, on the teenager's move. Going back to an earlier move, giving up or
-  opening a game stops it sooner. Then no more waits are added, and only the button starts it again.
-- A line is open only after the game has ended, and is about one of that game's marked moves.
-  Opening it, stepping through it and closing it change nothing else, not even the selected moment.
-- Playing on from a line keeps the real moves before the marked one, and adds the line's up to the
-  moment on show. That counts as help.
-- Only beating the page earns stars. A win is worth two, or one if that game had help: hints during
-  play, a move taken back, or playing on after its end. Looking at the review doesn't change that.
-  Hints that were seen in another role, another tab or before Start over don't count.
-- There's something to keep exactly while a game is under way. Opening what was kept brings back the
-  game's moves, and its position and meter at every moment. It has had help exactly if it had
-  before, or Hints are showing.
-- Even a damaged kept game opens as a legal climb of that night: either one that's under way and has
-  just the kept moves, or a fresh one.
-- Adding a win to the list of stars keeps the best result for that night and role, and changes no
-  other. So a later win with help announces one star, and an earlier two are kept.
+## What is only tested
 
-These are **only tested**:
+- No proof says what the page draws or says, or which rule a button calls. The tests play at random
+  and compare the page with the *plain model*, which is the rules written again with no shared code.
+- Saving games and stars is tested in the same way, with two tabs too. Damaged games and a full
+  storage are tried on a few examples.
+- Back and Forward, and which controls stop the waiting, are tested on examples and at random.
+- The tests try winning each of the six nights in either role, and that every number finds a night.
+- The layout is measured in a few games and sizes of window, mostly 1280×800 and 390×780. The tests
+  see that the buttons are in view, that no label hides a figure, and that Earlier and Later stay put.
+- The keys, double clicks, addresses and muting are tried on a few games.
 
-- That the page shows the proved numbers in the right places. A second version of the rules, which
-  shares no code, works out the prices, reserves, marks, chart, explanation and stars. The page is
-  compared with that after each move of 32 games, on eight nights, and after each of 640 random
-  steps, such as finishing a game, taking back, replaying, changing the role or night, or reloading.
-  The solver is compared with it too, on generated houses and for up to 15 turns.
-- That Give up and Show why appear just when they should, that a line's rows, ending and picture
-  tell of the proved line, and that looking at one writes nothing to storage. The second version
-  checks those in the same random steps, and in 144 more that are mostly about them. It also checks
-  the review's sentences, including whether a wait missed the hum.
-- That the page shows the proved figures on Wait for the hum and during the waiting, that it says
-  when it's waiting, and that Take back, a reload and the rest do stop it. The second version checks
-  those in the same random steps, and in 240 more that are mostly about the waiting.
-- That the page makes the move that it picks, that nobody else can move for it, and that the review
-  suggests its usual move.
-- That a win gets saved, even with two tabs playing. The compiler checks that every move that could
-  win goes through the function that saves it. If storage is full, the page says that it couldn't
-  save.
-- That each change to a game is stored under its own night and role and read back, that the right
-  games are dropped, and that loading finds the one that was played in last. Two tabs are compared
-  with the second version after each of 300 more random steps. Damaged games and a full storage are
-  tried on a few examples.
-- That Back and Forward show the kept game with its help, lose nothing that's kept, stop the waiting
-  and make no move for a person. The scripts in `test/` try that in Chromium with its back/forward
-  cache, on a few examples and after each of 150 random steps.
-- That the six chosen nights can be won in either role, and that every number from 7 to 9999 finds
-  a night. The tests try every one. That a number always gives the same night is tried on a few.
-- That the picker shows every saved star, no overspent label hides another, no reserve covers a
-  stair's name or is covered by a label, and a double click makes one move. The hall's frame and
-  pointer are clear of every number and name.
-- That the tools and the line about Hints fit a 1280×800 window, on four nights and in both roles.
-  On a phone, that the timeline shows the whole hours and the picture stays in view through a line.
-  That the teenager's four buttons are in view at 1280×800 and 390×780, and Give up at 390×780, with
-  and without a touch screen, at a few moments of a few games. That the parent's six are in view at
-  390×780 through four random games, and that on a touch screen their circles are 24 pixels apart or
-  left out. How close the circles can come within the picture is proved.
-- That Earlier and Later stay put at every moment of a replay or a line, in twelve random games and
-  four sizes of window.
-- The rest of what the page draws and says, and its controls, keys and addresses, on a few games.
-
-One thing is **checked as it runs**, each time a made-up night is opened: that it can be won in
-either role. The page draws houses until the proved solver accepts one, and would panic if six
-weren't enough.
-
-The sounds are played and muted in tests, but nobody has listened to them. No test guards how long a
-move takes. Passing the whole game to a function that saves has made it several times slower.
+No test guards how long a move takes.
 
 ## The code
 
-In `site/src`, `rules/` is the game, with no vars or views, and `session.stet` holds the game that's
-being played. `shelf.stet` stores the kept games, under keys such as `game/4/both`. `scene/` draws
-the house, `panels/` the controls and dialogs, and `review/` the end of a night and its lines,
-which `rules/line.stet` plays out. The second version of the rules is `rules/plain.tests`, and
-`expected.tests` works out from it what the page should show. Keep both, and the rulebook, apart
-from the code that they check. The page tests' browsers load a page again on Back, so the scripts in
-`test/` drive a real Chromium, by node, for what the back/forward cache does.
+In `site/src`, `rules/` is the game, with no vars or views, and `session.stet` holds the one that's
+being played. `scene/` draws the house, `panels/` the controls and dialogs, and `review/` the end of
+a night. Page tests share `helpers.tests`, and `player.tests` clicks at random for them. Their
+browsers load a page again on Back, so the scripts in `test/` drive a real Chromium for that.
 
-The page uses Stet's look, icons, dialog, shortcuts and tooltips. It leaves out:
+Some files restate the code on purpose, and have to be kept apart from what they check. They are
+`rules/rulebook.stet`, `rules/winnable.stet`, the plain model in `rules/plain.tests`,
+`expected.tests` and `expected_storage.tests`. The same goes for the spec functions.
 
-- widgets/tabs, since choosing a role opens another game and doesn't switch between panels. The two
-  lines are panels, but tabs would take the arrow keys, which have to step through a line.
-- extra/undo, since a climb keeps its own history, which the review's proofs are about.
-- extra/data_table, since the review is a chart with a replay, and a line is a list of moments to
-  step through in their one order, with nothing to sort or filter.
-- widgets/toasts, since news of a move, or of a game that was picked up or couldn't be saved, has to
-  stay in view for as long as it's true.
+The page uses Stet's look, icons, dialog, shortcuts and tooltips, and leaves out four other parts.
+
+- It has no widgets/tabs, since choosing a role opens another game, and a line needs the arrow keys.
+- It has no extra/undo, since a climb keeps its own history, which the review's proofs are about.
+- It has no extra/data_table, since a line's moves have one order, and nothing to sort or filter.
+- It has no widgets/toasts, since its notices have to stay in view for as long as they're true.
