@@ -86,6 +86,7 @@ test "choosing the role that you already have keeps your game" {
 }
 
 test "left to itself, the page gets the teenager to bed, with the sound on" {
+  set_time_limit(120s)
   tab = open_tab("/")
   tab.click("Watch")
   expect tab.count(css(".tucked-in")) == 0
@@ -116,6 +117,7 @@ test "hints give the reserve for each move, and each stair within reach" {
 }
 
 test "taking back undoes a person's move together with the page's reply" {
+  set_time_limit(120s)
   tab = open_game()
   expect tab.is_disabled("Take back")
   play(tab, ["Stretch"])

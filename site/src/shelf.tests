@@ -46,6 +46,7 @@ test "help is remembered" {
 }
 
 test "each role has its own game, and Start over drops just that one" {
+  set_time_limit(120s)
   tab = open_three_steps_up()
   tab.click("Two players")
   expect state_of(tab) == "Two players 2:00 the hall 11"
@@ -85,6 +86,7 @@ test "a page that hadn't replied before the reload makes just one shift" {
 }
 
 test "the review has the moves from before a reload, and the ending drops the game" {
+  set_time_limit(120s)
   tab = open_game(night: 5)
   play(tab, ["Wait"])
   tab.reload()

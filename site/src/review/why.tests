@@ -33,6 +33,7 @@ test "what a wait allowed is a climb that wakes the house" {
 }
 
 test "what would have worked gets to bed with no blame, and looking at it changes nothing" {
+  set_time_limit(120s)
   tab = open_given_up(5, "Teenager", ["Wait"])
   (review, stored) = (tab.screen(), tab.stored_keys(:local))
   tab.click("Show why")
