@@ -15,7 +15,7 @@ part session/saving, session/history, session/opponent
 
 // Hand other functions just the piece of this that they need. Passing the whole game to one that
 // saves has made each move several times slower, and no test would notice.
-var game = game_on_loading(night_in_address())
+var game = game_on_loading()
 
 pub live night_number = @game.night_number
 pub live night = @game.night

@@ -10,7 +10,8 @@ tested claim @last_kept == @game.kept()
 
 pub var is_unsaved = false
 
-fn game_on_loading(number: NightNumber) -> Game {
+fn game_on_loading() -> Game {
+  number = night_in_address()
   Game(number, latest_first: shelf.latest_first(number))
 }
 
